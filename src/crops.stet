@@ -1,0 +1,52 @@
+// Crops, their families and their growing seasons.
+
+// A month of the calendar, where January is 0.
+pub type Month = Int where 0 <= it < 12
+
+// A season runs from the month of sowing to the month of clearing, and may pass New Year.
+pub data Season { sown: Month, cleared: Month }
+
+// `wait` is how many whole years have to pass before the family is in the same field again.
+pub data Family { id: Size, name: Text, wait: Size }
+
+// The ids of crops and of families are their positions in the farm's lists.
+pub data Crop { id: Size, name: Text, family: Family, season: Season }
+
+pub const month_names: List<Text> = [
+  "January", "February", "March", "April", "May", "June",
+  "July", "August", "September", "October", "November", "December",
+]
+
+fn parse_month(text: Str) -> Month? {
+  word = text.trim()
+  number = try month_names.find_where(
+    name => word.equals_no_case_ascii(name) or word.equals_no_case_ascii(name[..3])
+  )
+  Month.of(number)
+}
+
+// Reads a season such as "Mar-Sep" or "October - July".
+pub fn parse_season(text: Str) -> Season? {
+  (sown, cleared) = text.cut('-')
+  Season { sown: try parse_month(sown), cleared: try parse_month(try cleared) }
+}
+
+pub fn Season.label(self) -> Text { "{month_names[@sown][..3]}-{month_names[@cleared][..3]}" }
+
+// Returns the season's first and last month, counted from January of the crop's own year. That's
+// the year that holds most of the season, so the first may be negative or the last above 11.
+pub fn Season.span(self) -> (Int, Int) {
+  if @sown <= @cleared { return (@sown, @cleared) }
+  months_before_new_year = 12 - @sown
+  months_after_new_year = @cleared + 1
+  if months_after_new_year > months_before_new_year {
+    (@sown - 12, @cleared)
+  } else {
+    (@sown, @cleared + 12)
+  }
+}
+
+// One crop may be cleared in the month in which next year's is sown, but no later.
+pub fn Season.is_over_before(self, next_year: Season) -> Bool {
+  @span().1 <= next_year.span().0 + 12
+}
