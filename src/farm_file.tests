@@ -1,0 +1,97 @@
+const sample = """
+  # A comment, and lines that use names before they're declared.
+  want: Kale, kale, Garlic
+  field Bed #3: Garlic, Peas, KALE
+  after Legumes: Kale, Garlic
+  after Kale, Garlic: Legumes, Garlic
+
+  crop Peas: Legumes, Mar-Jul
+  crop Beans: legumes, May-Sep
+  crop Kale: Brassicas, Jun-Dec
+  Crop Garlic : Alliums , Oct-Jul
+  family Legumes: wait 1
+  family Brassicas: wait 3
+  family Alliums: wait 0
+  """
+
+fn names(listed: [Crop]) -> Text { listed.map(crop => crop.name).join(" ") }
+
+test "reads every kind of line, in any order and any case" {
+  farm = parse(sample)
+  expect names(farm.crops) == "Peas Beans Kale Garlic"
+  expect farm.crops.map(crop => crop.family.wait) == [1, 1, 3, 0]
+  expect farm.crops[3].season.label() == "Oct-Jul"
+  expect farm.listed_followers == [[2, 3], [2, 3], [0, 1, 3], [0, 1, 3]]
+  expect names(farm.wanted) == "Kale Garlic"
+
+  field = farm.fields[0]
+  expect field.name == "Bed #3" and names(field.past) == "Garlic Peas"
+  expect field.present.name == "Kale"
+}
+
+test "a file from Windows reads the same" {
+  expect parse("\u{feff}" + sample.replace("\n", "\r\n")) == parse(sample)
+}
+
+test "a pair has to be listed, and its seasons mustn't overlap" {
+  farm = parse(sample)
+  [peas, beans, kale, garlic] = farm.crops else panic("four crops")
+  expect farm.may_follow(peas, kale) and farm.may_follow(beans, garlic)
+  expect not farm.may_follow(peas, beans)
+  expect not farm.may_follow(kale, garlic)
+  expect farm.season_clashes() == [(kale, garlic)]
+}
+
+test "with no want line, every crop is wanted" {
+  expect names(parse("family F: wait 0\ncrop A: F, May-Jun\ncrop B: F, May-Jun").wanted) == "A B"
+}
+
+test "a name that a crop and a family share means the crop" {
+  farm = parse("family A: wait 0\ncrop A: A, May-Jun\ncrop B: A, May-Jun\nafter B: A")
+  expect farm.listed_followers == [[], [0]]
+}
+
+// Returns what's wrong with a line that's added to the end of the sample.
+fn complaint(line: Str) -> Text {
+  _ = parse("{sample}\n{line}") catch mistake {
+    expect mistake.line_number == 14
+    return mistake.message
+  }
+
+  "nothing"
+}
+
+test "a mistake is reported with its line" {
+  expect complaint(each("plant Kale: now", ": Kale", "Kale"))
+    == "a line has to begin with family, crop, after, want, field or #"
+  expect complaint("family Roots: wait -1") == "-1 isn't a possible number of years to wait"
+  expect complaint("family LEGUMES: wait 1") == "there's already a family named \"LEGUMES\""
+  expect complaint("crop kale: Legumes, May-Jun") == "there's already a crop named \"kale\""
+  expect complaint("field bed #3: Kale") == "there's already a field named \"bed #3\""
+  expect complaint("crop Beet: Roots, May-Jun") == "there's no family named \"Roots\""
+  expect complaint("crop Beet: Legumes, summer") == "\"summer\" isn't a season like Mar-Sep"
+  expect complaint("crop A, B: Legumes, May-Jun") == "a name can't have a comma or a tab in it"
+  expect complaint(each("after Kale: Beet", "after Beet: Kale"))
+    == "there's no crop or family named \"Beet\""
+  expect complaint(each("want: Legumes", "field Top: Legumes, Kale"))
+    == "there's no crop named \"Legumes\""
+  expect complaint("field \u{1b}[2J: Kale") == "there's a control character in this line"
+}
+
+test "a malformed line gets an example" {
+  expect complaint(each("family Roots", "family: wait 1", "family Roots: 3", "family R: wait 1.5"))
+    == "expected a line like \"family Brassicas: wait 3\""
+  expect complaint("crop Beet: Legumes") == "expected a line like \"crop Kale: Brassicas, Jun-Dec\""
+  expect complaint(each("want Kale: Peas", "want:", "want: Kale,"))
+    == "expected a line like \"want: Kale, Peas\""
+}
+
+test "a damaged file is read or refused" (position: u16, new_byte: u8?) {
+  var bytes = copy sample.bytes
+  index = Int(position) % bytes.size
+  if new_byte is some(byte) { bytes[index] = byte } else { bytes.truncate(index) }
+  _ = parse(bytes.utf8_lossy()) catch mistake {
+    expect 1 <= mistake.line_number <= 14
+    return
+  }
+}

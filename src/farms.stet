@@ -1,0 +1,31 @@
+// Everything that the grower has said about her farm.
+import ./crops { Crop, Family }
+
+// `past` has the crops of the years just before this one, with the oldest first.
+pub data Field { name: Text, past: List<Crop>, present: Crop }
+
+pub data Farm {
+  families: List<Family>,
+  crops: List<Crop>,
+  listed_followers: List<List<Size>>,  // For each crop, the ids of those that may follow it.
+  wanted: List<Crop>,
+  fields: List<Field>,
+}
+
+// A pair is usable if the grower listed it, and the first crop is out of the ground in time.
+pub fn Farm.may_follow(self, earlier: Crop, later: Crop) -> Bool {
+  listed = @listed_followers.get(earlier.id) else return false
+  listed.has(later.id) and earlier.season.is_over_before(later.season)
+}
+
+// Returns the pairs that the grower listed, but whose seasons overlap.
+pub fn Farm.season_clashes(self) -> List<(Crop, Crop)> {
+  var clashes = List<(Crop, Crop)>()
+  for earlier in @crops {
+    for id in @listed_followers[earlier.id] {
+      if not @may_follow(earlier, @crops[id]) { clashes.push((earlier, @crops[id])) }
+    }
+  }
+
+  clashes
+}
