@@ -1,0 +1,125 @@
+// A draft is a rotation that's partly decided. It keeps the crops that are still possible in each
+// year, so that a search can drop a dead end long before it has filled every year.
+import ./crops { Crop }
+import ./farms { Farm }
+
+// The pairs that a rotation can use, by crop id and in both directions.
+pub type Successions { followers: List<List<Size>>, leaders: List<List<Size>> }
+
+pub fn Successions.new(farm: Farm) -> Successions {
+  var followers = List.filled(farm.crops.size, List<Size>())
+  var leaders = List.filled(farm.crops.size, List<Size>())
+  for earlier in farm.crops {
+    for id in farm.listed_followers[earlier.id] {
+      later = farm.crops[id]
+      is_too_soon = earlier.family.id == later.family.id and earlier.family.wait > 0
+      if farm.may_follow(earlier, later) and not is_too_soon {
+        followers[earlier.id].push(later.id)
+        leaders[later.id].push(earlier.id)
+      }
+    }
+  }
+
+  Successions { followers, leaders }
+}
+
+pub type Draft {
+  farm: read Farm,
+  successions: read Successions,
+  possible: List<Bool>,               // A row for each year, with a cell for each crop.
+  pub readonly settled: List<Size?>,  // The id of each year's crop, once it's decided.
+}
+
+pub fn Draft.new(farm: Farm, successions: Successions, length: Size) -> Draft {
+  var possible = List<Bool>()
+  for _ in 0..length {
+    for crop in farm.crops { possible.push(crop.family.wait < length) }
+  }
+
+  Draft { farm, successions, possible, settled: List<Size?>.filled(length, none) }
+}
+
+pub fn Draft.length(self) -> Size { @settled.size }
+
+pub fn Draft.allows(self, year: Int, crop_id: Size) -> Bool {
+  @possible[year * @farm.crops.size + crop_id]
+}
+
+pub fn Draft.allows_somewhere(self, crop_id: Size) -> Bool {
+  for year in 0..@length() {
+    if @allows(year, crop_id) { return true }
+  }
+
+  false
+}
+
+pub fn Draft.rule_out(edit self, year: Int, crop_id: Size) {
+  @possible[year * @farm.crops.size + crop_id] = false
+}
+
+pub fn Draft.choice_count(self, year: Int) -> Int {
+  @possible[year * @farm.crops.size..][..@farm.crops.size].count(is_possible => is_possible)
+}
+
+// How many years of the draft one family can fill.
+pub fn Draft.room_for(self, family_id: Size) -> Int {
+  @length() / (@farm.families[family_id].wait + 1)
+}
+
+// Returns the draft with one more year decided, or none if that's seen to be a dead end.
+pub fn Draft.with_crop(self, year: Int, crop: Crop) -> Draft? {
+  if not @allows(year, crop.id) { return none }
+  var draft = copy self
+  draft.settled[year] = crop.id
+  for other in @farm.crops {
+    if other.id != crop.id { draft.rule_out(year, other.id) }
+    if other.family.id != crop.family.id { continue }
+    for distance in 1..=crop.family.wait {
+      draft.rule_out((year + distance) % @length(), other.id)
+      draft.rule_out((year - distance).floor_mod(@length()), other.id)
+    }
+  }
+
+  if draft.narrow() and draft.has_enough_families() { draft } else { none }
+}
+
+// Rules out each crop that nothing can come before or after. Returns false if a year has none left.
+fn Draft.narrow(edit self) -> Bool {
+  loop {
+    var has_changed = false
+    for year in 0..@length() {
+      before = (year - 1).floor_mod(@length())
+      after = (year + 1) % @length()
+      for crop in @farm.crops {
+        if not @allows(year, crop.id) { continue }
+        is_connected = @successions.leaders[crop.id].any(id => @allows(before, id))
+          and @successions.followers[crop.id].any(id => @allows(after, id))
+        if not is_connected {
+          @rule_out(year, crop.id)
+          has_changed = true
+        }
+      }
+
+      if @choice_count(year) == 0 { return false }
+    }
+
+    if not has_changed { return true }
+  }
+}
+
+// Without this test, a farm with too few families for its waits is only refused after a search has
+// tried its crops in every order.
+fn Draft.has_enough_families(self) -> Bool {
+  var room = List.filled(@farm.families.size, 0)
+  for crop in @farm.crops {
+    if @allows_somewhere(crop.id) { room[crop.family.id] = @room_for(crop.family.id) }
+  }
+
+  room.sum() >= @length()
+}
+
+// Returns none until every year is decided.
+pub fn Draft.cycle(self) -> List<Crop>? {
+  if @settled.has(none) { return none }
+  @settled.filter_map(settled => settled.map(id => @farm.crops[id]))
+}
