@@ -4,7 +4,7 @@ import ./farms { Farm }
 import ./rotations { Rotation }
 
 // Visits the shorter rotations first, and those of one length in the order of the farm's crops.
-pub fn each_rotation<E>(farm: Farm, max_years: Size, visit: fn(Rotation) fails E) {
+pub fn each_rotation<E>(farm: Farm, max_years: Int, visit: fn(Rotation) fails E) {
   successions = Successions.new(farm)
   for length in 1..=max_years {
     var draft = Draft.new(farm, successions, length)

@@ -1,7 +1,7 @@
 import ./model
 import ./samples { any_order, lettered_farm, spelling }
 
-fn listed(farm: Farm, max_years: Size) -> List<Text> {
+fn listed(farm: Farm, max_years: Int) -> List<Text> {
   var found = List<Text>()
   each_rotation(farm, max_years, rotation => found.push(spelling(rotation.crops)))
   found
@@ -28,6 +28,6 @@ test "a farm with no crops, or too few families for its waits, has no rotation" 
 
 test "the list is exactly the model's" (seed: u32) {
   made_up = model.made_up(seed)
-  max_years: Size = if made_up.letters.size <= 4 { 6 } else { 4 }
+  max_years = if made_up.letters.size <= 4 { 6 } else { 4 }
   expect listed(made_up.farm(), max_years) == made_up.rotations(max_years)
 }
