@@ -123,3 +123,18 @@ pub fn Draft.cycle(self) -> List<Crop>? {
   if @settled.has(none) { return none }
   @settled.filter_map(settled => settled.map(id => @farm.crops[id]))
 }
+
+// Whether the two crops are still possible in some two years in a row.
+pub fn Draft.allows_step(self, earlier_id: Size, later_id: Size) -> Bool {
+  for year in 0..@length() {
+    if @allows(year, earlier_id) and @allows((year + 1) % @length(), later_id) { return true }
+  }
+
+  false
+}
+
+// Returns the undecided year with the fewest choices, where a dead end will show soonest.
+pub fn Draft.tightest_year(self) -> Int {
+  years = List.filled_by(@length(), year => year).filter(year => @settled[year] is none)
+  years.min_by(year => @choice_count(year)) else panic("the draft is finished")
+}
