@@ -82,3 +82,32 @@ pub fn Model.rotations(self, max_years: Int) -> List<Text> {
 
   found
 }
+
+// Makes up the histories of three fields. They needn't keep the rules, as a real past may not have.
+pub fn Model.histories(self, seed: u32) -> List<Text> {
+  var rng = random.new(seed), histories = List<Text>.filled(3, "")
+  for edit history in histories {
+    for _ in 0..=rng.below(4) { history.add(@letters[rng.below(@letters.size)..][..1]) }
+  }
+
+  histories
+}
+
+pub fn field_lines(histories: [Text]) -> Text {
+  var lines = ""
+  for index, history in histories {
+    lines.add("field {index}: {history.char_list().map(letter => "{letter}").join(", ")}\n")
+  }
+
+  lines
+}
+
+// Whether a field with this history could carry on round the rotation.
+pub fn Model.can_continue(self, history: Str, rotation: Str) -> Bool {
+  for start, letter in rotation.bytes {
+    future = rotation.repeat(5)[start + 1..]
+    if history.bytes.last() == letter and @can_grow(history, future) { return true }
+  }
+
+  false
+}

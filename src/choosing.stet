@@ -1,0 +1,69 @@
+// Selects a few rotations that cover the wanted crops, and give each field somewhere to be.
+import ./best_rotation { Wishes }
+import ./farms { Farm, Field }
+import ./rotations { Rotation }
+
+// The wanted crops are covered first, without a look at the fields. So those loops stay the same
+// from one year to the next, as the grower updates her fields.
+pub fn choose(farm: Farm, max_years: Int) -> List<Rotation> {
+  var chosen = List<Rotation>()
+  empty_fields = farm.wanted.map(crop => Field { name: crop.name, past: [], present: crop })
+  cover(farm, empty_fields, max_years, edit chosen)
+  cover(farm, farm.fields, max_years, edit chosen)
+  chosen
+}
+
+// Whether the field could carry on from some year of the rotation.
+fn suits(rotation: Rotation, field: Field) -> Bool {
+  length = rotation.crops.size
+  for start, crop in rotation.crops {
+    if crop.id != field.present.id { continue }
+    years_ahead = List.filled_by(length, index => index + 1)
+    if not years_ahead.any(
+      ahead => field.must_avoid(rotation.crops[(start + ahead) % length].family, ahead)
+    ) {
+      return true
+    }
+  }
+
+  false
+}
+
+fn is_served(field: Field, chosen: [Rotation]) -> Bool {
+  chosen.any(rotation => suits(rotation, field))
+}
+
+// Adds rotations until each field has one that suits it, if any does.
+fn cover(farm: Farm, fields: [Field], max_years: Int, edit chosen: List<Rotation>) {
+  first_added = chosen.size
+  for index, field in fields {
+    if is_served(field, chosen) { continue }
+    wishes = wishes_after(farm, chosen, fields[index..])
+    if best_rotation.find(farm, field, wishes, max_years) is some(found) { chosen.push(found) }
+  }
+
+  // Later rotations may together do all that an earlier one was chosen for.
+  served = fields.filter(field => is_served(field, chosen))
+  for index in reverse first_added..chosen.size {
+    others = chosen[..index] + chosen[index + 1..]
+    if served.all(field => is_served(field, others)) { chosen = others }
+  }
+}
+
+fn wishes_after(farm: Farm, chosen: [Rotation], waiting: [Field]) -> Wishes {
+  var drawn_crops = Set<Size>(), drawn_steps = Set<(Size, Size)>()
+  for rotation in chosen {
+    for year, crop in rotation.crops {
+      drawn_crops.add(crop.id)
+      drawn_steps.add((crop.id, rotation.crops[(year + 1) % rotation.crops.size].id))
+    }
+  }
+
+  waiting_crops = Set.of(waiting.map(field => field.present.id))
+  wanted_crops = Set.of(farm.wanted.map(crop => crop.id))
+  Wishes {
+    missing_crops: waiting_crops.difference(drawn_crops).keys(),
+    welcome_crops: wanted_crops.union(waiting_crops).union(drawn_crops).keys(),
+    drawn_steps: drawn_steps.keys(),
+  }
+}

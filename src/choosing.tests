@@ -1,0 +1,49 @@
+import ./model
+import ./samples { any_order, lettered_farm, spelling }
+
+fn chosen_words(farm: Farm, max_years: Int) -> List<Text> {
+  choose(farm, max_years).map(rotation => spelling(rotation.crops))
+}
+
+test "one rotation is enough if it can hold every wanted crop" {
+  farm = lettered_farm("AB:2 C:2 D:2", any_order("ABCD"))
+  expect chosen_words(farm, 6) == ["ACDBCD"]
+  expect chosen_words(farm, 5) == ["ACD", "BCD"]
+}
+
+test "a rotation that later ones make needless is dropped" {
+  steps = "after A: B\nafter B: C, E\nafter C: D\nafter D: A, F\nafter E: A\nafter F: C"
+  expect chosen_words(lettered_farm("A:1 B:1 C:1 D:1 E:1 F:1", steps), 4) == ["ABE", "CDF"]
+}
+
+test "a field only gets a rotation of its own if no other suits it" {
+  families = "A:0 B:2 C:0 D:0"
+  lines = "after A: B, D\nafter B: C\nafter C, D: A\nwant: B\n"
+  expect chosen_words(lettered_farm(families, lines + "field 1: B, C, A"), 3) == ["ABC"]
+  expect chosen_words(lettered_farm(families, lines + "field 1: D"), 3) == ["ABC", "AD"]
+  expect chosen_words(lettered_farm(families, lines + "field 1: B, A"), 3) == ["ABC", "AD"]
+}
+
+test "whatever can be covered is, by rotations that are all needed" (seed: u32) {
+  made_up = model.made_up(seed)
+  histories = made_up.histories(seed)
+  possible = made_up.rotations(4)
+  for_crops = chosen_words(made_up.farm(), 4)
+  chosen = chosen_words(made_up.farm(model.field_lines(histories)), 4)
+  expect chosen.first_items(for_crops.size) == for_crops
+  expect chosen.all(word => possible.has(word)) and Set.of(chosen).size == chosen.size
+
+  for letter in made_up.letters.bytes {
+    expect for_crops.any(word => word.bytes.has(letter))
+      == possible.any(word => word.bytes.has(letter))
+  }
+
+  for word in for_crops {
+    expect word.bytes.any(letter => for_crops.count(other => other.bytes.has(letter)) == 1)
+  }
+
+  for history in histories {
+    expect chosen.any(word => made_up.can_continue(history, word))
+      == possible.any(word => made_up.can_continue(history, word))
+  }
+}
