@@ -2,6 +2,7 @@
 import ./crops { Crop }
 import ./farm_file
 import ./farms { Farm }
+import ./rotations { Rotation }
 
 // Builds a farm whose crops have one-letter names. `families` is like "AB:2 C:0", where A and B are
 // one family that waits two years. `lines` are added to the file as they are.
@@ -29,3 +30,9 @@ pub fn spell(farm: Farm, letters: Str) -> List<Crop> {
 }
 
 pub fn spelling(listed: [Crop]) -> Text { listed.map(crop => crop.name).join("") }
+
+// Turns words such as "ABC ABD" into rotations.
+pub fn spell_rotations(farm: Farm, words: Str) -> List<Rotation> {
+  words.words()
+    .map(word => Rotation.from_any_start(farm, spell(farm, word)) else panic("not a rotation"))
+}

@@ -1,0 +1,162 @@
+// Joins rotations into wheels. A wheel is a group of loops that share years, around one center.
+import ./networks { Network, Year }
+import ./rotations { Rotation }
+
+// `number` is the rotation's position among those chosen, and `years` are positions in the network.
+pub data Loop { number: Size, years: List<Size> }
+
+// A wheel is divided into sectors, like a clock's face, and each year is in one. Every loop goes
+// round exactly once, so loops only share years that they have in the same order.
+pub type Wheel {
+  pub readonly network: Network,
+  pub readonly loops: List<Loop>,
+  pub readonly sectors: List<Int>,  // The sector of each year.
+  pub readonly sector_count: Int,
+}
+
+// For each year of a new rotation, the wheel's year that it shares, if any.
+type Sharing = List<Size?>
+
+// Returns wheels that together have each rotation once.
+pub fn join(rotations: [Rotation]) -> List<Wheel> {
+  var wheels = List<Wheel>(), waiting = List<Size>.filled_by(rotations.size, number => number)
+  while not waiting.is_empty() {
+    first = waiting.remove(0)
+    var wheel = Wheel.new(first, rotations[first]), index = 0
+    while index < waiting.size {
+      number = waiting[index]
+      if wheel.best_sharing(rotations[number]) is some(sharing) {
+        wheel.add(number, rotations[number], sharing)
+        _ = waiting.remove(index)
+        index = 0  // One that couldn't join before may be able to share the new years.
+      } else {
+        index += 1
+      }
+    }
+
+    wheels.push(wheel)
+  }
+
+  wheels
+}
+
+fn Wheel.new(number: Size, rotation: Rotation) -> Wheel {
+  length = rotation.crops.size
+  (network, years) = linked([], rotation, List<Size?>.filled(length, none))
+    else panic("a rotation by itself keeps its waits")
+  Wheel {
+    network,
+    loops: [Loop { number, years }],
+    sectors: List.filled_by(length, year => year),
+    sector_count: length,
+  }
+}
+
+// Returns the network with the rotation added, and the rotation's years in it, if that's safe.
+fn linked(existing: [Year], rotation: Rotation, sharing: Sharing) -> (Network, List<Size>)? {
+  var years = copy existing, stops = List<Size>()
+  for position, crop in rotation.crops {
+    stops.push(sharing[position] else years.size)
+    if sharing[position] is none { years.push(Year { crop, next: [] }) }
+  }
+
+  for position, at in stops {
+    years[at].next.push_unique(stops[(position + 1) % stops.size])
+  }
+
+  (try Network.of(years), stops)
+}
+
+// How many sectors lie clockwise from one year to another. From a year to itself is a whole turn.
+pub fn Wheel.distance(self, from: Size, to: Size) -> Int {
+  (@sectors[to] - @sectors[from] - 1).floor_mod(@sector_count) + 1
+}
+
+// Returns none if the rotation can't safely share any of the wheel's years.
+fn Wheel.best_sharing(self, rotation: Rotation) -> Sharing? {
+  var candidates = List<Sharing>()
+  for position, crop in rotation.crops {
+    for at, year in @network.years {
+      if year.crop.id == crop.id and @sharing_from(rotation, position, at) is some(sharing) {
+        candidates.push(sharing)
+      }
+    }
+  }
+
+  candidates.min_by(sharing => sharing.count(shared => shared is none))
+}
+
+// Starts with one shared year, and goes round once, sharing each further year that's safe. Sharing
+// only ever adds routes, so a year that's unsafe now wouldn't become safe later.
+fn Wheel.sharing_from(self, rotation: Rotation, start: Size, anchor: Size) -> Sharing? {
+  var sharing = List<Size?>.filled(rotation.crops.size, none), reached = 0
+  sharing[start] = anchor
+  _ = try linked(@network.years, rotation, sharing)
+
+  clockwise = List<Size>.filled_by(@sectors.size, at => at).sorted_by(at => @distance(anchor, at))
+  for offset in 1..rotation.crops.size {
+    position = (start + offset) % rotation.crops.size
+    for at in clockwise {
+      is_ahead = reached < @distance(anchor, at) < @sector_count
+      if not is_ahead or @network.years[at].crop.id != rotation.crops[position].id { continue }
+      sharing[position] = at
+      if linked(@network.years, rotation, sharing) is not none {
+        reached = @distance(anchor, at)
+        break
+      }
+
+      sharing[position] = none
+    }
+  }
+
+  sharing
+}
+
+fn Wheel.add(edit self, number: Size, rotation: Rotation, sharing: Sharing) {
+  (network, years) = linked(@network.years, rotation, sharing) else panic("the sharing was tested")
+  @sectors.grow_to(network.years.size, 0)
+  for position, shared in sharing {
+    from = shared else continue
+    var branch = List<Size>(), next = (position + 1) % years.size
+    while sharing[next] is none {
+      branch.push(years[next])
+      next = (next + 1) % years.size
+    }
+
+    @assign_sectors(from, branch, years[next])
+  }
+
+  @network = network
+  @loops.push(Loop { number, years })
+}
+
+// Puts a branch's years midway between the two that it joins, and adds sectors if it needs more.
+fn Wheel.assign_sectors(edit self, from: Size, branch: [Size], to: Size) {
+  spare = @distance(from, to) - 1 - branch.size
+  start = @sectors[from]
+  if spare < 0 {
+    for edit sector in @sectors {
+      if sector > start { sector -= spare }
+    }
+
+    @sector_count -= spare
+  }
+
+  for index, at in branch {
+    @sectors[at] = (start + 1 + max(spare, 0) / 2 + index) % @sector_count
+  }
+}
+
+// Loops are named A to Z, and then AA, AB and so on.
+pub fn loop_name(number: Size) -> Text {
+  letter = "{Char(u8(65 + number % 26))}"
+  if number < 26 { letter } else { loop_name(number / 26 - 1) + letter }
+}
+
+// Returns the numbers of the loops that go straight from one year to the other.
+pub fn Wheel.loops_between(self, from: Size, to: Size) -> List<Size> {
+  @loops.filter(each => each.year_after(from) == to).map(each => each.number)
+}
+
+// Returns none if the year isn't on this loop.
+pub fn Loop.year_after(self, at: Size) -> Size? { @years[(try @years.find(at) + 1) % @years.size] }
