@@ -2,6 +2,7 @@
 // program but the reading of a farm file.
 import random
 import ./farms { Farm }
+import ./networks { Year }
 import ./samples
 
 pub data Model {
@@ -110,4 +111,12 @@ pub fn Model.can_continue(self, history: Str, rotation: Str) -> Bool {
   }
 
   false
+}
+
+// Follows every route from the year at `at`, for `steps` more years.
+pub fn Model.can_take_any_route(self, years: [Year], grown: Str, at: Size, steps: Int) -> Bool {
+  steps == 0 or years[at].next.all(to => {
+    name = years[to].crop.name
+    @can_grow(grown, name) and @can_take_any_route(years, grown + name, to, steps - 1)
+  })
 }

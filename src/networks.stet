@@ -12,6 +12,10 @@ pub type Network { pub readonly years: List<Year> }
 
 // Whether some route from the year at `from` gets to the family in `steps` years or fewer.
 pub spec fn meets(years: [Year], from: Int, family_id: Int, steps: Int) -> Bool {
+  claim if result {
+    any year in years { year.crop.family.id == family_id }
+  }
+
   decreases steps
 
   if steps <= 0 or not 0 <= from < years.size { return false }
@@ -28,11 +32,14 @@ pub spec fn no_early_return(years: [Year]) -> Bool {
 }
 
 // Returns, for each year, whether some route from it gets to the family within `steps` years.
-fn within_reach(years: [Year], family_id: Size, steps: Size) -> List<Bool> {
+pub fn within_reach(years: [Year], family_id: Size, steps: Size) -> List<Bool> {
   claim result.size == years.size
   claim every from in 0..years.size { result[from] == meets(years, from, family_id, steps) }
 
   var is_near = List.filled(years.size, false)
+
+  // A family that's on no loop may have any wait, such as a million years.
+  if not years.any(year => year.crop.family.id == family_id) { return is_near }
   for done in 0..steps {
     invariant is_near.size == years.size
     invariant every from in 0..years.size { is_near[from] == meets(years, from, family_id, done) }
@@ -78,7 +85,7 @@ pub spec fn is_route(years: [Year], route: [Size]) -> Bool {
     and every step in 1..route.size { years[route[step - 1]].next.has(route[step]) }
 }
 
-proof fn route_meets(years: [Year], route: [Size], from: Int, to: Int, steps: Int) {
+pub proof fn route_meets(years: [Year], route: [Size], from: Int, to: Int, steps: Int) {
   require is_route(years, route), 0 <= from < to < route.size, to - from <= steps
 
   claim meets(years, route[from], years[route[to]].crop.family.id, steps)

@@ -1,5 +1,5 @@
 import random
-import ./model { Model }
+import ./model
 import ./samples { any_order, lettered_farm, spell_rotations, spelling }
 
 fn joined(families: Str, words: Str) -> List<Wheel> {
@@ -36,15 +36,6 @@ test "loops are named by letters" {
     == ["A", "Z", "AA", "AB", "AAA"]
 }
 
-// Follows every route for `steps` more years.
-fn all_routes_are_safe(made_up: Model, wheel: Wheel, grown: Str, at: Size, steps: Int) -> Bool {
-  steps == 0 or wheel.network.years[at].next.all(to => {
-    name = wheel.network.years[to].crop.name
-    made_up.can_grow(grown, name)
-      and all_routes_are_safe(made_up, wheel, grown + name, to, steps - 1)
-  })
-}
-
 test "any rotations are joined whole and once round, and every route is safe" (seed: u32) {
   made_up = model.made_up(seed)
   var words = made_up.rotations(4), rng = random.new(seed)
@@ -64,7 +55,7 @@ test "any rotations are joined whole and once round, and every route is safe" (s
 
     for at, year in years {
       expect year.next.all(to => not wheel.loops_between(at, to).is_empty())
-      expect all_routes_are_safe(made_up, wheel, year.crop.name, at, 4)
+      expect made_up.can_take_any_route(years, year.crop.name, at, 4)
     }
   }
 

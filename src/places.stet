@@ -1,0 +1,148 @@
+// Finds each field's present place on the wheels.
+//
+// A network is safe for a field that has always followed it. A real field may have come some other
+// way, so it may have to keep to one loop for a while before every arrow is safe for it.
+import ./crops { Family }
+import ./farms { Field }
+import ./networks { Network, Year, is_route, meets, route_meets, within_reach }
+import ./wheels { Loop, Wheel }
+
+// `path` begins with the year that the field is in now. Any others are the years that it has to go
+// through next, which are all on the loop with this number.
+pub data Place { wheel: Size, loop_number: Size, path: List<Size> } where path.size > 0
+
+pub fn Place.year(self) -> Size { @path[0] }
+
+// For how many years the field has to keep to its loop.
+pub fn Place.years_held(self) -> Size { @path.size - 1 }
+
+// Whether a family that has to stay away for `away` more years is met neither along the path, nor
+// on any route from its end.
+pub spec fn stays_away(years: [Year], path: [Size], family_id: Int, away: Int) -> Bool {
+  path.size > 0
+    and (every step in 1..path.size {
+      path[step] < years.size and (step > away or years[path[step]].crop.family.id != family_id)
+    })
+    and not meets(years, path[path.size - 1], family_id, away - (path.size - 1))
+}
+
+pub spec fn respects_past(years: [Year], field: Field, path: [Size]) -> Bool {
+  every index, crop in field.past {
+    stays_away(years, path, crop.family.id, crop.family.wait - (field.past.size - index))
+  }
+}
+
+fn keeps_away(years: [Year], path: [Size], family: Family, years_ago: Size) -> Bool {
+  require path.size > 0, every at in path { at < years.size }
+
+  claim result == stays_away(years, path, family.id, family.wait - years_ago)
+
+  away = family.wait - years_ago
+  for step in 1..path.size {
+    if step <= away and years[path[step]].crop.family.id == family.id { return false }
+  }
+
+  still_away = away - (path.size - 1)
+  still_away <= 0 or not within_reach(years, family.id, still_away)[path[path.size - 1]]
+}
+
+fn is_safe_path(years: [Year], field: Field, path: [Size]) -> Bool {
+  require path.size > 0, every at in path { at < years.size }
+
+  claim result == respects_past(years, field, path)
+
+  for index, crop in field.past {
+    if not keeps_away(years, path, crop.family, field.past.size - index) { return false }
+  }
+
+  true
+}
+
+// Returns the fewest years of the loop, from `position` on, after which any route is safe.
+fn shortest_safe_path(years: [Year], field: Field, along: Loop, position: Size) -> List<Size>? {
+  claim if result is some(path) {
+    path.size > 0 and path[0] == along.years[position] and respects_past(years, field, path)
+  }
+
+  // Every wait in a network is shorter than some loop, so a longer path than this wouldn't help.
+  var path: List<Size> = [along.years[position]]
+  for step in 1..=years.size {
+    invariant path.size > 0 and path[0] == along.years[position]
+
+    if is_safe_path(years, field, path) { return path }
+    path.push(along.years[(position + step) % along.years.size])
+  }
+
+  none
+}
+
+// How many of the field's past years can be traced back along the arrows from this one.
+fn years_traced(years: [Year], field: Field, from: Size) -> Int {
+  var reached: List<Size> = [from], count = 0
+  for crop in reverse field.past {
+    reached = List<Size>
+      .filled_by(years.size, at => at)
+      .filter(at => years[at].crop.id == crop.id and years[at].next.any(to => reached.has(to)))
+    if reached.is_empty() { break }
+    count += 1
+  }
+
+  count
+}
+
+pub spec fn is_right_place(wheels: [Wheel], field: Field, place: Place) -> Bool {
+  if place.wheel >= wheels.size { return false }
+  years = wheels[place.wheel].network.years
+  place.path[0] < years.size
+    and years[place.path[0]].crop.id == field.present.id
+    and respects_past(years, field, place.path)
+}
+
+// If the field's crop is drawn more than once, this picks the year that best matches its past, and
+// then the one that leaves it free soonest. Returns none if the field can't follow any loop.
+pub fn find(wheels: [Wheel], field: Field) -> Place? {
+  claim if result is some(place) { is_right_place(wheels, field, place) }
+
+  var places = List<Place>()
+  for index, wheel in wheels {
+    for along in wheel.loops {
+      for position, at in along.years {
+        if wheel.network.years[at].crop.id != field.present.id { continue }
+        path = shortest_safe_path(wheel.network.years, field, along, position) else continue
+        places.push(Place { wheel: index, loop_number: along.number, path })
+      }
+    }
+  }
+
+  places.min_by(place => {
+    (-years_traced(wheels[place.wheel].network.years, field, place.year()), place.years_held())
+  })
+}
+
+// If a crew keeps to the place's path and then follows any arrows, no family that the field grew in
+// the past returns before its wait is over.
+pub proof fn past_crops_stay_away(
+  wheels: [Wheel],
+  field: Field,
+  place: Place,
+  route: [Size],
+  index: Size,
+  years_ahead: Size,
+) {
+  require is_right_place(wheels, field, place)
+  require is_route(wheels[place.wheel].network.years, route), place.path.is_prefix_of(route)
+  require index < field.past.size, 0 < years_ahead < route.size
+
+  spec years = wheels[place.wheel].network.years
+  spec family = field.past[index].family
+  spec years_ago = field.past.size - index
+  claim if years[route[years_ahead]].crop.family.id == family.id {
+    years_ago + years_ahead - 1 >= family.wait
+  }
+
+  prove stays_away(years, place.path, family.id, family.wait - years_ago)
+  held = place.path.size - 1
+  if held < years_ahead <= family.wait - years_ago {
+    route_meets(years, route, held, years_ahead, family.wait - years_ago - held)
+  }
+}

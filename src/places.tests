@@ -1,0 +1,56 @@
+import random
+import ./model
+import ./samples { any_order, lettered_farm, spell_rotations, spelling }
+import ./wheels as joining
+
+// Returns the wheel, and the crops of the path, of a field with this history.
+fn placed(families: Str, words: Str, history: Text) -> (Size, Text)? {
+  farm = lettered_farm(families, any_order("ABCDE") + model.field_lines([history]))
+  joined = joining.join(spell_rotations(farm, words))
+  place = try find(joined, farm.fields[0])
+  (place.wheel, spelling(place.path.map(at => joined[place.wheel].network.years[at].crop)))
+}
+
+test "a crop that's drawn twice is told apart by the field's past" {
+  expect placed("AB:2 C:0 D:0 E:0", "ACD CBE", "AC") == (0, "C")
+  expect placed("AB:2 C:0 D:0 E:0", "ACD CBE", "EC") == (1, "C")
+}
+
+test "a field that came another way keeps to one loop until its past has worn off" {
+  families = "A:0 B:0 C:2 D:2 E:0"
+  expect placed(families, "ABC ABD", "A") == (0, "A")
+  expect placed(families, "ABC ABD", "CB") == (0, "BD")
+  expect placed("A:0 B:0 C:3 D:0 E:0", "ABCE ABDE", "CA") == (0, "ABD")
+}
+
+test "a field has no place if its crop isn't drawn, or every loop is too soon for it" {
+  expect placed("A:0 B:0 C:2 D:0 E:0", "ABC", each("D", "CB")) is none
+}
+
+test "a very long wait doesn't matter if its family is on no loop" {
+  expect placed("A:0 B:0 C:0 D:0 E:1000000000000", "ABC", "EA") == (0, "A")
+}
+
+test "a field has a place if a loop suits it, and is safe from there" (seed: u32) {
+  made_up = model.made_up(seed)
+  var words = made_up.rotations(4), rng = random.new(seed)
+  rng.shuffle(edit words)
+  words.truncate(4)
+  histories = made_up.histories(seed)
+  farm = made_up.farm(model.field_lines(histories))
+  joined = joining.join(spell_rotations(farm, words.join(" ")))
+
+  for index, history in histories {
+    found = find(joined, farm.fields[index])
+    expect (found is not none) == words.any(word => made_up.can_continue(history, word))
+    place = found else continue
+    wheel = joined[place.wheel]
+    years = wheel.network.years
+    held = spelling(place.path[1..].map(at => years[at].crop))
+    expect history.ends_with(years[place.year()].crop.name) and made_up.can_grow(history, held)
+    expect made_up.can_take_any_route(years, history + held, place.path[held.size], 4)
+    for step in 1..place.path.size {
+      expect wheel.loops_between(place.path[step - 1], place.path[step]).has(place.loop_number)
+    }
+  }
+}
