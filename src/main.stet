@@ -5,6 +5,7 @@ import system
 import ./farm_file
 import ./farms { Farm }
 import ./listing
+import ./plans { Plan, years_text }
 
 // Finds crop rotations, and draws them as joined loops.
 data Options {
@@ -21,6 +22,7 @@ type Years = Int where it >= 1
 
 type Command =
   | list(farm: cli.File)  // list every rotation
+  | plan(farm: cli.File)  // select a few, and say what each field grows next
 
 type Failure = bad_input(Text) | write_failed(Text)
 
@@ -61,14 +63,35 @@ fn write_list(farm: Farm, max_years: Years, out: Path?) {
     fail Failure.write_failed("{e}")
   }
 
-  say("{count.with_noun("rotation", "rotations")} of up to {max_years.with_noun("year", "years")}")
+  say("{count.with_noun("rotation", "rotations")} of up to {years_text(max_years)}")
 }
 
-fn run(options: Options) {
-  :list(file) = options.command
-  farm = read_farm(file, options.out?.path())
+// Returns the exit code, which is 1 if the plan leaves out a wanted crop or a field.
+fn write_plan(plan: Plan, text: Str, out: Path?) -> u8 {
+  io.save_or_print(out, add => add(text)) catch e { fail Failure.write_failed("{e}") }
+  gaps = plan.gaps()
+  for gap in gaps { say(gap) }
+  if gaps.is_empty() { 0 } else { 1 }
+}
+
+fn run(options: Options) -> u8 {
+  file = match options.command {
+    :list(named) | :plan(named) => named
+  }
+
+  out = options.out?.path()
+  farm = read_farm(file, out)
   note_season_clashes(farm)
-  write_list(farm, options.years, options.out?.path())
+  match options.command {
+    :list(_) => {
+      write_list(farm, options.years, out)
+      0
+    }
+    :plan(_) => {
+      plan = Plan(farm, options.years)
+      write_plan(plan, plan.report(), out)
+    }
+  }
 }
 
 fn main() -> u8 {
@@ -80,8 +103,6 @@ fn main() -> u8 {
     }
 
     say(message)
-    return exit_code
+    exit_code
   }
-
-  0
 }

@@ -36,6 +36,48 @@ test "list prints the rotations up to a length, and counts them" with scenarios 
   })
 }
 
+test "plan gives the loops, their junctions and each field's next crop" with scenarios {
+  with_farm("field North: Peas\nfield South: Kale, Peas\nfield West: Peas, Kale", () => {
+    expect run_command("plan farm -y 3") == CommandResult {
+      exit_code: 1,
+      stdout: """
+        Loops
+          A  3 years  Peas > Kale > Carrots
+          B  3 years  Peas > Cabbage > Carrots
+        Junctions
+          after Peas  Kale (A) or Cabbage (B)
+        Fields
+          North  now Peas  next Kale (A) or Cabbage (B)
+          South  now Peas  on no loop
+          West   now Kale  next Carrots (A)
+
+        """,
+      stderr: "rotations: no rotation of up to 3 years suits South, which has Peas after Kale\n",
+    }
+  })
+}
+
+test "a field that isn't free to switch is told which loop to keep to" with scenarios {
+  leeks =
+    "family Alliums: wait 2\ncrop Leeks: Alliums, May-Dec\nafter Peas: Leeks\nafter Leeks: Carrots"
+  with_farm("{leeks}\nfield South: Kale, Peas", () => {
+    result = run_command("plan farm -y 3")
+    expect result.exit_code == 0 and result.stderr == ""
+    expect result.stdout.lines().last()
+      == "  South  now Peas  next Leeks, keeping to loop C for 1 year"
+  })
+}
+
+test "a wanted crop that no rotation has is named, and the rest is planned" with scenarios {
+  with_farm("crop Beets: Roots, Apr-Sep\nwant: Beets, Kale", () => {
+    expect run_command("plan farm") == CommandResult {
+      exit_code: 1,
+      stdout: "Loops\n  A  3 years  Peas > Kale > Carrots\n",
+      stderr: "rotations: no rotation of up to 8 years has Beets\n",
+    }
+  })
+}
+
 test "a pair whose seasons overlap is left out, with a note" with scenarios {
   with_farm("crop Garlic: Roots, Oct-Jul\nafter Kale: Garlic\nafter Garlic: Peas", () => {
     result = run_command("list farm -y 3")

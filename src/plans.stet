@@ -1,0 +1,97 @@
+// The whole answer for a farm, and the words in which both the report and the picture give it.
+import unicode
+import ./choosing
+import ./farms { Farm, Field }
+import ./places { Place }
+import ./rotations { Rotation }
+import ./wheels { Wheel, loop_name }
+
+pub data Plan {
+  farm: read Farm,
+  max_years: Int,
+  rotations: List<Rotation>,  // A loop's number is its position here.
+  wheels: List<Wheel>,
+  places: List<Place?>,  // One for each of the farm's fields.
+}
+
+pub fn Plan.new(farm: Farm, max_years: Int) -> Plan {
+  rotations = choosing.choose(farm, max_years)
+  joined = wheels.join(rotations)
+  found = farm.fields.map(field => places.find(joined, field))
+  Plan { farm, max_years, rotations, wheels: joined, places: found }
+}
+
+pub fn years_text(count: Int) -> Text { count.with_noun("year", "years") }
+
+// Returns a sentence for each wanted crop that's on no loop, and each field that has no place.
+pub fn Plan.gaps(self) -> List<Text> {
+  no_rotation = "no rotation of up to {years_text(@max_years)}"
+  var gaps = List<Text>()
+  for crop in @farm.wanted {
+    if not @rotations.any(rotation => rotation.crops.has(crop)) {
+      gaps.push("{no_rotation} has {crop.name}")
+    }
+  }
+
+  for index, field in @farm.fields {
+    if @places[index] is none {
+      gaps.push("{no_rotation} suits {field.name}{history_text(field)}")
+    }
+  }
+
+  gaps
+}
+
+fn history_text(field: Field) -> Text {
+  past = field.past.map(crop => crop.name).join(", ")
+  after_past = if past.is_empty() { "" } else { " after {past}" }
+  ", which has {field.present.name}{after_past}"
+}
+
+fn loop_names(numbers: [Size]) -> Text {
+  numbers.sorted().map(number => loop_name(number)).join(", ")
+}
+
+// Returns where a year's arrows lead, such as "Garlic (A, C) or Leeks (B)".
+fn ways_on(wheel: Wheel, from: Size) -> Text {
+  years = wheel.network.years
+  years[from].next
+    .map(to => "{years[to].crop.name} ({loop_names(wheel.loops_between(from, to))})")
+    .join(" or ")
+}
+
+// Says what the field with this index grows next.
+pub fn Plan.advice(self, field_index: Size) -> Text {
+  place = @places[field_index] else return "on no loop"
+  wheel = @wheels[place.wheel]
+  if place.years_held() == 0 { return "next {ways_on(wheel, place.year())}" }
+  next = wheel.network.years[place.path[1]].crop.name
+  "next {next}, keeping to loop {loop_name(place.loop_number)} for {years_text(place.years_held())}"
+}
+
+fn section(title: Str, rows: [List<Text>]) -> Text {
+  if rows.is_empty() { return "" }
+  lines = unicode.format_table(rows, []).lines().map(line => "  {line}\n")
+  "{title}\n{lines.join("")}"
+}
+
+pub fn Plan.report(self) -> Text {
+  var loops = List<List<Text>>(), junctions = List<List<Text>>(), fields = List<List<Text>>()
+  for number, rotation in @rotations {
+    loops.push([loop_name(number), years_text(rotation.crops.size), rotation.label()])
+  }
+
+  for wheel in @wheels {
+    for at, year in wheel.network.years {
+      if year.next.size > 1 {
+        junctions.push(["after {year.crop.name}", ways_on(wheel, at)])
+      }
+    }
+  }
+
+  for index, field in @farm.fields {
+    fields.push([field.name, "now {field.present.name}", @advice(index)])
+  }
+
+  section("Loops", loops) + section("Junctions", junctions) + section("Fields", fields)
+}
