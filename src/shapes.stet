@@ -25,11 +25,14 @@ pub fn point(radius: F64, angle: F64) -> Text {
   "{number(x)},{number(y)}"
 }
 
-pub fn Arc.middle(self) -> F64 { (@from + @to) / 2.0 }
+// Returns the angle that's this fraction of the way along.
+pub fn Arc.at(self, fraction: F64) -> F64 { @from + (@to - @from) * fraction }
+
+pub fn Arc.middle(self) -> F64 { @at(0.5) }
 
 // Returns the part between two fractions of the way along.
 pub fn Arc.part(self, start: F64, end: F64) -> Arc {
-  Arc { radius: @radius, from: @from + (@to - @from) * start, to: @from + (@to - @from) * end }
+  Arc { radius: @radius, from: @at(start), to: @at(end) }
 }
 
 // Returns an arc of this length around the middle.
