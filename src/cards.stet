@@ -10,7 +10,7 @@ pub data Marker { label: Text, is_held: Bool }
 
 pub data Card { crop: Crop, loop_numbers: List<Size>, markers: List<Marker> }
 
-pub const height = 68.0
+pub const height = 72.0
 pub const badge_radius = 9.0
 const calendar_height = 15.0
 const tick_length = 5.0  // How far a season's tick sticks out of the card.
@@ -58,7 +58,7 @@ fn CurvedText.write(edit self, arc: Arc, font: Font, text: Str) -> Html {
 
 pub fn Card.draw(self, arc: Arc, edit curved: CurvedText) -> Html {
   shades = palette.of_family(@crop.family)
-  face = arc.moved_out(-3.0)
+  face = arc.moved_out(-4.0)
   var parts: List<Html> = [
     arc.band(height, shades.pale, shades.strong),
     calendar(@crop, arc.moved_out((height - calendar_height) / 2.0)),

@@ -5,6 +5,7 @@ import system
 import ./farm_file
 import ./farms { Farm }
 import ./listing
+import ./picture
 import ./plans { Plan, years_text }
 
 // Finds crop rotations, and draws them as joined loops.
@@ -23,6 +24,7 @@ type Years = Int where it >= 1
 type Command =
   | list(farm: cli.File)  // list every rotation
   | plan(farm: cli.File)  // select a few, and say what each field grows next
+  | draw(farm: cli.File)  // draw that plan as an SVG
 
 type Failure = bad_input(Text) | write_failed(Text)
 
@@ -76,7 +78,7 @@ fn write_plan(plan: Plan, text: Str, out: Path?) -> u8 {
 
 fn run(options: Options) -> u8 {
   file = match options.command {
-    :list(named) | :plan(named) => named
+    :list(named) | :plan(named) | :draw(named) => named
   }
 
   out = options.out?.path()
@@ -90,6 +92,10 @@ fn run(options: Options) -> u8 {
     :plan(_) => {
       plan = Plan(farm, options.years)
       write_plan(plan, plan.report(), out)
+    }
+    :draw(_) => {
+      plan = Plan(farm, options.years)
+      write_plan(plan, picture.svg(plan), out)
     }
   }
 }

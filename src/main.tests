@@ -78,6 +78,19 @@ test "a wanted crop that no rotation has is named, and the rest is planned" with
   })
 }
 
+test "draw prints an SVG or saves it, even if the plan has a gap" with scenarios {
+  with_farm("crop Beets: Roots, Apr-Sep", () => {
+    printed = run_command("draw farm")
+    expect printed.stdout.starts_with("<svg ") and printed.stdout.ends_with("</svg>\n")
+    expect run_command("draw farm -o loops.svg") == CommandResult {
+      exit_code: 1,
+      stderr: "rotations: no rotation of up to 8 years has Beets\n",
+    }
+
+    expect read_file("loops.svg") == printed.stdout
+  })
+}
+
 test "a pair whose seasons overlap is left out, with a note" with scenarios {
   with_farm("crop Garlic: Roots, Oct-Jul\nafter Kale: Garlic\nafter Garlic: Peas", () => {
     result = run_command("list farm -y 3")

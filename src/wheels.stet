@@ -160,3 +160,7 @@ pub fn Wheel.loops_between(self, from: Size, to: Size) -> List<Size> {
 
 // Returns none if the year isn't on this loop.
 pub fn Loop.year_after(self, at: Size) -> Size? { @years[(try @years.find(at) + 1) % @years.size] }
+
+pub fn Loop.year_before(self, at: Size) -> Size? {
+  @years[(try @years.find(at) - 1).floor_mod(@years.size)]
+}
