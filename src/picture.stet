@@ -2,6 +2,7 @@
 import markup
 import ./cards { CurvedText }
 import ./palette
+import ./panel { Panel }
 import ./plans { Plan }
 import ./shapes { number }
 import ./wheel_picture { WheelPicture }
@@ -36,13 +37,14 @@ fn wheels_block(plan: Plan) -> Block {
 
 pub fn svg(plan: Plan) -> Text {
   drawn = wheels_block(plan)
-  width = number(margin + drawn.width)
-  height = number(margin + drawn.height)
+  beside = Panel(plan)
+  width = number(margin + drawn.width + beside.width + margin)
+  height = number(margin + max(drawn.height, beside.height + margin))
   page: Html = """
     <svg xmlns='http://www.w3.org/2000/svg' xmlns:xlink='http://www.w3.org/1999/xlink' width='{width}' height='{height}' viewBox='0 0 {width} {height}' font-family='Helvetica, Arial, sans-serif'>
     <title>Crop rotation loops</title>
     <rect width='100%' height='100%' fill='{palette.paper}'/>
-    {moved(drawn.content, margin, margin)}</svg>
+    {moved(drawn.content, margin, margin)}{moved(Html.join(beside.parts), margin + drawn.width, margin)}</svg>
 
     """
   page.xml()
