@@ -14,7 +14,7 @@ const lane_gap = 22.0
 const line_width = 4.0
 const line_pitch = 12.0
 const arrow_length = 11.0
-const curve_points = 20
+const min_curve_steps = 20
 
 pub type WheelPicture {
   wheel: read Wheel,
@@ -107,9 +107,11 @@ fn WheelPicture.lane_beyond(self, from: Size, to: Size, far_end: Size) -> Int {
 
 // Returns a smooth curve that starts at the arc's radius and ends at another.
 fn lane_change(start: Arc, end_radius: F64) -> Text {
+  degrees = (start.to - start.from).to_degrees().to_int() else panic("an angle is finite")
+  steps = max(degrees / 2, min_curve_steps)
   List
-    .filled_by(curve_points + 1, index => {
-      along = F64(index) / F64(curve_points)
+    .filled_by(steps + 1, index => {
+      along = F64(index) / F64(steps)
       eased = along * along * (3.0 - 2.0 * along)
       shapes.point(start.radius + (end_radius - start.radius) * eased, start.at(along))
     })
