@@ -41,7 +41,6 @@ pub fn within_reach(years: [Year], family_id: Size, steps: Size) -> List<Bool> {
   // A family that's on no loop may have any wait, such as a million years.
   if not years.any(year => year.crop.family.id == family_id) { return is_near }
   for done in 0..steps {
-    invariant is_near.size == years.size
     invariant every from in 0..years.size { is_near[from] == meets(years, from, family_id, done) }
 
     is_near =
@@ -91,7 +90,6 @@ pub proof fn route_meets(years: [Year], route: [Size], from: Int, to: Int, steps
   claim meets(years, route[from], years[route[to]].crop.family.id, steps)
 
   decreases to - from
-  prove years[route[from]].next.has(route[from + 1])
 
   if from + 1 < to { route_meets(years, route, from + 1, to, steps - 1) }
 }

@@ -67,8 +67,6 @@ fn shortest_safe_path(years: [Year], field: Field, along: Loop, position: Size) 
   // Every wait in a network is shorter than some loop, so a longer path than this wouldn't help.
   var path: List<Size> = [along.years[position]]
   for step in 1..=years.size {
-    invariant path.size > 0 and path[0] == along.years[position]
-
     if is_safe_path(years, field, path) { return path }
     path.push(along.years[(position + step) % along.years.size])
   }
@@ -140,7 +138,6 @@ pub proof fn past_crops_stay_away(
     years_ago + years_ahead - 1 >= family.wait
   }
 
-  prove stays_away(years, place.path, family.id, family.wait - years_ago)
   held = place.path.size - 1
   if held < years_ahead <= family.wait - years_ago {
     route_meets(years, route, held, years_ahead, family.wait - years_ago - held)
