@@ -59,9 +59,11 @@ fn Search.promise(self, draft: Draft) -> Score {
     if draft.allows_somewhere(id) { missing_by_family[@farm.crops[id].family.id] += 1 }
   }
 
-  var useful_years = 0, unwelcome_years = 0
+  // A missing crop only counts once, so a year that repeats one is no use.
+  unplaced = @wishes.missing_crops.filter(id => not draft.settled.has(id))
+  var useful_years = @wishes.missing_crops.size - unplaced.size, unwelcome_years = 0
   for year in 0..draft.length() {
-    if @wishes.missing_crops.any(id => draft.allows(year, id)) { useful_years += 1 }
+    if unplaced.any(id => draft.allows(year, id)) { useful_years += 1 }
     if not @wishes.welcome_crops.any(id => draft.allows(year, id)) { unwelcome_years += 1 }
   }
 

@@ -48,6 +48,14 @@ test "a dead end just before the crop is seen without trying all the years befor
   expect best(farm, "X", wishes_for(farm, "X"), 20) is none
 }
 
+test "on a large farm, the search doesn't spend its effort on repeating a crop" {
+  letters = "ABCDEFGHIJKLMNOPQRSTUVWXYZ"
+  families = letters.char_list().map(letter => "{letter}:3").join(" ")
+  farm = lettered_farm(families, any_order(letters))
+  found = best(farm, "A", wishes_for(farm, letters), 10)
+  expect found.map(word => Set.of(word.bytes).size) == 10
+}
+
 test "on a small farm, no rotation has more of the missing crops" (seed: u32) {
   made_up = model.made_up(seed)
   farm = made_up.farm()
