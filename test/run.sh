@@ -11,4 +11,25 @@ Clover > Sweet corn > Potatoes > Garlic > Carrots
 Clover > Sweet corn > Potatoes > Leeks > Carrots
 END
 
+"$PROGRAM" plan "$farm" > plan
+diff - plan <<END
+Loops
+  A  7 years  Clover > Tomatoes > Garlic > Carrots > Peas > Kale > Squash
+  B  6 years  Clover > Potatoes > Leeks > Peas > Cabbage > Squash
+Junctions
+  after Clover  Tomatoes (A) or Potatoes (B)
+  after Peas    Kale (A) or Cabbage (B)
+Fields
+  Top Meadow   now Potatoes  next Leeks (B)
+  Long Acre    now Cabbage   next Squash (B)
+  Pond Field   now Clover    next Tomatoes (A) or Potatoes (B)
+  Barn Side    now Peas      next Kale (A) or Cabbage (B)
+  Orchard End  now Squash    next Clover (A, B)
+  Low Ground   now Peas      next Kale (A) or Cabbage (B)
+END
+
+"$PROGRAM" draw "$farm" -o loops.svg
+test "$(grep -c "class='year'" loops.svg)" = 10
+test "$(grep -o "class='field'" loops.svg | wc -l)" -eq 6
+
 "$PROGRAM" --help | grep -q usage

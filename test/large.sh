@@ -1,0 +1,29 @@
+#!/bin/sh
+# Runs the built program, $PROGRAM, on farms where anything may follow anything.
+set -eu
+
+# Prints a farm with this many families, this many crops in each, and this wait.
+make_farm() {
+  families=$(seq -s ', ' -f 'F%g' "$1")
+  echo "after $families: $families"
+  for family in $(seq "$1"); do
+    echo "family F$family: wait $3"
+    for crop in $(seq "$2"); do echo "crop C$family.$crop: F$family, May-Sep"; done
+  done
+}
+
+# Each rotation has 7 of the 10 crops, and 7 starts: 10 * 9 * 8 * 7 * 6 * 5 * 4 / 7 of them.
+make_farm 10 1 6 > ten.farm
+"$PROGRAM" list ten.farm --years 7 > list
+test "$(wc -l < list)" -eq 86400
+test "$(sort -u list | wc -l)" -eq 86400
+
+# These 48 crops have far too many rotations to try. Six loops of 8 years are the fewest that
+# could cover them. An exit code of 0 says that every crop and field is on a loop.
+make_farm 12 4 3 > large.farm
+for field in $(seq 12); do echo "field $field: C1.1, C2.2, C$field.3"; done >> large.farm
+"$PROGRAM" draw large.farm -o large.svg
+test "$(grep -o "class='field'" large.svg | wc -l)" -eq 12
+
+grep -v '^field' large.farm > no-fields.farm
+test "$("$PROGRAM" plan no-fields.farm | grep -c ' 8 years ')" -eq 6
