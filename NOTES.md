@@ -13,3 +13,14 @@
 4. The same rotation, started in another year or gone round twice, is never counted twice, and the list misses none.
 5. Every crop that I want is on a loop, unless no rotation of that length can hold it, and then I'm told.
 6. A field's marker is on the crop that it has now, and what it's told to grow next is safe after what it really grew.
+
+## Other rules
+- A rotation is written from the start that comes first, by the order of the crops in the file.
+- Each wanted crop that has no loop yet gets the rotation with the most such crops. Ties go to fewer unwanted crops, then to running along loops already chosen, then to fewer years. A loop that later ones make needless is dropped.
+- The search for a better rotation has a fixed effort, and the search for a first one has no limit. The same file always gives the same plan.
+- The loops for the wanted crops don't depend on the fields. A field that none of them suits gets an extra loop, if any rotation suits it.
+- Loops only share years that they have in the same order. Loops that can share none are drawn apart, so a crop can be drawn more than once.
+- If a field's crop is drawn more than once, its marker goes on the year that best matches its past, among those that are safe for it.
+- A field's past may break the rules. Only what it grows from next year on has to keep them.
+- Lines can be in any order, and names in any case. A name can't have a comma or a colon. If a crop and a family have the same name, it means the crop. A `#` only starts a comment at the start of a line.
+- `-o` refuses to overwrite the farm file.
