@@ -33,17 +33,40 @@ test "whatever can be covered is, by rotations that are all needed" (seed: u32) 
   expect chosen.first_items(for_crops.size) == for_crops
   expect chosen.all(word => possible.has(word)) and Set.of(chosen).size == chosen.size
 
-  for letter in made_up.letters.bytes {
+  wanted = made_up.wanted()
+  for letter in wanted.bytes {
     expect for_crops.any(word => word.bytes.has(letter))
       == possible.any(word => word.bytes.has(letter))
   }
 
   for word in for_crops {
-    expect word.bytes.any(letter => for_crops.count(other => other.bytes.has(letter)) == 1)
+    expect wanted.bytes.any(letter => for_crops.filter(other => other.bytes.has(letter)) == [word])
+  }
+
+  for word in chosen[for_crops.size..] {
+    expect histories.any(
+      history => chosen.filter(other => made_up.can_continue(history, other)) == [word]
+    )
   }
 
   for history in histories {
     expect chosen.any(word => made_up.can_continue(history, word))
       == possible.any(word => made_up.can_continue(history, word))
+  }
+}
+
+// Higher is better: more wanted crops, then fewer years of unwanted ones, then fewer years.
+fn merit(word: Str, wanted: Str) -> (Int, Int, Int) {
+  wanted_crops = wanted.bytes.count(letter => word.bytes.has(letter))
+  unwanted_years = word.bytes.count(letter => not wanted.bytes.has(letter))
+  (wanted_crops, -unwanted_years, -word.size)
+}
+
+test "if one rotation can hold every wanted crop, the best such is the only loop" (seed: u32) {
+  made_up = model.made_up(seed)
+  wanted = made_up.wanted()
+  best = made_up.rotations(4).map(word => merit(word, wanted)).max() else return
+  if best.0 == wanted.size {
+    expect chosen_words(made_up.farm(), 4).map(word => merit(word, wanted)) == [best]
   }
 }

@@ -9,10 +9,15 @@ pub data Model {
   letters: Text,         // Each crop is a letter.
   families: List<Text>,  // The letters of each family.
   waits: List<Int>,
-  pairs: List<Text>,  // "AB" says that B may follow A.
+  pairs: List<Text>,          // "AB" says that the grower lets B follow A.
+  seasons: List<(Int, Int)>,  // Each crop's months of sowing and clearing, where January is 0.
+  want_line: Text,            // This is empty if the farm has no such line.
 }
 
-// Makes up a farm of 2 to 6 crops, whose pairs may be few or many.
+const months = ["Jan", "Feb", "Mar", "Apr", "May", "Jun", "Jul", "Aug", "Sep", "Oct", "Nov", "Dec"]
+
+// Makes up a farm of 2 to 6 crops, whose pairs may be few or many. Random seasons rule out many
+// pairs, so on some farms only a few crops get one, or none does.
 pub fn made_up(seed: u32) -> Model {
   var rng = random.new(seed)
   letters = "ABCDEF"[..2 + rng.below(5)]
@@ -28,22 +33,58 @@ pub fn made_up(seed: u32) -> Model {
   families.retain(family => not family.is_empty())
   var waits = List<Int>()
   for _ in families { waits.push(rng.below(4)) }
-  Model { letters, families, waits, pairs }
+
+  var seasons = List<(Int, Int)>(), want_line = ""
+  thirds_random = rng.below(4)
+  has_want_line = rng.below(3) > 0
+  for letter in letters.chars {
+    seasons.push(if rng.below(3) < thirds_random { (rng.below(12), rng.below(12)) } else { (4, 8) })
+    if has_want_line and rng.below(3) > 0 { want_line.push_char(letter) }
+  }
+
+  Model { letters, families, waits, pairs, seasons, want_line }
 }
 
 pub fn Model.farm(self, extra_lines: Str = "") -> Farm {
   var text = ""
   for index, wait in @waits { text.add("family f{index}: wait {wait}\n") }
   for letter in @letters.bytes {
-    text.add("crop {Char(letter)}: f{@family_of(letter)}, May-Sep\n")
+    text.add("crop {Char(letter)}: f{@family_of(letter)}, {@season_label(letter)}\n")
   }
 
   for pair in @pairs { text.add("after {pair[..1]}: {pair[1..]}\n") }
+  for letter in @want_line.chars { text.add("want: {letter}\n") }
   samples.lettered_farm("", text + extra_lines)
 }
 
 fn Model.family_of(self, letter: u8) -> Int {
   @families.find_where(family => family.bytes.has(letter)) else panic("not a crop")
+}
+
+pub fn Model.wanted(self) -> Text {
+  if @want_line.is_empty() { @letters } else { @want_line }
+}
+
+fn Model.season_of(self, letter: u8) -> (Int, Int) { @seasons[Int(letter) - 'A'] }
+
+pub fn Model.season_label(self, letter: u8) -> Text {
+  (sown, cleared) = @season_of(letter)
+  "{months[sown]}-{months[cleared]}"
+}
+
+// Returns each month in which the crop is in the ground, counted from January of its own year.
+pub fn Model.months_in_ground(self, letter: u8) -> List<Int> {
+  (sown, cleared) = @season_of(letter)
+  var in_ground: List<Int> = [sown]
+  while (sown + in_ground.size - 1) % 12 != cleared { in_ground.push(sown + in_ground.size) }
+  is_mostly_next_year = in_ground.count(month => month >= 12) > in_ground.count(month => month < 12)
+  if is_mostly_next_year { in_ground.map(month => month - 12) } else { in_ground }
+}
+
+// Whether the first crop of a pair is still in the ground after a month of next year's crop.
+pub fn Model.seasons_overlap(self, pair: Str) -> Bool {
+  next_year = @months_in_ground(pair.bytes[1]).map(month => month + 12)
+  @months_in_ground(pair.bytes[0]).any(month => next_year.any(other => other < month))
 }
 
 // Whether the last crop of `grown` was planted while its family should have stayed away.
@@ -58,7 +99,8 @@ pub fn Model.can_grow(self, past: Str, future: Str) -> Bool {
   var grown: Text = past
   for letter in future.chars {
     grown.push_char(letter)
-    if @ends_too_soon(grown) or not @pairs.has(grown.last_bytes(2)) { return false }
+    pair = grown.last_bytes(2)
+    if @ends_too_soon(grown) or not @pairs.has(pair) or @seasons_overlap(pair) { return false }
   }
 
   true
@@ -119,4 +161,21 @@ pub fn Model.can_take_any_route(self, years: [Year], grown: Str, at: Size, steps
     name = years[to].crop.name
     @can_grow(grown, name) and @can_take_any_route(years, grown + name, to, steps - 1)
   })
+}
+
+// The tests that use these farms would pass with little to do if the farms were mostly empty.
+test "the made-up farms often have seasons and want lines that matter" {
+  var with_rotations = 0, narrowed_by_seasons = 0, with_unwanted_crop = 0
+  for seed in 0..100 {
+    farm = made_up(u32(seed))
+    words = farm.rotations(3)
+    all_summer = Model { ..farm, seasons: farm.seasons.map(_ => (4, 8)) }
+    if words.size > 1 { with_rotations += 1 }
+    if not words.is_empty() and words != all_summer.rotations(3) { narrowed_by_seasons += 1 }
+    if words.join("").bytes.any(letter => not farm.wanted().bytes.has(letter)) {
+      with_unwanted_crop += 1
+    }
+  }
+
+  expect with_rotations >= 30 and narrowed_by_seasons >= 8 and with_unwanted_crop >= 15
 }
