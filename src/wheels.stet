@@ -13,6 +13,26 @@ pub type Wheel {
   pub readonly sectors: List<Int>,  // The sector of each year.
   pub readonly sector_count: Int,
 }
+  // The picture draws the loops, and the waits are proved of the arrows, so they have to agree.
+  claim every along in @loops { follows_arrows(@network.years, along.years) }
+  claim every from, year in @network.years {
+    every to in year.next {
+      any along in @loops { has_step(along.years, from, to) }
+    }
+  }
+
+// Whether each stop has an arrow to the next, and the last to the first.
+pub spec fn follows_arrows(years: [Year], stops: [Size]) -> Bool {
+  every position, at in stops {
+    at < years.size and years[at].next.has(stops[(position + 1) % stops.size])
+  }
+}
+
+pub spec fn has_step(stops: [Size], from: Int, to: Int) -> Bool {
+  any position in 0..stops.size {
+    stops[position] == from and stops[(position + 1) % stops.size] == to
+  }
+}
 
 // For each year of a new rotation, the wheel's year that it shares, if any.
 type Sharing = List<Size?>
@@ -52,15 +72,48 @@ fn Wheel.new(number: Size, rotation: Rotation) -> Wheel {
   }
 }
 
+// Whether `after` has the years and arrows of `before`, those of a loop, and no other arrow.
+spec fn adds_loop(before: [Year], stops: [Size], after: [Year]) -> Bool {
+  before.size <= after.size
+    and follows_arrows(after, stops)
+    and (every at, year in before {
+      after[at].crop == year.crop and every to in year.next { after[at].next.has(to) }
+    })
+    and every from, year in after {
+      every to in year.next {
+        (from < before.size and before[from].next.has(to)) or has_step(stops, from, to)
+      }
+    }
+}
+
 // Returns the network with the rotation added, and the rotation's years in it, if that's safe.
 fn linked(existing: [Year], rotation: Rotation, sharing: Sharing) -> (Network, List<Size>)? {
+  claim if result is some((network, stops)) { adds_loop(existing, stops, network.years) }
+
   var years = copy existing, stops = List<Size>()
   for position, crop in rotation.crops {
+    invariant existing.is_prefix_of(years)
+    invariant every at in existing.size..years.size { years[at].next.is_empty() }
+
     stops.push(sharing[position] else years.size)
     if sharing[position] is none { years.push(Year { crop, next: [] }) }
   }
 
+  spec unlinked = years
   for position, at in stops {
+    invariant years.size == unlinked.size
+    invariant every done in 0..position {
+      stops[done] < years.size and years[stops[done]].next.has(stops[(done + 1) % stops.size])
+    }
+
+    invariant every from, year in unlinked {
+      years[from].crop == year.crop and every to in year.next { years[from].next.has(to) }
+    }
+
+    invariant every from, year in years {
+      every to in year.next { unlinked[from].next.has(to) or has_step(stops, from, to) }
+    }
+
     years[at].next.push_unique(stops[(position + 1) % stops.size])
   }
 
