@@ -5,7 +5,7 @@
 import ./crops { Family }
 import ./farms { Field }
 import ./networks { Network, Year, is_route, meets, route_meets, within_reach }
-import ./wheels { Loop, Wheel }
+import ./wheels { Loop, Wheel, follows_arrows }
 
 // `path` begins with the year that the field is in now. Any others are the years that it has to go
 // through next, which are all on the loop with this number.
@@ -15,6 +15,13 @@ pub fn Place.year(self) -> Size { @path[0] }
 
 // For how many years the field has to keep to its loop.
 pub fn Place.years_held(self) -> Size { @path.size - 1 }
+
+// Whether the path goes round the loop in order, from one of its years.
+pub spec fn keeps_to(along: Loop, path: [Size]) -> Bool {
+  any start in 0..along.years.size {
+    every step, at in path { at == along.years[(start + step) % along.years.size] }
+  }
+}
 
 // Whether a family that has to stay away for `away` more years is met neither along the path, nor
 // on any route from its end.
@@ -64,9 +71,14 @@ fn shortest_safe_path(years: [Year], field: Field, along: Loop, position: Size) 
     path.size > 0 and path[0] == along.years[position] and respects_past(years, field, path)
   }
 
+  claim if result is some(path) { keeps_to(along, path) }
+  claim if result is some(path) and follows_arrows(years, along.years) { is_route(years, path) }
+
   // Every wait in a network is shorter than some loop, so a longer path than this wouldn't help.
   var path: List<Size> = [along.years[position]]
   for step in 1..=years.size {
+    invariant every done, at in path { at == along.years[(position + done) % along.years.size] }
+
     if is_safe_path(years, field, path) { return path }
     path.push(along.years[(position + step) % along.years.size])
   }
@@ -89,11 +101,16 @@ fn years_traced(years: [Year], field: Field, from: Size) -> Int {
 }
 
 pub spec fn is_right_place(wheels: [Wheel], field: Field, place: Place) -> Bool {
+  opaque
+
   if place.wheel >= wheels.size { return false }
   years = wheels[place.wheel].network.years
-  place.path[0] < years.size
-    and years[place.path[0]].crop.id == field.present.id
+  is_route(years, place.path)
+    and years[place.path[0]].crop == field.present
     and respects_past(years, field, place.path)
+    and any along in wheels[place.wheel].loops {
+      along.number == place.loop_number and keeps_to(along, place.path)
+    }
 }
 
 // If the field's crop is drawn more than once, this picks the year that best matches its past, and
@@ -103,9 +120,15 @@ pub fn find(wheels: [Wheel], field: Field) -> Place? {
 
   var places = List<Place>()
   for index, wheel in wheels {
+    invariant every place in places { is_right_place(wheels, field, place) }
+
     for along in wheel.loops {
+      invariant every place in places { is_right_place(wheels, field, place) }
+
       for position, at in along.years {
-        if wheel.network.years[at].crop.id != field.present.id { continue }
+        invariant every place in places { is_right_place(wheels, field, place) }
+
+        if wheel.network.years[at].crop != field.present { continue }
         path = shortest_safe_path(wheel.network.years, field, along, position) else continue
         places.push(Place { wheel: index, loop_number: along.number, path })
       }
@@ -118,7 +141,7 @@ pub fn find(wheels: [Wheel], field: Field) -> Place? {
 }
 
 // If a crew keeps to the place's path and then follows any arrows, no family that the field grew in
-// the past returns before its wait is over.
+// the past returns before its wait is over. The path is itself a route, so there always is one.
 pub proof fn past_crops_stay_away(
   wheels: [Wheel],
   field: Field,
