@@ -37,13 +37,55 @@ pub spec fn has_step(stops: [Size], from: Int, to: Int) -> Bool {
 // For each year of a new rotation, the wheel's year that it shares, if any.
 type Sharing = List<Size?>
 
+// Whether the stops have the rotation's crops, in its order.
+pub spec fn shows_rotation(years: [Year], stops: [Size], rotation: Rotation) -> Bool {
+  stops.size == rotation.crops.size and every position, at in stops {
+    at < years.size and years[at].crop == rotation.crops[position]
+  }
+}
+
+// Whether each of the wheel's loops shows the rotation that has its number.
+pub spec fn shows_only(wheel: Wheel, rotations: [Rotation]) -> Bool {
+  every along in wheel.loops {
+    along.number < rotations.size
+      and shows_rotation(wheel.network.years, along.years, rotations[along.number])
+  }
+}
+
+pub spec fn has_loop(wheel: Wheel, number: Int) -> Bool {
+  any along in wheel.loops { along.number == number }
+}
+
+spec fn shares_same_crops(years: [Year], rotation: Rotation, sharing: [Size?]) -> Bool {
+  sharing.size == rotation.crops.size and every position, shared in sharing {
+    if shared is some(at) {
+      at < years.size and years[at].crop == rotation.crops[position]
+    }
+  }
+}
+
 // Returns wheels that together have each rotation once.
 pub fn join(rotations: [Rotation]) -> List<Wheel> {
+  claim every wheel in result { shows_only(wheel, rotations) }
+  claim every number in 0..rotations.size {
+    any wheel in result { has_loop(wheel, number) }
+  }
+
   var wheels = List<Wheel>(), waiting = List<Size>.filled_by(rotations.size, number => number)
   while not waiting.is_empty() {
+    invariant every wheel in wheels { shows_only(wheel, rotations) }
+    invariant every number in 0..rotations.size {
+      waiting.has(number) or any wheel in wheels { has_loop(wheel, number) }
+    }
+
     first = waiting.remove(0)
     var wheel = Wheel.new(first, rotations[first]), index = 0
     while index < waiting.size {
+      invariant shows_only(wheel, rotations)
+      invariant every other in 0..rotations.size {
+        waiting.has(other) or has_loop(wheel, other) or any done in wheels { has_loop(done, other) }
+      }
+
       number = waiting[index]
       if wheel.best_sharing(rotations[number]) is some(sharing) {
         wheel.add(number, rotations[number], sharing)
@@ -61,6 +103,9 @@ pub fn join(rotations: [Rotation]) -> List<Wheel> {
 }
 
 fn Wheel.new(number: Size, rotation: Rotation) -> Wheel {
+  claim result.loops.size == 1 and result.loops[0].number == number
+  claim shows_rotation(result.network.years, result.loops[0].years, rotation)
+
   length = rotation.crops.size
   (network, years) = linked([], rotation, List<Size?>.filled(length, none))
     else panic("a rotation by itself keeps its waits")
@@ -88,12 +133,17 @@ spec fn adds_loop(before: [Year], stops: [Size], after: [Year]) -> Bool {
 
 // Returns the network with the rotation added, and the rotation's years in it, if that's safe.
 fn linked(existing: [Year], rotation: Rotation, sharing: Sharing) -> (Network, List<Size>)? {
+  proved require shares_same_crops(existing, rotation, sharing)
+
   claim if result is some((network, stops)) { adds_loop(existing, stops, network.years) }
+  claim if result is some((network, stops)) { shows_rotation(network.years, stops, rotation) }
 
   var years = copy existing, stops = List<Size>()
   for position, crop in rotation.crops {
     invariant existing.is_prefix_of(years)
     invariant every at in existing.size..years.size { years[at].next.is_empty() }
+    invariant stops.size == position
+    invariant every done, at in stops { at < years.size and years[at].crop == rotation.crops[done] }
 
     stops.push(sharing[position] else years.size)
     if sharing[position] is none { years.push(Year { crop, next: [] }) }
@@ -127,10 +177,12 @@ pub fn Wheel.distance(self, from: Size, to: Size) -> Int {
 
 // Returns none if the rotation can't safely share any of the wheel's years.
 fn Wheel.best_sharing(self, rotation: Rotation) -> Sharing? {
+  claim if result is some(sharing) { shares_same_crops(@network.years, rotation, sharing) }
+
   var candidates = List<Sharing>()
   for position, crop in rotation.crops {
     for at, year in @network.years {
-      if year.crop.id == crop.id and @sharing_from(rotation, position, at) is some(sharing) {
+      if year.crop == crop and @sharing_from(rotation, position, at) is some(sharing) {
         candidates.push(sharing)
       }
     }
@@ -142,16 +194,24 @@ fn Wheel.best_sharing(self, rotation: Rotation) -> Sharing? {
 // Starts with one shared year, and goes round once, sharing each further year that's safe. Sharing
 // only ever adds routes, so a year that's unsafe now wouldn't become safe later.
 fn Wheel.sharing_from(self, rotation: Rotation, start: Size, anchor: Size) -> Sharing? {
+  require @network.years[anchor].crop == rotation.crops[start]
+
+  claim if result is some(sharing) { shares_same_crops(@network.years, rotation, sharing) }
+
   var sharing = List<Size?>.filled(rotation.crops.size, none), reached = 0
   sharing[start] = anchor
   _ = try linked(@network.years, rotation, sharing)
 
   clockwise = List<Size>.filled_by(@sectors.size, at => at).sorted_by(at => @distance(anchor, at))
   for offset in 1..rotation.crops.size {
+    invariant shares_same_crops(@network.years, rotation, sharing)
+
     position = (start + offset) % rotation.crops.size
     for at in clockwise {
+      invariant shares_same_crops(@network.years, rotation, sharing)
+
       is_ahead = reached < @distance(anchor, at) < @sector_count
-      if not is_ahead or @network.years[at].crop.id != rotation.crops[position].id { continue }
+      if not is_ahead or @network.years[at].crop != rotation.crops[position] { continue }
       sharing[position] = at
       if linked(@network.years, rotation, sharing) is not none {
         reached = @distance(anchor, at)
@@ -166,6 +226,15 @@ fn Wheel.sharing_from(self, rotation: Rotation, start: Size, anchor: Size) -> Sh
 }
 
 fn Wheel.add(edit self, number: Size, rotation: Rotation, sharing: Sharing) {
+  proved require shares_same_crops(@network.years, rotation, sharing)
+
+  claim @loops.size == (old @loops).size + 1 and (old @loops).is_prefix_of(@loops)
+  claim @loops[@loops.size - 1].number == number
+  claim shows_rotation(@network.years, @loops[@loops.size - 1].years, rotation)
+  claim every at, year in old @network.years {
+    at < @network.years.size and @network.years[at].crop == year.crop
+  }
+
   (network, years) = linked(@network.years, rotation, sharing) else panic("the sharing was tested")
   @sectors.grow_to(network.years.size, 0)
   for position, shared in sharing {
