@@ -1,7 +1,7 @@
 // Searches for the most useful rotation to add to those already chosen.
 import ./drafts { Draft, Successions }
 import ./farms { Farm, Field }
-import ./rotations { Rotation }
+import ./rotations { Rotation, steps_are_allowed }
 
 // What makes a rotation useful. Crops are given by their ids.
 pub data Wishes {
@@ -26,9 +26,12 @@ type Search {
   best: (Score, Rotation)? = none,
   tries_left: Int = 0,
 }
+  claim if @best is some((_, rotation)) { steps_are_allowed(@farm, rotation.crops) }
 
 // Returns a rotation that the field could start on this year, or none if there isn't one.
 pub fn find(farm: Farm, field: Field, wishes: Wishes, max_years: Int) -> Rotation? {
+  claim if result is some(rotation) { steps_are_allowed(farm, rotation.crops) }
+
   // Two loops can always be joined along a stretch as long as the longest wait, so sharing more
   // than that would only make the new loop longer.
   usable_waits = farm.crops.map(crop => crop.family.wait).filter(wait => wait < max_years)
@@ -36,6 +39,8 @@ pub fn find(farm: Farm, field: Field, wishes: Wishes, max_years: Int) -> Rotatio
   var search = Search { farm, wishes, enough_shared_steps: max(longest_wait - 1, 1) }
   successions = Successions.new(farm)
   for length in 1..=max_years {
+    invariant search.farm == farm
+
     search.tries_left = effort / length / length
     if search.best is not none and search.tries_left < length { break }
 
@@ -84,6 +89,8 @@ fn Search.is_worth_trying(self, promise: Score) -> Bool {
 }
 
 fn Search.explore(edit self, draft: Draft) {
+  claim @farm == old @farm
+
   if not @is_worth_trying(@promise(draft)) { return }
   if draft.cycle() is some(cycle) {
     // This is none for a repeat of a shorter rotation, which has been tried already.

@@ -1,11 +1,17 @@
 // Selects a few rotations that cover the wanted crops, and give each field somewhere to be.
 import ./best_rotation { Wishes }
 import ./farms { Farm, Field }
-import ./rotations { Rotation }
+import ./rotations { Rotation, steps_are_allowed }
+
+pub spec fn all_allowed(farm: Farm, rotations: [Rotation]) -> Bool {
+  every rotation in rotations { steps_are_allowed(farm, rotation.crops) }
+}
 
 // The wanted crops are covered first, without a look at the fields. So those loops stay the same
 // from one year to the next, as the grower updates her fields.
 pub fn choose(farm: Farm, max_years: Int) -> List<Rotation> {
+  claim all_allowed(farm, result)
+
   var chosen = List<Rotation>()
   empty_fields = farm.wanted.map(crop => Field { name: crop.name, past: [], present: crop })
   cover(farm, empty_fields, max_years, edit chosen)
@@ -35,6 +41,8 @@ fn is_served(field: Field, chosen: [Rotation]) -> Bool {
 
 // Adds rotations until each field has one that suits it, if any does.
 fn cover(farm: Farm, fields: [Field], max_years: Int, edit chosen: List<Rotation>) {
+  claim if all_allowed(farm, old chosen) { all_allowed(farm, chosen) }
+
   first_added = chosen.size
   for index, field in fields {
     if is_served(field, chosen) { continue }

@@ -1,24 +1,44 @@
 // The whole answer for a farm, and the words in which both the report and the picture give it.
 import unicode
-import ./choosing
+import ./choosing { all_allowed }
 import ./farms { Farm, Field }
-import ./places { Place }
+import ./places { Place, is_right_place }
 import ./rotations { Rotation }
-import ./wheels { Wheel, loop_name }
+import ./wheels { Wheel, has_loop, loop_name, shows_only }
 
-pub data Plan {
-  farm: read Farm,
-  max_years: Int,
-  rotations: List<Rotation>,  // A loop's number is its position here.
-  wheels: List<Wheel>,
-  places: List<Place?>,  // One for each of the farm's fields.
+// The report and the picture are both made from a Plan, so these claims are about what they show.
+pub type Plan {
+  pub readonly farm: read Farm,
+  pub readonly max_years: Int,
+  pub readonly rotations: List<Rotation>,  // A loop's number is its position here.
+  pub readonly wheels: List<Wheel>,
+  pub readonly places: List<Place?>,  // One for each of the farm's fields.
 }
+  claim all_allowed(@farm, @rotations)
+  claim every wheel in @wheels { shows_only(wheel, @rotations) }
+  claim every number in 0..@rotations.size {
+    any wheel in @wheels { has_loop(wheel, number) }
+  }
+  claim @places.size == @farm.fields.size and every index, found in @places {
+    if found is some(place) { is_right_place(@wheels, @farm.fields[index], place) }
+  }
 
 pub fn Plan.new(farm: Farm, max_years: Int) -> Plan {
+  claim result.farm == farm
+
   rotations = choosing.choose(farm, max_years)
   joined = wheels.join(rotations)
   found = farm.fields.map(field => places.find(joined, field))
   Plan { farm, max_years, rotations, wheels: joined, places: found }
+}
+
+// Whichever arrow a crew follows, the farm lets the crop at its head follow the one at its tail.
+pub proof fn every_arrow_is_allowed(plan: Plan, wheel: Wheel, from: Size, to: Size) {
+  require plan.wheels.has(wheel), from < wheel.network.years.size
+  require wheel.network.years[from].next.has(to)
+
+  spec years = wheel.network.years
+  claim to < years.size and plan.farm.may_follow(years[from].crop, years[to].crop)
 }
 
 pub fn years_text(count: Int) -> Text { count.with_noun("year", "years") }

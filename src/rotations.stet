@@ -99,6 +99,8 @@ pub fn Rotation.of(farm: Farm, cycle: [Crop]) -> Rotation? {
 
 // Like `of`, for a cycle that may be written from any of its years.
 pub fn Rotation.from_any_start(farm: Farm, cycle: [Crop]) -> Rotation? {
+  claim if result is some(rotation) { steps_are_allowed(farm, rotation.crops) }
+
   for start in 0..cycle.size {
     if Rotation.of(farm, cycle[start..] + cycle[..start]) is some(rotation) { return rotation }
   }
