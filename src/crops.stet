@@ -36,6 +36,12 @@ pub fn Season.label(self) -> Text { "{month_names[@sown][..3]}-{month_names[@cle
 // Returns the season's first and last month, counted from January of the crop's own year. That's
 // the year that holds most of the season, so the first may be negative or the last above 11.
 pub fn Season.span(self) -> (Int, Int) {
+  spec length = result.1 - result.0 + 1
+  spec in_own_year = min(result.1, 11) - max(result.0, 0) + 1
+  claim result.0.floor_mod(12) == @sown and result.1.floor_mod(12) == @cleared
+  claim 1 <= length <= 12
+  claim 2 * in_own_year > length or (2 * in_own_year == length and result.0 == @sown)
+
   if @sown <= @cleared { return (@sown, @cleared) }
   months_before_new_year = 12 - @sown
   months_after_new_year = @cleared + 1
@@ -43,6 +49,13 @@ pub fn Season.span(self) -> (Int, Int) {
     (@sown - 12, @cleared)
   } else {
     (@sown, @cleared + 12)
+  }
+}
+
+// Whether this crop is still in the ground in a later month than some month of next year's crop.
+pub spec fn Season.overlaps(self, next_year: Season) -> Bool {
+  any month in @span().0..=@span().1 {
+    any other in next_year.span().0..=next_year.span().1 { other + 12 < month }
   }
 }
 

@@ -14,6 +14,11 @@ pub data Farm {
 
 // A pair is usable if the grower listed it, and the first crop is out of the ground in time.
 pub fn Farm.may_follow(self, earlier: Crop, later: Crop) -> Bool {
+  claim result
+    == (earlier.id < @listed_followers.size
+      and @listed_followers[earlier.id].has(later.id)
+      and not earlier.season.overlaps(later.season))
+
   listed = @listed_followers.get(earlier.id) else return false
   listed.has(later.id) and earlier.season.is_over_before(later.season)
 }
