@@ -70,6 +70,10 @@ fn write_list(farm: Farm, max_years: Years, out: Path?) {
 
 // Returns the exit code, which is 1 if the plan leaves out a wanted crop or a field.
 fn write_plan(plan: Plan, text: Str, out: Path?) -> u8 {
+  claim if succeeds {
+    result == if plan.leaves_nothing_out() { 0 } else { 1 }
+  }
+
   io.save_or_print(out, add => add(text)) catch e { fail Failure.write_failed("{e}") }
   gaps = plan.gaps()
   for gap in gaps { say(gap) }

@@ -43,8 +43,16 @@ pub proof fn every_arrow_is_allowed(plan: Plan, wheel: Wheel, from: Size, to: Si
 
 pub fn years_text(count: Int) -> Text { count.with_noun("year", "years") }
 
+pub spec fn Plan.leaves_nothing_out(self) -> Bool {
+  (every crop in @farm.wanted {
+    any rotation in @rotations { rotation.crops.has(crop) }
+  }) and not @places.has(none)
+}
+
 // Returns a sentence for each wanted crop that's on no loop, and each field that has no place.
 pub fn Plan.gaps(self) -> List<Text> {
+  claim result.is_empty() == @leaves_nothing_out()
+
   no_rotation = "no rotation of up to {years_text(@max_years)}"
   var gaps = List<Text>()
   for crop in @farm.wanted {
