@@ -16,15 +16,21 @@ pub data Model {
 
 const months = ["Jan", "Feb", "Mar", "Apr", "May", "Jun", "Jul", "Aug", "Sep", "Oct", "Nov", "Dec"]
 
-// Makes up a farm of 2 to 6 crops, whose pairs may be few or many. Random seasons rule out many
-// pairs, so on some farms only a few crops get one, or none does.
-pub fn made_up(seed: u32) -> Model {
+// Makes up a farm of 2 to 6 crops, which is small enough to list every rotation of.
+pub fn made_up(seed: u32) -> Model { made_up_from(seed, "ABCDEF", 2, 3) }
+
+// Makes up a farm of 8 to 10 crops, whose plan has more loops, junctions and held fields.
+pub fn made_up_large(seed: u32) -> Model { made_up_from(seed, "ABCDEFGHIJ", 8, 4) }
+
+// The pairs may be few or many. Random seasons rule some out, so on some farms only a few crops get
+// one, or none does.
+fn made_up_from(seed: u32, alphabet: Str, fewest_crops: Int, longest_wait: Int) -> Model {
   var rng = random.new(seed)
-  letters = "ABCDEF"[..2 + rng.below(5)]
-  var families = List<Text>.filled(6, ""), pairs = List<Text>()
+  letters = alphabet[..fewest_crops + rng.below(alphabet.size - fewest_crops + 1)]
+  var families = List<Text>.filled(alphabet.size, ""), pairs = List<Text>()
   percent = 30 + rng.below(71)
   for earlier in letters.chars {
-    families[rng.below(6)].push_char(earlier)
+    families[rng.below(families.size)].push_char(earlier)
     for later in letters.chars {
       if rng.below(100) < percent { pairs.push("{earlier}{later}") }
     }
@@ -32,7 +38,7 @@ pub fn made_up(seed: u32) -> Model {
 
   families.retain(family => not family.is_empty())
   var waits = List<Int>()
-  for _ in families { waits.push(rng.below(4)) }
+  for _ in families { waits.push(rng.below(longest_wait + 1)) }
 
   var seasons = List<(Int, Int)>(), want_line = ""
   thirds_random = rng.below(4)
@@ -126,9 +132,9 @@ pub fn Model.rotations(self, max_years: Int) -> List<Text> {
   found
 }
 
-// Makes up the histories of three fields. They needn't keep the rules, as a real past may not have.
-pub fn Model.histories(self, seed: u32) -> List<Text> {
-  var rng = random.new(seed), histories = List<Text>.filled(3, "")
+// Makes up the histories of some fields. They needn't keep the rules, as a real past may not have.
+pub fn Model.histories(self, seed: u32, count: Size = 3) -> List<Text> {
+  var rng = random.new(seed), histories = List<Text>.filled(count, "")
   for edit history in histories {
     for _ in 0..=rng.below(4) { history.add(@letters[rng.below(@letters.size)..][..1]) }
   }
