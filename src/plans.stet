@@ -80,6 +80,22 @@ fn loop_names(numbers: [Size]) -> Text {
   numbers.sorted().map(number => loop_name(number)).join(", ")
 }
 
+// Returns a year's crop, such as "Clover" or "Clover (year 3 of B)". If a loop has that crop twice,
+// a switch that's safe at one may be too soon at the other, so the text has to say which it means.
+fn year_name(wheel: Wheel, at: Size) -> Text {
+  years = wheel.network.years
+  crop = years[at].crop
+  var notes = List<Text>()
+  for along in wheel.loops.sorted_by(each => each.number) {
+    position = along.years.find(at) else continue
+    if along.years.count(other => years[other].crop == crop) > 1 {
+      notes.push("year {position + 1} of {loop_name(along.number)}")
+    }
+  }
+
+  if notes.is_empty() { crop.name } else { "{crop.name} ({notes.join(", ")})" }
+}
+
 // Returns where a year's arrows lead, such as "Garlic (A, C) or Leeks (B)".
 fn ways_on(wheel: Wheel, from: Size) -> Text {
   years = wheel.network.years
@@ -112,13 +128,14 @@ pub fn Plan.report(self) -> Text {
   for wheel in @wheels {
     for at, year in wheel.network.years {
       if year.next.size > 1 {
-        junctions.push(["after {year.crop.name}", ways_on(wheel, at)])
+        junctions.push(["after {year_name(wheel, at)}", ways_on(wheel, at)])
       }
     }
   }
 
   for index, field in @farm.fields {
-    fields.push([field.name, "now {field.present.name}", @advice(index)])
+    present = @places[index].map(place => year_name(@wheels[place.wheel], place.year()))
+    fields.push([field.name, "now {present else field.present.name}", @advice(index)])
   }
 
   section("Loops", loops) + section("Junctions", junctions) + section("Fields", fields)

@@ -1,5 +1,6 @@
 import ./model { Model }
-import ./samples { lettered_farm, spelling }
+import ./networks { Year }
+import ./samples { lettered_farm, spell, spelling }
 
 // The loops are ABCDE and ABCDF, so they only part after D.
 fn advice_after(history: Text) -> Text {
@@ -45,29 +46,41 @@ fn read_ways(text: Str) -> List<(Text, Text)> {
     .flat_map(way => way[3..way.size - 1].split_text(", ").map(name => ("{way[..1]}", "{name}")))
 }
 
-// Returns the years that would come after a crop on a loop, for each time that the loop has it.
-fn futures_after(crop: Str, word: Str) -> List<Text> {
-  List
-    .filled_by(word.size, start => start)
-    .filter(start => word[start..].starts_with(crop))
-    .map(start => "{word.repeat(6)[start + 1..]}")
+// Returns each position on a loop that words such as "C" or "C (year 2 of A)" could mean.
+fn positions_meant(words: Str, name: Str, word: Str) -> List<Size> {
+  notes = words[1..].trim_chars(ascii_set(" ()")).split_text(", ").list()
+  if notes.first_where(note => note.ends_with(" of {name}")) is some(note) {
+    year = note.words().list()[1].to_int() else panic("not a number")
+    expect word[year - 1..].starts_with(words[..1])
+    return [year - 1]
+  }
+
+  List<Size>.filled_by(word.size, at => at).filter(at => word[at..].starts_with(words[..1]))
+}
+
+// Returns what a field would grow if it stayed on a loop, from the year that `words` name.
+fn future_on(report: Str, name: Str, words: Str) -> Text {
+  word = listed_loops(report)[name]
+  [position] = positions_meant(words, name, word) else panic("{words} isn't one year of {name}")
+  word.repeat(6)[position + 1..]
 }
 
 // Expects that a crew can do as it's told, and that a hold is as long as it needs to be.
-fn check_advice(made_up: Model, plan: Plan, index: Size, history: Str, advice: Str) {
-  loops = listed_loops(plan.report())
+fn check_advice(made_up: Model, plan: Plan, index: Size, history: Str) {
+  report = plan.report()
+  row = rows_of(report, "Fields")[index]
   place = plan.places[index] else panic("a field with advice has a place")
   wheel = plan.wheels[place.wheel]
   years = wheel.network.years
-  present = history.last_bytes(1)
-  (ways, hold) = advice.trim_prefix("next ").cut_text(", keeping to loop ")
+  present = row[1].trim_prefix("now ")
+  (ways, hold) = row[2].trim_prefix("next ").cut_text(", keeping to loop ")
   if hold is none {
     expect made_up.can_take_any_route(years, history, place.year(), 4)
     expect Set.of(read_ways(ways).map(way => way.0))
       == Set.of(years[place.year()].next.map(to => years[to].crop.name))
     for (crop, name) in read_ways(ways) {
-      expect futures_after(present, loops[name])
-        .any(future => future.starts_with(crop) and made_up.can_grow(history, future))
+      future = future_on(report, name, present)
+      expect future.starts_with(crop) and made_up.can_grow(history, future)
     }
 
     return
@@ -83,7 +96,7 @@ fn check_advice(made_up: Model, plan: Plan, index: Size, history: Str, advice: S
   }
 
   expect grown.first_bytes(1) == ways and made_up.can_grow(history, grown)
-  expect futures_after(present, loops[name]).any(future => future.starts_with(grown))
+  expect future_on(report, name, present).starts_with(grown)
   expect made_up.can_take_any_route(years, history + grown, at, 4)
 }
 
@@ -98,13 +111,76 @@ test "what each field is told is safe after its past, and holds it no longer" (s
   rows = rows_of(report, "Fields")
   expect rows.size == histories.size
   for index, history in histories {
-    expect rows[index][..2] == ["{index}", "now {history.last_bytes(1)}"]
+    expect rows[index][0] == "{index}" and rows[index][1][..5] == "now {history.last_bytes(1)}"
     if rows[index][2] == "on no loop" {
       expect not listed_loops(report).any((_, word) => made_up.can_continue(history, word))
     } else {
-      check_advice(made_up, plan, index, history, rows[index][2])
+      check_advice(made_up, plan, index, history)
     }
   }
+}
+
+// Returns the routes that a crew could take with only the report's text. Each loop has years of its
+// own, and a junction lets the crew switch between all the years that its words could mean.
+fn offered_routes(farm: Farm, report: Str) -> List<Year> {
+  loops = listed_loops(report)
+  var years = List<Year>(), starts = Map<Text, Size>()
+  for name, word in loops {
+    start = years.size
+    starts[name] = start
+    for position, crop in spell(farm, word) {
+      years.push(Year { crop, next: [start + (position + 1) % word.size] })
+    }
+  }
+
+  for row in rows_of(report, "Junctions") {
+    var forks = List<Size>(), ways_on = List<Size>()
+    for (crop, name) in read_ways(row[1]) {
+      for position in positions_meant(row[0].trim_prefix("after "), name, loops[name]) {
+        next = starts[name] + (position + 1) % loops[name].size
+        forks.push(starts[name] + position)
+        if years[next].crop.name == crop { ways_on.push(next) }
+      }
+    }
+
+    expect ways_on.size >= read_ways(row[1]).size
+    for fork in forks { years[fork].next.extend(ways_on) }
+  }
+
+  years
+}
+
+test "a crew that switches at the report's junctions keeps every rule" (seed: u32) {
+  made_up = model.made_up_large(seed)
+  farm = made_up.farm(model.field_lines(made_up.histories(seed)))
+  plan = Plan(farm, 5)
+  report = plan.report()
+  years = offered_routes(farm, report)
+  for at, year in years {
+    expect made_up.can_take_any_route(years, year.crop.name, at, 4)
+  }
+
+  forks = plan.wheels.flat_map(wheel => wheel.network.years.filter(year => year.next.size > 1))
+  expect rows_of(report, "Junctions").map(row => row[1].count(" or ") + 1)
+    == forks.map(year => year.next.size)
+}
+
+test "a crop that a loop has twice is named with its year" {
+  // Switching to B at the A that follows C would bring their family back after only one year.
+  steps = "after A: B, C, D\nafter B: E\nafter C, D, E: A\n"
+  farm = lettered_farm("A:0 BC:2 D:0 E:0", steps + model.field_lines(["CA", "DA", "C"]))
+  expect Plan(farm, 4).report() == """
+    Loops
+      A  3 years  A > B > E
+      B  4 years  A > C > A > D
+    Junctions
+      after A (year 1 of B)  B (A) or C (B)
+    Fields
+      0  now A (year 3 of B)  next D (B)
+      1  now A (year 1 of B)  next B (A) or C (B)
+      2  now C                next A (B)
+
+    """
 }
 
 test "just the wanted crops and the fields that fit no rotation are named" (seed: u32) {
