@@ -1,5 +1,10 @@
+import ./drawings { Drawing, DrawnWheel, Point }
+import ./farm_file
+import ./farms { Farm }
 import ./model
-import ./samples { any_order, lettered_farm }
+import ./networks { Year }
+import ./samples { any_order, lettered_farm, spell }
+import ./wheels { loop_name }
 
 // Returns the crop of each card, followed by the labels of its markers.
 fn cards_in(drawn: Str) -> List<Text> {
@@ -37,4 +42,86 @@ test "any plan is drawn with a card for each year and an arrow for each step" (s
   expect drawn.count("class='arrow'") == plan.rotations.sum(rotation => rotation.crops.size)
   expect drawn.count("class='field'") == plan.places.count(place => place is not none)
   expect not drawn.contains("NaN") and not drawn.contains("inf")
+}
+
+// Expects a card for each year with its loops' letters, and an arrow for each step of each loop.
+fn check_loops(plan: Plan, drawing: Drawing) {
+  expect drawing.wheels.size == plan.wheels.size
+  for index, wheel in plan.wheels {
+    drawn = drawing.wheels[index]
+    expect drawn.cards.map(card => card.name) == wheel.network.years.map(year => year.crop.name)
+
+    var steps = List<((Size, Size), Text)>(), letters = List.filled(drawn.cards.size, List<Text>())
+    for along in wheel.loops.sorted_by(each => each.number) {
+      name = loop_name(along.number)
+      for position, at in along.years {
+        steps.push(((at, along.years[(position + 1) % along.years.size]), drawing.color_of(name)))
+        letters[at].push(name)
+      }
+    }
+
+    expect drawn.arrows.map(arrow => (drawn.ends_of(arrow), arrow.color)).sorted() == steps.sorted()
+    expect drawn.cards.map(card => card.badges.map(badge => badge.letter)) == letters
+    for card in drawn.cards {
+      for badge in card.badges {
+        expect badge.color == drawing.color_of(badge.letter)
+        expect 0.0 < card.body.fraction(badge.at) < 1.0
+        expect (badge.at.radius() - card.body.inner).abs() < cards.badge_radius
+      }
+    }
+  }
+}
+
+// Expects that each line can be followed to its own arrowhead, and that nothing is under a card.
+fn check_lines(wheel: DrawnWheel) {
+  for arrow in wheel.arrows {
+    [left, right, _tip] = arrow.head else panic("an arrowhead is a triangle")
+    base = Point { x: (left.x + right.x) / 2.0, y: (left.y + right.y) / 2.0 }
+    expect arrow.line[arrow.line.size - 1].is_at(base)
+    expect not wheel.cards.any(card => (arrow.line + arrow.head).any(at => card.body.covers(at)))
+  }
+
+  for card in wheel.cards {
+    expect wheel.cards.count(other => other.outline[0].is_at(card.outline[0])) == 1
+    expect not wheel.cards.any(other => other.outline.any(at => card.body.covers(at)))
+  }
+}
+
+// Returns the years and arrows as they're drawn, with no look at the plan.
+fn years_drawn(farm: Farm, wheel: DrawnWheel) -> List<Year> {
+  var years = wheel.cards.map(card => Year { crop: spell(farm, card.name)[0], next: [] })
+  for arrow in wheel.arrows {
+    (from, to) = wheel.ends_of(arrow)
+    years[from].next.push_unique(to)
+  }
+
+  years
+}
+
+const market_garden: [u8] = embed "../examples/market-garden.farm"
+
+// The example has an outer lane and an arrow that skips a sector. Grass is a wheel of one year.
+test "arrows reach cards in other lanes, skip sectors, and go right round" {
+  grass = "family Ley: wait 0\ncrop Grass: Ley, Jan-Dec\nafter Grass: Grass\nwant: Grass"
+  farm = farm_file.parse(market_garden.utf8_lossy() + grass)
+  plan = Plan(farm, 8)
+  drawing = Drawing(svg(plan))
+  expect drawing.wheels.map(wheel => wheel.arrows.size) == [13, 1]
+  check_loops(plan, drawing)
+  for wheel in drawing.wheels { check_lines(wheel) }
+}
+
+test "the picture shows the plan's loops, and any route along its arrows is safe" (seed: u32) {
+  made_up = model.made_up_large(seed)
+  farm = made_up.farm(model.field_lines(made_up.histories(seed, 6)))
+  plan = Plan(farm, each(3, 5))
+  drawing = Drawing(svg(plan))
+  check_loops(plan, drawing)
+  for wheel in drawing.wheels {
+    check_lines(wheel)
+    years = years_drawn(farm, wheel)
+    for at, year in years {
+      expect not year.next.is_empty() and made_up.can_take_any_route(years, year.crop.name, at, 4)
+    }
+  }
 }

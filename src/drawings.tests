@@ -1,0 +1,176 @@
+// Reads an SVG back as a crew would see it, from where its shapes are. It shares no geometry with
+// the program.
+import math { pi, tau }
+
+// Coordinates are written to a tenth of a pixel.
+const tolerance = 0.3
+
+// A point is relative to its wheel's center, unless it's said to be on the page.
+pub data Point { x: F64, y: F64 }
+
+pub fn Point.radius(self) -> F64 { (@x * @x + @y * @y).sqrt() }
+
+fn Point.angle(self) -> F64 { @x.atan2(-@y) }
+
+pub fn Point.is_at(self, other: Point) -> Bool {
+  Point { x: @x - other.x, y: @y - other.y }.radius() < tolerance
+}
+
+// Returns the same direction as an angle from 0 to a whole turn.
+fn within_turn(angle: F64) -> F64 { angle - tau * (angle / tau).floor() }
+
+// Part of a ring, which runs clockwise from the angle `from`.
+pub data Band { inner: F64, outer: F64, from: F64, turn: F64 }
+
+// How far a point is along the band, from 0 at its start to 1 at its end.
+pub fn Band.fraction(self, point: Point) -> F64 {
+  (within_turn(point.angle() - @from - @turn / 2.0 + pi) - pi) / @turn + 0.5
+}
+
+// Whether the point is on the line across the band, this fraction of the way along.
+pub fn Band.is_crossed_at(self, fraction: F64, point: Point) -> Bool {
+  (@fraction(point) - fraction).abs() * @turn * point.radius() < tolerance
+    and @inner - tolerance < point.radius() < @outer + tolerance
+}
+
+// Whether the point is inside the band, and not just on its edge.
+pub fn Band.covers(self, point: Point) -> Bool {
+  margin = tolerance / @inner / @turn
+  @inner + tolerance < point.radius() < @outer - tolerance
+    and margin < @fraction(point) < 1.0 - margin
+}
+
+pub data Badge { letter: Text, color: Text, at: Point }
+
+pub data DrawnCard { name: Text, body: Band, outline: List<Point>, badges: List<Badge> }
+
+// `head` has the two corners of the arrowhead's base, and then its tip.
+pub data DrawnArrow { color: Text, line: List<Point>, head: List<Point> }
+
+pub data DrawnWheel { cards: List<DrawnCard>, arrows: List<DrawnArrow> }
+
+pub data Drawing { wheels: List<DrawnWheel>, key: List<Badge> }
+
+// Returns the text from each `start` to the one after it.
+fn pieces(svg: Str, start: Str) -> List<Str> { svg.split_text(start).list()[1..] }
+
+fn between(text: Str, before: Str, after: Str) -> Text {
+  rest = text.cut_text(before).1 else panic("there's no {before}")
+  rest.cut_text(after).0
+}
+
+fn attribute(element: Str, name: Str) -> Text { between(element, " {name}='", "'") }
+
+fn read_number(text: Str) -> F64 { text.to_float() else panic("{text} isn't a number") }
+
+fn read_point(text: Str) -> Point {
+  (x, some(y)) = text.cut(',') else panic("{text} isn't a point")
+  Point { x: read_number(x), y: read_number(y) }
+}
+
+// Returns points along an arc. A browser finds its center from the radius and the flags, so this
+// expects those to put it at the wheel's.
+fn arc_points(
+  start: Point,
+  end: Point,
+  radius: F64,
+  is_large: Bool,
+  clockwise: Bool,
+) -> List<Point> {
+  direction = if clockwise { 1.0 } else { -1.0 }
+  turn = within_turn(direction * (end.angle() - start.angle()))
+  expect (start.radius() - radius).abs() < tolerance and (end.radius() - radius).abs() < tolerance
+  expect is_large == (turn > pi) or (turn - pi).abs() * radius < tolerance
+
+  steps = 1 + (turn * radius / 20.0).to_int_clamped(0, 1000)
+  List.filled_by(steps - 1, step => {
+    angle = start.angle() + direction * turn * F64(step + 1) / F64(steps)
+    Point { x: radius * angle.sin(), y: -radius * angle.cos() }
+  }) + [end]
+}
+
+// Returns the points that a <path> goes through.
+fn read_path(element: Str) -> List<Point> {
+  words = attribute(element, "d").words().list()
+  var points = List<Point>()
+  for index, word in words {
+    if word[0] is 'M' | 'L' { points.push(read_point(word[1..])) }
+    if word[0] is 'A' {
+      [_, large, sweep, end, ..] = words[index + 1..] else panic("an arc is cut short")
+      (start, radius) = (points[points.size - 1], read_point(word[1..]).x)
+      points.append(arc_points(start, read_point(end), radius, large == "1", sweep == "1"))
+    }
+  }
+
+  points
+}
+
+fn read_polygon(element: Str) -> List<Point> {
+  attribute(element, "points").words().map(word => read_point(word))
+}
+
+// A band's outline goes clockwise along its outer edge, and comes back along the inner one.
+fn read_band(element: Str) -> Band {
+  outline = read_path(element)
+  (first, last) = (outline[0], outline[outline.size - 1])
+  corner = outline.last_where(point => (point.radius() - first.radius()).abs() < tolerance)
+    else panic("the first point is on that edge")
+  turn = within_turn(corner.angle() - first.angle())
+  Band { inner: last.radius(), outer: first.radius(), from: first.angle(), turn }
+}
+
+fn read_badges(svg: Str) -> List<Badge> {
+  pieces(svg, "<circle").map(circle => Badge {
+    letter: between(between(circle, "<text", "/text>"), ">", "<"),
+    color: attribute(circle, "fill"),
+    at: read_point("{attribute(circle, "cx")},{attribute(circle, "cy")}"),
+  })
+}
+
+fn read_card(svg: Str) -> DrawnCard {
+  body = pieces(svg, "<path")[0]
+  DrawnCard {
+    name: between(svg, "startOffset='50%'>", "<"),
+    body: read_band(body),
+    outline: read_path(body),
+    badges: read_badges(svg),
+  }
+}
+
+fn read_arrow(svg: Str) -> DrawnArrow {
+  [_underlay, line] = pieces(svg, "<path") else panic("an arrow has two paths")
+  head = pieces(svg, "<polygon")[0]
+  expect attribute(head, "fill") == attribute(line, "stroke")
+  DrawnArrow { color: attribute(line, "stroke"), line: read_path(line), head: read_polygon(head) }
+}
+
+fn read_wheel(svg: Str) -> DrawnWheel {
+  DrawnWheel {
+    cards: pieces(svg, "<g class='year'>").map(card => read_card(card)),
+    arrows: pieces(svg, "<g class='arrow'>").map(arrow => read_arrow(arrow.cut_text("</g>").0)),
+  }
+}
+
+pub fn Drawing.new(svg: Str) -> Drawing {
+  // The first group holds the wheels, and the last is the panel.
+  groups = pieces(svg, "<g transform='translate(")
+  Drawing {
+    wheels: groups[1..groups.size - 1].map(group => read_wheel(group)),
+    key: read_badges(groups[groups.size - 1]),
+  }
+}
+
+// Returns the card whose end the arrow leaves, and the one whose start its tip touches.
+pub fn DrawnWheel.ends_of(self, arrow: DrawnArrow) -> (Size, Size) {
+  from = @cards.find_where(card => card.body.is_crossed_at(1.0, arrow.line[0]))
+    else panic("an arrow starts at no card")
+  to = @cards.find_where(card => card.body.is_crossed_at(0.0, arrow.head[2]))
+    else panic("an arrow points at no card")
+  (from, to)
+}
+
+// Returns the color that the panel gives for a loop.
+pub fn Drawing.color_of(self, letter: Str) -> Text {
+  badge = @key.first_where(each => each.letter == letter) else panic("{letter} isn't in the key")
+  badge.color
+}
