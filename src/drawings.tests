@@ -42,7 +42,24 @@ pub fn Band.covers(self, point: Point) -> Bool {
 
 pub data Badge { letter: Text, color: Text, at: Point }
 
-pub data DrawnCard { name: Text, body: Band, outline: List<Point>, badges: List<Badge> }
+pub data Label { text: Text, color: Text, middle: Point }
+
+// `overhangs` are the tips of the points that show a season running over New Year.
+pub data Calendar {
+  filled: Band,
+  months: List<Label>,
+  ticks: List<List<Point>>,
+  overhangs: List<Point>,
+}
+
+pub data DrawnCard {
+  name: Label,
+  detail: Label,
+  body: Band,
+  outline: List<Point>,
+  badges: List<Badge>,
+  calendar: Calendar,
+}
 
 // `head` has the two corners of the arrowhead's base, and then its tip.
 pub data DrawnArrow { color: Text, line: List<Point>, head: List<Point> }
@@ -127,13 +144,51 @@ fn read_badges(svg: Str) -> List<Badge> {
   })
 }
 
-fn read_card(svg: Str) -> DrawnCard {
+// The middle of a capital is about a third of the font's size above its baseline.
+fn read_upright_labels(svg: Str) -> List<Label> {
+  pieces(svg, "<text").map(text => {
+    baseline = read_point("{attribute(text, "x")},{attribute(text, "y")}")
+    rise = read_number(attribute(text, "font-size")) / 3.0
+    Label {
+      text: between(text, ">", "<"),
+      color: attribute(text, "fill"),
+      middle: Point { x: baseline.x, y: baseline.y - rise },
+    }
+  })
+}
+
+// Text along a curve goes wherever the page's first path with that id is.
+fn read_curved_labels(svg: Str, curves: Map<Text, Str>) -> List<Label> {
+  pieces(svg, "<text ").filter(text => text.contains("<textPath")).map(text => {
+    curve = read_path(curves[attribute(text, "xlink:href").trim_prefix("#")])
+    Label {
+      text: between(text, "startOffset='50%'>", "<"),
+      color: attribute(text, "fill"),
+      middle: curve[curve.size / 2],
+    }
+  })
+}
+
+fn read_calendar(svg: Str) -> Calendar {
+  [_strip, filled, ..] = pieces(svg, "<path") else panic("a calendar has two bands")
+  Calendar {
+    filled: read_band(filled),
+    months: read_upright_labels(svg),
+    ticks: pieces(svg, "<path")[2..].map(tick => read_path(tick)),
+    overhangs: pieces(svg, "<polygon").map(polygon => read_polygon(polygon)[2]),
+  }
+}
+
+fn read_card(svg: Str, curves: Map<Text, Str>) -> DrawnCard {
   body = pieces(svg, "<path")[0]
+  [name, detail, ..] = read_curved_labels(svg, curves) else panic("a card has two lines")
   DrawnCard {
-    name: between(svg, "startOffset='50%'>", "<"),
+    name,
+    detail,
     body: read_band(body),
     outline: read_path(body),
     badges: read_badges(svg),
+    calendar: read_calendar(between(svg, "<g class='seasons'>", "</g>")),
   }
 }
 
@@ -144,18 +199,21 @@ fn read_arrow(svg: Str) -> DrawnArrow {
   DrawnArrow { color: attribute(line, "stroke"), line: read_path(line), head: read_polygon(head) }
 }
 
-fn read_wheel(svg: Str) -> DrawnWheel {
+fn read_wheel(svg: Str, curves: Map<Text, Str>) -> DrawnWheel {
   DrawnWheel {
-    cards: pieces(svg, "<g class='year'>").map(card => read_card(card)),
+    cards: pieces(svg, "<g class='year'>").map(card => read_card(card, curves)),
     arrows: pieces(svg, "<g class='arrow'>").map(arrow => read_arrow(arrow.cut_text("</g>").0)),
   }
 }
 
 pub fn Drawing.new(svg: Str) -> Drawing {
+  var curves = Map<Text, Str>()
+  for curve in pieces(svg, "<path id='") { _ = curves.get_or_insert(curve.cut('\'').0, curve) }
+
   // The first group holds the wheels, and the last is the panel.
   groups = pieces(svg, "<g transform='translate(")
   Drawing {
-    wheels: groups[1..groups.size - 1].map(group => read_wheel(group)),
+    wheels: groups[1..groups.size - 1].map(group => read_wheel(group, curves)),
     key: read_badges(groups[groups.size - 1]),
   }
 }

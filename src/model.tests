@@ -63,7 +63,7 @@ pub fn Model.farm(self, extra_lines: Str = "") -> Farm {
   samples.lettered_farm("", text + extra_lines)
 }
 
-fn Model.family_of(self, letter: u8) -> Int {
+pub fn Model.family_of(self, letter: u8) -> Int {
   @families.find_where(family => family.bytes.has(letter)) else panic("not a crop")
 }
 

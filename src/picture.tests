@@ -1,7 +1,7 @@
-import ./drawings { Drawing, DrawnWheel, Point }
+import ./drawings { Band, Drawing, DrawnCard, DrawnWheel, Point }
 import ./farm_file
 import ./farms { Farm }
-import ./model
+import ./model { Model }
 import ./networks { Year }
 import ./samples { any_order, lettered_farm, spell }
 import ./wheels { loop_name }
@@ -49,7 +49,8 @@ fn check_loops(plan: Plan, drawing: Drawing) {
   expect drawing.wheels.size == plan.wheels.size
   for index, wheel in plan.wheels {
     drawn = drawing.wheels[index]
-    expect drawn.cards.map(card => card.name) == wheel.network.years.map(year => year.crop.name)
+    expect drawn.cards.map(card => card.name.text)
+      == wheel.network.years.map(year => year.crop.name)
 
     var steps = List<((Size, Size), Text)>(), letters = List.filled(drawn.cards.size, List<Text>())
     for along in wheel.loops.sorted_by(each => each.number) {
@@ -87,9 +88,44 @@ fn check_lines(wheel: DrawnWheel) {
   }
 }
 
+// Expects the card's words to be on it, and its calendar to show the model's season.
+fn check_card(made_up: Model, card: DrawnCard) {
+  letter = card.name.text.bytes[0]
+  expect card.detail.text == "f{made_up.family_of(letter)} · {made_up.season_label(letter)}"
+  expect card.body.covers(card.name.middle) and card.body.covers(card.detail.middle)
+
+  calendar = card.calendar
+  in_ground = made_up.months_in_ground(letter)
+  expect calendar.months.map(month => month.text).join("") == "JFMAMJJASOND"
+  for month, label in calendar.months {
+    expect card.body.covers(label.middle)
+    expect (card.body.fraction(label.middle) * 12.0).floor() == F64(month)
+    expect calendar.filled.covers(label.middle) == in_ground.has(month)
+    expect (label.color == "white") == in_ground.has(month)
+  }
+
+  expect calendar.overhangs.size == if in_ground.all(month => 0 <= month < 12) { 0 } else { 1 }
+  for tip in calendar.overhangs {
+    expect if in_ground.has(12) {
+      card.body.fraction(tip) > 1.0
+    } else {
+      card.body.fraction(tip) < 0.0
+    }
+  }
+
+  // The ticks come before March, June, September and December, and stick out of the card.
+  expect calendar.ticks.size == 4
+  for season, tick in calendar.ticks {
+    fraction = F64(2 + 3 * season) / 12.0
+    [inside, outside] = tick else panic("a tick is one line")
+    expect card.body.is_crossed_at(fraction, inside) and outside.radius() > card.body.outer
+    expect Band { ..card.body, outer: outside.radius() }.is_crossed_at(fraction, outside)
+  }
+}
+
 // Returns the years and arrows as they're drawn, with no look at the plan.
 fn years_drawn(farm: Farm, wheel: DrawnWheel) -> List<Year> {
-  var years = wheel.cards.map(card => Year { crop: spell(farm, card.name)[0], next: [] })
+  var years = wheel.cards.map(card => Year { crop: spell(farm, card.name.text)[0], next: [] })
   for arrow in wheel.arrows {
     (from, to) = wheel.ends_of(arrow)
     years[from].next.push_unique(to)
@@ -111,6 +147,20 @@ test "arrows reach cards in other lanes, skip sectors, and go right round" {
   for wheel in drawing.wheels { check_lines(wheel) }
 }
 
+test "every season is drawn in its own months, between the same four ticks" {
+  seasons: List<(Int, Int)> = [(each(0..12), each(0..12))]
+  one_crop = Model {
+    letters: "A",
+    families: ["A"],
+    waits: [0],
+    pairs: ["AA"],
+    seasons,
+    want_line: "",
+  }
+
+  check_card(one_crop, Drawing(svg(Plan(one_crop.farm(), 1))).wheels[0].cards[0])
+}
+
 test "the picture shows the plan's loops, and any route along its arrows is safe" (seed: u32) {
   made_up = model.made_up_large(seed)
   farm = made_up.farm(model.field_lines(made_up.histories(seed, 6)))
@@ -119,6 +169,7 @@ test "the picture shows the plan's loops, and any route along its arrows is safe
   check_loops(plan, drawing)
   for wheel in drawing.wheels {
     check_lines(wheel)
+    for card in wheel.cards { check_card(made_up, card) }
     years = years_drawn(farm, wheel)
     for at, year in years {
       expect not year.next.is_empty() and made_up.can_take_any_route(years, year.crop.name, at, 4)
