@@ -12,9 +12,11 @@ pub fn Point.radius(self) -> F64 { (@x * @x + @y * @y).sqrt() }
 
 fn Point.angle(self) -> F64 { @x.atan2(-@y) }
 
-pub fn Point.is_at(self, other: Point) -> Bool {
-  Point { x: @x - other.x, y: @y - other.y }.radius() < tolerance
+pub fn Point.distance(self, other: Point) -> F64 {
+  Point { x: @x - other.x, y: @y - other.y }.radius()
 }
+
+pub fn Point.is_at(self, other: Point) -> Bool { @distance(other) < tolerance }
 
 // Returns the same direction as an angle from 0 to a whole turn.
 fn within_turn(angle: F64) -> F64 { angle - tau * (angle / tau).floor() }
@@ -52,6 +54,9 @@ pub data Calendar {
   overhangs: List<Point>,
 }
 
+// Only the marker that's nearest to its card has a `pointer`, which is the tip that touches it.
+pub data DrawnMarker { label: Label, color: Text, line: List<Point>, pointer: Point? }
+
 pub data DrawnCard {
   name: Label,
   detail: Label,
@@ -59,14 +64,22 @@ pub data DrawnCard {
   outline: List<Point>,
   badges: List<Badge>,
   calendar: Calendar,
+  markers: List<DrawnMarker>,
 }
 
 // `head` has the two corners of the arrowhead's base, and then its tip.
 pub data DrawnArrow { color: Text, line: List<Point>, head: List<Point> }
 
-pub data DrawnWheel { cards: List<DrawnCard>, arrows: List<DrawnArrow> }
+// `center` is on the page.
+pub data DrawnWheel { center: Point, cards: List<DrawnCard>, arrows: List<DrawnArrow> }
 
-pub data Drawing { wheels: List<DrawnWheel>, key: List<Badge> }
+pub data Drawing {
+  wheels: List<DrawnWheel>,
+  key: List<Badge>,
+  panel_words: Text,  // All the panel's lines, with a space between each two.
+  panel_left: F64,
+  far_corner: Point,  // The page's bottom right.
+}
 
 // Returns the text from each `start` to the one after it.
 fn pieces(svg: Str, start: Str) -> List<Str> { svg.split_text(start).list()[1..] }
@@ -179,6 +192,16 @@ fn read_calendar(svg: Str) -> Calendar {
   }
 }
 
+fn read_marker(svg: Str, curves: Map<Text, Str>) -> DrawnMarker {
+  line = pieces(svg, "<path")[0]
+  DrawnMarker {
+    label: read_curved_labels(svg, curves)[0],
+    color: attribute(line, "stroke"),
+    line: read_path(line),
+    pointer: pieces(svg, "<polygon").first().map(polygon => read_polygon(polygon)[2]),
+  }
+}
+
 fn read_card(svg: Str, curves: Map<Text, Str>) -> DrawnCard {
   body = pieces(svg, "<path")[0]
   [name, detail, ..] = read_curved_labels(svg, curves) else panic("a card has two lines")
@@ -189,6 +212,7 @@ fn read_card(svg: Str, curves: Map<Text, Str>) -> DrawnCard {
     outline: read_path(body),
     badges: read_badges(svg),
     calendar: read_calendar(between(svg, "<g class='seasons'>", "</g>")),
+    markers: pieces(svg, "<g class='field'>").map(marker => read_marker(marker, curves)),
   }
 }
 
@@ -199,8 +223,13 @@ fn read_arrow(svg: Str) -> DrawnArrow {
   DrawnArrow { color: attribute(line, "stroke"), line: read_path(line), head: read_polygon(head) }
 }
 
-fn read_wheel(svg: Str, curves: Map<Text, Str>) -> DrawnWheel {
+// `group` begins with the two numbers that it's moved by.
+fn read_shift(group: Str) -> Point { read_point(group.cut(')').0.replace(" ", ",")) }
+
+fn read_wheel(svg: Str, origin: Point, curves: Map<Text, Str>) -> DrawnWheel {
+  shift = read_shift(svg)
   DrawnWheel {
+    center: Point { x: origin.x + shift.x, y: origin.y + shift.y },
     cards: pieces(svg, "<g class='year'>").map(card => read_card(card, curves)),
     arrows: pieces(svg, "<g class='arrow'>").map(arrow => read_arrow(arrow.cut_text("</g>").0)),
   }
@@ -212,9 +241,15 @@ pub fn Drawing.new(svg: Str) -> Drawing {
 
   // The first group holds the wheels, and the last is the panel.
   groups = pieces(svg, "<g transform='translate(")
+  panel = groups[groups.size - 1]
   Drawing {
-    wheels: groups[1..groups.size - 1].map(group => read_wheel(group, curves)),
-    key: read_badges(groups[groups.size - 1]),
+    wheels: groups[1..groups.size - 1].map(
+      group => read_wheel(group, read_shift(groups[0]), curves)
+    ),
+    key: read_badges(panel),
+    panel_words: read_upright_labels(panel).map(label => label.text).join(" "),
+    panel_left: read_shift(panel).x,
+    far_corner: read_point(attribute(svg, "viewBox").trim_prefix("0 0 ").replace(" ", ",")),
   }
 }
 
@@ -225,6 +260,13 @@ pub fn DrawnWheel.ends_of(self, arrow: DrawnArrow) -> (Size, Size) {
   to = @cards.find_where(card => card.body.is_crossed_at(0.0, arrow.head[2]))
     else panic("an arrow points at no card")
   (from, to)
+}
+
+// How far the wheel's cards, markers and arrows are from its center, at most.
+pub fn DrawnWheel.reach(self) -> F64 {
+  points = @cards.flat_map(card => card.outline + card.markers.flat_map(marker => marker.line))
+    + @arrows.flat_map(arrow => arrow.line)
+  points.map(point => point.radius()).max() else panic("a wheel has a card")
 }
 
 // Returns the color that the panel gives for a loop.

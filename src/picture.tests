@@ -176,3 +176,80 @@ test "the picture shows the plan's loops, and any route along its arrows is safe
     }
   }
 }
+
+// Expects the card's markers to be stacked just outside it, where nothing hides them.
+fn check_stack(wheel: DrawnWheel, card: DrawnCard) {
+  nearest = card.markers.first() else return
+  tip = nearest.pointer else panic("no marker points at the card")
+  expect (tip.radius() - card.body.outer).abs() < 2.0 and 0.0 < card.body.fraction(tip) < 1.0
+
+  var below = card.body.outer
+  for marker in card.markers {
+    radius = marker.line[0].radius()
+    expect below + 20.0 < radius < below + 30.0
+    expect (marker.label.middle.radius() - radius).abs() < 10.0
+    for point in marker.line + [marker.label.middle] {
+      expect 0.0 < card.body.fraction(point) < 1.0
+      expect not wheel.cards.any(other => other.body.covers(point))
+    }
+
+    below = radius
+  }
+}
+
+test "each field's marker is on its place, and says if it's held" (seed: u32) {
+  made_up = model.made_up_large(seed)
+  histories = made_up.histories(seed, 12)
+  farm = made_up.farm(model.field_lines(histories))
+  plan = Plan(farm, 5)
+  drawing = Drawing(svg(plan))
+  var marked = List<Int>()
+  for wheel_index, wheel in drawing.wheels {
+    years = years_drawn(farm, wheel)
+    for at, card in wheel.cards {
+      check_stack(wheel, card)
+      for marker in card.markers {
+        (name, hold) = marker.label.text.cut_text(": keep to ")
+        index = name.to_int() else panic("fields are numbered")
+        marked.push(index)
+        place = plan.places[index] else panic("a field with no place has a marker")
+        is_free = made_up.can_take_any_route(years, histories[index], at, 4)
+        expect (place.wheel, place.year()) == (wheel_index, at)
+        expect histories[index].ends_with(card.name.text)
+        expect (hold is none) == is_free and (marker.color == palette.warning) != is_free
+        if hold is some(letter) { expect letter == loop_name(place.loop_number) }
+      }
+    }
+  }
+
+  for index, field in farm.fields {
+    expect marked.count(each => each == index) == if plan.places[index] is none { 0 } else { 1 }
+    expect drawing.panel_words.contains(" {index} now {field.present.name}, {plan.advice(index)} ")
+  }
+}
+
+test "the wheels are apart and on the page, and the panel spells out each loop" (seed: u32) {
+  made_up = model.made_up_large(seed)
+  farm = made_up.farm(model.field_lines(made_up.histories(seed, 6)))
+  plan = Plan(farm, each(2, 4))
+  drawing = Drawing(svg(plan))
+  expect drawing.panel_left < drawing.far_corner.x
+  for index, wheel in drawing.wheels {
+    reach = wheel.reach()
+    expect reach < wheel.center.x < drawing.panel_left - reach
+    expect reach < wheel.center.y < drawing.far_corner.y - reach
+    for other in drawing.wheels[..index] {
+      expect wheel.center.distance(other.center) > reach + other.reach()
+    }
+  }
+
+  for number, rotation in plan.rotations {
+    length = rotation.crops.size.with_noun("year", "years")
+    names = rotation.crops.map(crop => crop.name).join(", ")
+    expect drawing.panel_words.contains(" {loop_name(number)} {length}: {names} ")
+  }
+
+  // An arrow has only its color to say which loop it's on.
+  expect Set.of(drawing.key.first_items(8).map(badge => badge.color)).size
+    == min(drawing.key.size, 8)
+}
