@@ -17,7 +17,7 @@ Score is Ordered
 
 // Once there's an answer, the search for a better one tries `effort / length^2` drafts of each
 // length, so that a large farm takes seconds. The search for the first answer has no limit.
-const effort = 1_000_000
+const usual_effort = 1_000_000
 
 type Search {
   farm: read Farm,
@@ -29,7 +29,13 @@ type Search {
   claim if @best is some((_, rotation)) { steps_are_allowed(@farm, rotation.crops) }
 
 // Returns a rotation that the field could start on this year, or none if there isn't one.
-pub fn find(farm: Farm, field: Field, wishes: Wishes, max_years: Int) -> Rotation? {
+pub fn find(
+  farm: Farm,
+  field: Field,
+  wishes: Wishes,
+  max_years: Int,
+  effort: Int = usual_effort,
+) -> Rotation? {
   claim if result is some(rotation) { steps_are_allowed(farm, rotation.crops) }
 
   // Two loops can always be joined along a stretch as long as the longest wait, so sharing more

@@ -64,3 +64,16 @@ test "on a small farm, no rotation has more of the missing crops" (seed: u32) {
   found = best(farm, "B", wishes_for(farm, made_up.letters), 4)
   expect found.map(word => Set.of(word.bytes).size) == crop_counts.max()
 }
+
+// A grower is told that nothing suits a crop or a field when this search finds nothing.
+test "with no effort to spare, a rotation is still found if there is one" (seed: u32) {
+  made_up = model.made_up(seed)
+  histories = made_up.histories(seed)
+  farm = made_up.farm(model.field_lines(histories))
+  for index, history in histories {
+    suitable = made_up.rotations(4).filter(word => made_up.can_continue(history, word))
+    found = find(farm, farm.fields[index], wishes_for(farm, made_up.letters), 4, effort: 0)
+    expect (found is none) == suitable.is_empty()
+    if found is some(rotation) { expect suitable.has(spelling(rotation.crops)) }
+  }
+}
