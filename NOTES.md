@@ -16,7 +16,7 @@
 
 ## Other rules
 - A rotation is written from the start that comes first, by the order of the crops in the file.
-- Each wanted crop that has no loop yet gets the rotation with the most such crops. Ties go to fewer unwanted crops, then to running along loops already chosen, then to fewer years. A loop that later ones make needless is dropped.
+- Each wanted crop that has no loop yet gets the rotation with the most such crops. Ties go to fewer years of unwanted crops that aren't on a loop yet, then to running along loops already chosen, then to fewer years. A loop that later ones make needless is dropped.
 - The search for a better rotation has a fixed effort, and the search for a first one has no limit. The same file always gives the same plan.
 - The loops for the wanted crops don't depend on the fields. A field that none of them suits gets an extra loop, if any rotation suits it.
 - Loops only share years that they have in the same order. Loops that can share none are drawn apart, so a crop can be drawn more than once.

@@ -16,6 +16,16 @@ test "a rotation that later ones make needless is dropped" {
   expect chosen_words(lettered_farm("A:1 B:1 C:1 D:1 E:1 F:1", steps), 4) == ["ABE", "CDF"]
 }
 
+test "an unwanted crop that's on a loop already is preferred to a new one" {
+  steps = "after A: X\nafter X: Z, B\nafter Z: A, X\nafter B: Y, Z\nafter Y: B\nwant: A, B"
+  expect chosen_words(lettered_farm("A:1 B:1 X:1 Y:1 Z:1", steps), 3) == ["AXZ", "BZX"]
+}
+
+test "a later loop runs along an earlier one, even if that makes it longer" {
+  steps = "after A, B: C\nafter C: B, D\nafter D: A, B"
+  expect chosen_words(lettered_farm("A:1 B:1 C:1 D:1", steps), 3) == ["ACD", "BCD"]
+}
+
 test "a field only gets a rotation of its own if no other suits it" {
   families = "A:0 B:2 C:0 D:0"
   lines = "after A: B, D\nafter B: C\nafter C, D: A\nwant: B\n"

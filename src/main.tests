@@ -107,7 +107,9 @@ test "--out saves the result, but never over the farm file" with scenarios {
     expect run_command("list farm -o ./farm")
       == CommandResult { exit_code: 2, stderr: "rotations: --out would overwrite the farm file\n" }
     expect read_file("farm") == small_farm
-    expect run_command("list farm -o nowhere/saved").exit_code == 3
+    for command in ["list", "plan", "draw"] {
+      expect run_command("{command} farm -o nowhere/saved").exit_code == 3
+    }
   })
 }
 

@@ -19,3 +19,11 @@ test "the panel gives each field's next crop, the loops, and what's left out" {
     )
   )
 }
+
+test "the panel warns of a field that's held or on no loop, and of no other" {
+  steps = "after A: B\nafter B: C, D\nafter C, D: A\nwant: C, D\n"
+  fields = "field North: A\nfield South: C, B\nfield West: E"
+  plan = Plan(lettered_farm("A:0 B:0 C:2 D:2 E:0", steps + fields), 3)
+  advice = Panel(plan).parts.map(part => part.xml()).filter(part => part.contains(">now "))
+  expect advice.map(line => line.contains(palette.warning)) == [false, true, true]
+}

@@ -14,6 +14,13 @@ fn placed(families: Str, words: Str, history: Text) -> (Size, Text)? {
 test "a crop that's drawn twice is told apart by the field's past" {
   expect placed("AB:2 C:0 D:0 E:0", "ACD CBE", "AC") == (0, "C")
   expect placed("AB:2 C:0 D:0 E:0", "ACD CBE", "EC") == (1, "C")
+  expect placed("AB:2 C:0 D:0 E:0", "ACD CBE", "AEEC") == (1, "C")  // The latest years count.
+}
+
+test "if the past matches neither drawing of a crop, the one that needs no hold is used" {
+  families = "AB:2 C:0 D:2 E:0"
+  expect placed(families, "ACD ACE CBE", "C") == (0, "C")
+  expect placed(families, "ACD ACE CBE", "DC") == (1, "C")
 }
 
 test "a field that came another way keeps to one loop until its past has worn off" {

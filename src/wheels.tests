@@ -21,6 +21,11 @@ test "a common crop is drawn twice if switching there would be too soon" {
   expect drawn_years("AB:1 C:0 D:0 E:0", "ACD CBE") == ["ACDBE"]
 }
 
+test "a loop is joined in the way that shares the most years" {
+  // Sharing both A and E would leave out B, C and D. Either one can be shared along with those.
+  expect drawn_years("A:1 B:1 C:1 D:1 E:1", "ABCDE AEBCD").map(years => years.size) == [6]
+}
+
 test "a later loop can link two that have nothing in common" {
   expect drawn_years("A:1 B:1 C:1 D:1", "AB CD BC") == ["ABCD"]
 }
