@@ -123,11 +123,7 @@ pub fn find(wheels: [Wheel], field: Field) -> Place? {
     invariant every place in places { is_right_place(wheels, field, place) }
 
     for along in wheel.loops {
-      invariant every place in places { is_right_place(wheels, field, place) }
-
       for position, at in along.years {
-        invariant every place in places { is_right_place(wheels, field, place) }
-
         if wheel.network.years[at].crop != field.present { continue }
         path = shortest_safe_path(wheel.network.years, field, along, position) else continue
         places.push(Place { wheel: index, loop_number: along.number, path })

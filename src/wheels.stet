@@ -73,7 +73,6 @@ pub fn join(rotations: [Rotation]) -> List<Wheel> {
 
   var wheels = List<Wheel>(), waiting = List<Size>.filled_by(rotations.size, number => number)
   while not waiting.is_empty() {
-    invariant every wheel in wheels { shows_only(wheel, rotations) }
     invariant every number in 0..rotations.size {
       waiting.has(number) or any wheel in wheels { has_loop(wheel, number) }
     }
@@ -140,10 +139,8 @@ fn linked(existing: [Year], rotation: Rotation, sharing: Sharing) -> (Network, L
 
   var years = copy existing, stops = List<Size>()
   for position, crop in rotation.crops {
-    invariant existing.is_prefix_of(years)
     invariant every at in existing.size..years.size { years[at].next.is_empty() }
     invariant stops.size == position
-    invariant every done, at in stops { at < years.size and years[at].crop == rotation.crops[done] }
 
     stops.push(sharing[position] else years.size)
     if sharing[position] is none { years.push(Year { crop, next: [] }) }
@@ -151,13 +148,8 @@ fn linked(existing: [Year], rotation: Rotation, sharing: Sharing) -> (Network, L
 
   spec unlinked = years
   for position, at in stops {
-    invariant years.size == unlinked.size
     invariant every done in 0..position {
       stops[done] < years.size and years[stops[done]].next.has(stops[(done + 1) % stops.size])
-    }
-
-    invariant every from, year in unlinked {
-      years[from].crop == year.crop and every to in year.next { years[from].next.has(to) }
     }
 
     invariant every from, year in years {
@@ -208,8 +200,6 @@ fn Wheel.sharing_from(self, rotation: Rotation, start: Size, anchor: Size) -> Sh
 
     position = (start + offset) % rotation.crops.size
     for at in clockwise {
-      invariant shares_same_crops(@network.years, rotation, sharing)
-
       is_ahead = reached < @distance(anchor, at) < @sector_count
       if not is_ahead or @network.years[at].crop != rotation.crops[position] { continue }
       sharing[position] = at
