@@ -147,6 +147,16 @@ test "arrows reach cards in other lanes, skip sectors, and go right round" {
   for wheel in drawing.wheels { check_lines(wheel) }
 }
 
+test "a card that more loops share than there are letters still has all their arrows" {
+  spokes = "BCDEFGHIJKLMNOPQRSTUVWXYZ123"
+  steps = "after A: {spokes} family\nafter {spokes} family: A"
+  plan = Plan(lettered_farm("A:1 {spokes}:1", steps), 2)
+  drawing = Drawing(svg(plan))
+  expect drawing.wheels.map(wheel => wheel.cards[0].badges.size) == [28]
+  check_loops(plan, drawing)
+  check_lines(drawing.wheels[0])
+}
+
 test "every season is drawn in its own months, between the same four ticks" {
   seasons: List<(Int, Int)> = [(each(0..12), each(0..12))]
   one_crop = Model {
