@@ -46,24 +46,41 @@ Give each field as many years as your longest wait, since the program only knows
 
 ## What's proved
 
-These hold for the farm as it was read.
+These hold for the farm as it was read, and for the plan that `plan` and `draw` are given. Reading
+the file, and turning the plan into words and shapes, are only tested.
 
 - No rotation brings a family back before its wait is over, across the join or on any later lap.
-- Each step of a rotation, including the last to the first, is a pair that the farm allows. Which
-  pairs it allows, from the `after` lines and the seasons, is only tested.
+- Each step of a rotation, including the last to the first, and each arrow of a plan, is a pair that
+  the grower listed and whose seasons don't overlap. A season is counted in the year that holds most
+  of it.
 - A rotation has one possible start, so none is another begun in a different year.
+- Each rotation that's selected is a loop in the plan, with its own crops in order. Each step of a
+  loop is an arrow, and there are no other arrows.
 - No route through joined loops brings a family back too soon, however often it switches. That's
-  checked at each join, and the check is proved to accept exactly the safe ones.
-- A field's place is on its present crop. If it keeps to one loop for as long as it's told, no
-  route from there brings back a family from its past too soon.
+  checked at run time, at each join, and the check is proved to accept exactly the safe ones.
+- If a field has a place, it's on its present crop. The years for which it's held follow the arrows
+  of the loop that's named for it. If it keeps to those, no route from there brings back a family
+  from its past too soon.
+- Once a plan is written, the exit code is 0 if every wanted crop is on a loop and every field has a
+  place, and otherwise it's 1. That nothing is left out needlessly is only tested.
 
 ## What's only tested
 
-- Against a slow model, on small random farms: that `list` misses no rotation and prints none
-  twice, that every crop and field that can be covered is, and that joining keeps each loop whole
-  and adds no arrow.
-- By examples: reading the farm file, that loops share the years they can, and that the text and the
-  picture show the plan that was made.
+Against a slow model, on random farms of up to 10 crops, with seasons, `want` lines and fields:
+
+- `list` misses no rotation and prints none twice. Every wanted crop and field that can be covered
+  is, and just the others are named. These use farms of up to 6 crops.
+- The text of `plan` is read back. What each field is told is safe, and it's held no longer than it
+  needs to be on its loop. A crew that switches at the listed junctions keeps every rule.
+- The SVG is read back from its coordinates. Each arrow leaves its card and touches the next, and
+  runs under none. The loops' letters, the calendars, the season ticks and the markers are where
+  they belong, and the wheels are apart and on the page.
+
+By examples: reading the farm file, the ties between rotations and between places, that loops share
+the years they can, and the messages and the other exit codes.
+
+No test looks at how a browser shows the picture, such as whether a label fits its card in the
+viewer's font. The loops' colors repeat after eight, and then only the letters tell them apart.
 
 The selection is a few loops, and not always the fewest. A plan for 40 crops takes a second or two,
 and one for 150 about a minute. Showing that a crop fits no rotation can take longer, if the waits
