@@ -202,3 +202,22 @@ test "just the wanted crops and the fields that fit no rotation are named" (seed
   expect Plan(farm, 4).gaps().map(gap => "{gap.cut(',').0}")
     == expected.map(ending => "no rotation of up to 4 years {ending}")
 }
+
+test "a junction names its loops if another loop has that crop too" {
+  // The third loop has A just after C, so growing B there would bring their family back too soon.
+  steps = "after A: B, D, F\nafter B, D: E\nafter F: C\nafter C, E: A\nwant: B, D\n"
+  farm = lettered_farm("A:0 BC:2 D:2 E:2 F:2", steps + model.field_lines(["C", "CA", "EA"]))
+  expect Plan(farm, 3).report() == """
+    Loops
+      A  3 years  A > B > E
+      B  3 years  A > D > E
+      C  3 years  A > F > C
+    Junctions
+      after A (on A, B)  B (A) or D (B)
+    Fields
+      0  now C            next A (C)
+      1  now A (on C)     next F (C)
+      2  now A (on A, B)  next B (A) or D (B)
+
+    """
+}
