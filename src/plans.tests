@@ -46,16 +46,17 @@ fn read_ways(text: Str) -> List<(Text, Text)> {
     .flat_map(way => way[3..way.size - 1].split_text(", ").map(name => ("{way[..1]}", "{name}")))
 }
 
-// Returns each position on a loop that words such as "C" or "C (year 2 of A)" could mean.
+// Returns each position on a loop that words such as "C" or "C (on A, year 2 of B)" could mean.
+// Words that name no loop could mean the crop on any of them.
 fn positions_meant(words: Str, name: Str, word: Str) -> List<Size> {
+  positions = List<Size>.filled_by(word.size, at => at).filter(at => word[at] == words[0])
+  if words.size == 1 { return positions }
   notes = words[1..].trim_chars(ascii_set(" ()")).split_text(", ").list()
-  if notes.first_where(note => note.ends_with(" of {name}")) is some(note) {
-    year = note.words().list()[1].to_int() else panic("not a number")
-    expect word[year - 1..].starts_with(words[..1])
-    return [year - 1]
-  }
-
-  List<Size>.filled_by(word.size, at => at).filter(at => word[at..].starts_with(words[..1]))
+  note = notes.first_where(each => each.words().last() == name) else return []
+  ["year", digits, ..] = note.words().list() else return positions
+  year = digits.to_int() else panic("not a number")
+  expect positions.has(year - 1)
+  [year - 1]
 }
 
 // Returns what a field would grow if it stayed on a loop, from the year that `words` name.
@@ -121,7 +122,7 @@ test "what each field is told is safe after its past, and holds it no longer" (s
 }
 
 // Returns the routes that a crew could take with only the report's text. Each loop has years of its
-// own, and a junction lets the crew switch between all the years that its words could mean.
+// own, and a junction's ways are open from every year that its words could mean, on any loop.
 fn offered_routes(farm: Farm, report: Str) -> List<Year> {
   loops = listed_loops(report)
   var years = List<Year>(), starts = Map<Text, Size>()
@@ -135,15 +136,15 @@ fn offered_routes(farm: Farm, report: Str) -> List<Year> {
 
   for row in rows_of(report, "Junctions") {
     var forks = List<Size>(), ways_on = List<Size>()
-    for (crop, name) in read_ways(row[1]) {
-      for position in positions_meant(row[0].trim_prefix("after "), name, loops[name]) {
-        next = starts[name] + (position + 1) % loops[name].size
+    for name, word in loops {
+      for position in positions_meant(row[0].trim_prefix("after "), name, word) {
+        next = starts[name] + (position + 1) % word.size
         forks.push(starts[name] + position)
-        if years[next].crop.name == crop { ways_on.push(next) }
+        if read_ways(row[1]).has((years[next].crop.name, name)) { ways_on.push(next) }
       }
     }
 
-    expect ways_on.size >= read_ways(row[1]).size
+    expect ways_on.size == read_ways(row[1]).size
     for fork in forks { years[fork].next.extend(ways_on) }
   }
 
