@@ -80,20 +80,26 @@ fn loop_names(numbers: [Size]) -> Text {
   numbers.sorted().map(number => loop_name(number)).join(", ")
 }
 
-// Returns a year's crop, such as "Clover" or "Clover (year 3 of B)". If a loop has that crop twice,
-// a switch that's safe at one may be too soon at the other, so the text has to say which it means.
-fn year_name(wheel: Wheel, at: Size) -> Text {
-  years = wheel.network.years
-  crop = years[at].crop
-  var notes = List<Text>()
+// Returns a year's crop, such as "Clover" or "Clover (on A, year 3 of B)". If the plan has that
+// crop twice, a switch that's safe at one may be too soon at the other, so the text says which it
+// means.
+fn Plan.year_name(self, wheel: Wheel, at: Size) -> Text {
+  crop = wheel.network.years[at].crop
+  times_drawn = @wheels.sum(each => each.network.years.count(year => year.crop == crop))
+  if times_drawn == 1 { return crop.name }
+
+  var with_it_once = List<Size>(), notes = List<Text>()
   for along in wheel.loops.sorted_by(each => each.number) {
     position = along.years.find(at) else continue
-    if along.years.count(other => years[other].crop == crop) > 1 {
+    if @rotations[along.number].crops.count(other => other == crop) == 1 {
+      with_it_once.push(along.number)
+    } else {
       notes.push("year {position + 1} of {loop_name(along.number)}")
     }
   }
 
-  if notes.is_empty() { crop.name } else { "{crop.name} ({notes.join(", ")})" }
+  if not with_it_once.is_empty() { notes.insert(0, "on {loop_names(with_it_once)}") }
+  "{crop.name} ({notes.join(", ")})"
 }
 
 // Returns where a year's arrows lead, such as "Garlic (A, C) or Leeks (B)".
@@ -128,13 +134,13 @@ pub fn Plan.report(self) -> Text {
   for wheel in @wheels {
     for at, year in wheel.network.years {
       if year.next.size > 1 {
-        junctions.push(["after {year_name(wheel, at)}", ways_on(wheel, at)])
+        junctions.push(["after {@year_name(wheel, at)}", ways_on(wheel, at)])
       }
     }
   }
 
   for index, field in @farm.fields {
-    present = @places[index].map(place => year_name(@wheels[place.wheel], place.year()))
+    present = @places[index].map(place => @year_name(@wheels[place.wheel], place.year()))
     fields.push([field.name, "now {present else field.present.name}", @advice(index)])
   }
 

@@ -175,11 +175,11 @@ test "a crop that a loop has twice is named with its year" {
       A  3 years  A > B > E
       B  4 years  A > C > A > D
     Junctions
-      after A (year 1 of B)  B (A) or C (B)
+      after A (on A, year 1 of B)  B (A) or C (B)
     Fields
-      0  now A (year 3 of B)  next D (B)
-      1  now A (year 1 of B)  next B (A) or C (B)
-      2  now C                next A (B)
+      0  now A (year 3 of B)        next D (B)
+      1  now A (on A, year 1 of B)  next B (A) or C (B)
+      2  now C                      next A (B)
 
     """
 }
