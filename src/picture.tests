@@ -263,3 +263,16 @@ test "the wheels are apart and on the page, and the panel spells out each loop" 
   expect Set.of(drawing.key.first_items(8).map(badge => badge.color)).size
     == min(drawing.key.size, 8)
 }
+
+test "the first loop and the ninth leave a fork by lines that look different" {
+  spokes = "BCDEFGHIJ"
+  steps = "after A: {spokes} family\nafter {spokes} family: A"
+  drawn = svg(Plan(lettered_farm("A:1 {spokes}:1", steps), 2))
+  arrows = drawn.split_text("<g class='arrow'>").list()[1..]
+
+  // Each loop has two arrows. This is all of a line's attributes, apart from where it goes.
+  looks = [arrows[0], arrows[16]].map(
+    arrow => text_between(arrow.split_text("<path").list()[2], "fill='none'", "/>")
+  )
+  expect looks[0] != looks[1]
+}
