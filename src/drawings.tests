@@ -67,8 +67,11 @@ pub data DrawnCard {
   markers: List<DrawnMarker>,
 }
 
+// All that tells one line from another. A solid line's `dashes` are "none".
+pub data Look { color: Text, dashes: Text }
+
 // `head` has the two corners of the arrowhead's base, and then its tip.
-pub data DrawnArrow { color: Text, line: List<Point>, head: List<Point> }
+pub data DrawnArrow { look: Look, line: List<Point>, head: List<Point> }
 
 // `center` is on the page.
 pub data DrawnWheel { center: Point, cards: List<DrawnCard>, arrows: List<DrawnArrow> }
@@ -216,11 +219,20 @@ fn read_card(svg: Str, curves: Map<Text, Str>) -> DrawnCard {
   }
 }
 
+fn read_look(path: Str) -> Look {
+  element = path.cut('>').0
+  is_solid = not element.contains("stroke-dasharray")
+  Look {
+    color: attribute(element, "stroke"),
+    dashes: if is_solid { "none" } else { attribute(element, "stroke-dasharray") },
+  }
+}
+
 fn read_arrow(svg: Str) -> DrawnArrow {
   [_underlay, line] = pieces(svg, "<path") else panic("an arrow has two paths")
   head = pieces(svg, "<polygon")[0]
   expect attribute(head, "fill") == attribute(line, "stroke")
-  DrawnArrow { color: attribute(line, "stroke"), line: read_path(line), head: read_polygon(head) }
+  DrawnArrow { look: read_look(line), line: read_path(line), head: read_polygon(head) }
 }
 
 // `group` begins with the two numbers that it's moved by.

@@ -47,6 +47,11 @@ test "any plan is drawn with a card for each year and an arrow for each step" (s
 // Expects a card for each year with its loops' letters, and an arrow for each step of each loop.
 fn check_loops(plan: Plan, drawing: Drawing) {
   expect drawing.wheels.size == plan.wheels.size
+
+  // An arrow has only its look to say which loop it's on.
+  looks = drawing.wheels.flat_map(wheel => wheel.arrows.map(arrow => arrow.look))
+  expect Set.of(looks).size == plan.rotations.size
+
   for index, wheel in plan.wheels {
     drawn = drawing.wheels[index]
     expect drawn.cards.map(card => card.name.text)
@@ -61,7 +66,8 @@ fn check_loops(plan: Plan, drawing: Drawing) {
       }
     }
 
-    expect drawn.arrows.map(arrow => (drawn.ends_of(arrow), arrow.color)).sorted() == steps.sorted()
+    expect drawn.arrows.map(arrow => (drawn.ends_of(arrow), arrow.look.color)).sorted()
+      == steps.sorted()
     expect drawn.cards.map(card => card.badges.map(badge => badge.letter)) == letters
     for card in drawn.cards {
       for badge in card.badges {
@@ -155,6 +161,14 @@ test "a card that more loops share than there are letters still has all their ar
   expect drawing.wheels.map(wheel => wheel.cards[0].badges.size) == [28]
   check_loops(plan, drawing)
   check_lines(drawing.wheels[0])
+}
+
+test "each loop has a look of its own, however many there are" {
+  spokes = "BCDEFGHIJKLMNOPQRSTUVWXYZ0123456789"[..each(1..=35)]
+  steps = "after A: {spokes} family\nafter {spokes} family: A"
+  plan = Plan(lettered_farm("A:1 {spokes}:1", steps), 2)
+  expect plan.rotations.size == spokes.size
+  check_loops(plan, Drawing(svg(plan)))
 }
 
 test "every season is drawn in its own months, between the same four ticks" {
