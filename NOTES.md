@@ -22,6 +22,7 @@
 - Loops only share years that they have in the same order. Loops that can share none are drawn apart, so a crop can be drawn more than once.
 - If a field's crop is drawn more than once, its marker goes on the year that best matches its past, among those that are safe for it.
 - If a crop is drawn more than once, `plan` says which one a junction or a field is at, as in "after Clover (on A, C)". A crew on any other loop mustn't switch there. For a loop that has the crop twice it gives the year, as in "after Clover (on A, year 3 of B)". Years count from 1, in the order in which the loop is listed.
+- Each loop's line has its own look, which the panel shows beside its letter. The first eight are solid, and the colors then repeat with dashes and dots.
 - A field's past may break the rules. Only what it grows from next year on has to keep them.
 - Lines can be in any order, and names in any case. A name can't have a comma or a colon. If a crop and a family have the same name, it means the crop. A `#` only starts a comment at the start of a line.
 - `-o` refuses to overwrite the farm file.

@@ -72,15 +72,15 @@ Against a slow model, on random farms of up to 10 crops, with seasons, `want` li
   is, and just the others are named. These use farms of up to 6 crops.
 - The text of `plan` is read back. What each field is told is safe, and it's held no longer than it
   needs to be on its loop. A crew that switches at the listed junctions keeps every rule.
-- The SVG is read back from its coordinates. Each arrow leaves its card and touches the next, and
-  runs under none. The loops' letters, the calendars, the season ticks and the markers are where
-  they belong, and the wheels are apart and on the page.
+- The SVG is read back from its coordinates. Each arrow leaves its card and touches the next, runs
+  under none, and has a look that only its loop has. The loops' letters, the calendars, the season
+  ticks and the markers are where they belong, and the wheels are apart and on the page.
 
 By examples: reading the farm file, the ties between rotations and between places, that loops share
 the years they can, and the messages and the other exit codes.
 
 No test looks at how a browser shows the picture, such as whether a label fits its card in the
-viewer's font. The loops' colors repeat after eight, and then only the letters tell them apart.
+viewer's font.
 
 The selection is a few loops, and not always the fewest. A plan for 40 crops takes a second or two,
 and one for 150 about a minute. Showing that a crop fits no rotation can take longer, if the waits

@@ -12,6 +12,7 @@ pub data Card { crop: Crop, loop_numbers: List<Size>, markers: List<Marker> }
 
 pub const height = 72.0
 pub const badge_radius = 9.0
+pub const line_width = 4.0
 const calendar_height = 15.0
 const tick_length = 5.0  // How far a season's tick sticks out of the card.
 const marker_height = 21.0
@@ -89,6 +90,11 @@ pub fn loop_badge(at: (F64, F64), number: Size) -> Html {
     loop_name(number),
   )
   "<circle cx='{shapes.number(at.0)}' cy='{shapes.number(at.1)}' r='{badge_radius}' fill='{palette.of_loop(number)}'/>{letter}"
+}
+
+// Draws a line as the loop's arrows and its entry in the key have it. `path` starts with a point.
+pub fn loop_line(path: Str, number: Size) -> Html {
+  "<path d='M{path}' fill='none' stroke='{palette.of_loop(number)}' stroke-width='{line_width}' stroke-dasharray='{palette.dashes_of_loop(number)}' stroke-linejoin='round'/>"
 }
 
 // Draws January to December clockwise, and fills the months in which the crop is in the ground.

@@ -70,6 +70,8 @@ pub data DrawnCard {
 // All that tells one line from another. A solid line's `dashes` are "none".
 pub data Look { color: Text, dashes: Text }
 
+Look is Ordered
+
 // `head` has the two corners of the arrowhead's base, and then its tip.
 pub data DrawnArrow { look: Look, line: List<Point>, head: List<Point> }
 
@@ -78,8 +80,8 @@ pub data DrawnWheel { center: Point, cards: List<DrawnCard>, arrows: List<DrawnA
 
 pub data Drawing {
   wheels: List<DrawnWheel>,
-  key: List<Badge>,
-  panel_words: Text,  // All the panel's lines, with a space between each two.
+  key: List<(Badge, Look)>,  // Each loop's letter, and the line that's shown after it.
+  panel_words: Text,         // All the panel's lines, with a space between each two.
   panel_left: F64,
   far_corner: Point,  // The page's bottom right.
 }
@@ -221,11 +223,7 @@ fn read_card(svg: Str, curves: Map<Text, Str>) -> DrawnCard {
 
 fn read_look(path: Str) -> Look {
   element = path.cut('>').0
-  is_solid = not element.contains("stroke-dasharray")
-  Look {
-    color: attribute(element, "stroke"),
-    dashes: if is_solid { "none" } else { attribute(element, "stroke-dasharray") },
-  }
+  Look { color: attribute(element, "stroke"), dashes: attribute(element, "stroke-dasharray") }
 }
 
 fn read_arrow(svg: Str) -> DrawnArrow {
@@ -258,7 +256,8 @@ pub fn Drawing.new(svg: Str) -> Drawing {
     wheels: groups[1..groups.size - 1].map(
       group => read_wheel(group, read_shift(groups[0]), curves)
     ),
-    key: read_badges(panel),
+    key: pieces(panel, "<circle")
+      .map(entry => (read_badges("<circle{entry}")[0], read_look(pieces(entry, "<path")[0]))),
     panel_words: read_upright_labels(panel).map(label => label.text).join(" "),
     panel_left: read_shift(panel).x,
     far_corner: read_point(attribute(svg, "viewBox").trim_prefix("0 0 ").replace(" ", ",")),
@@ -281,8 +280,10 @@ pub fn DrawnWheel.reach(self) -> F64 {
   points.map(point => point.radius()).max() else panic("a wheel has a card")
 }
 
-// Returns the color that the panel gives for a loop.
-pub fn Drawing.color_of(self, letter: Str) -> Text {
-  badge = @key.first_where(each => each.letter == letter) else panic("{letter} isn't in the key")
-  badge.color
+// Returns the look that the panel gives for a loop.
+pub fn Drawing.look_of(self, letter: Str) -> Look {
+  (badge, look) =
+    @key.first_where(entry => entry.0.letter == letter) else panic("{letter} isn't in the key")
+  expect badge.color == look.color
+  look
 }

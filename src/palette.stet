@@ -1,4 +1,5 @@
-// The picture's colors. They repeat on a large farm, so everything that has one is also labeled.
+// The picture's colors. They repeat on a large farm, so a family is also named on its cards, and a
+// loop's line also has dashes.
 import ./crops { Family }
 
 pub const paper = "#fdfbf5"
@@ -28,3 +29,10 @@ const loop_colors = [
 pub fn of_family(family: Family) -> Shades { family_shades[family.id % family_shades.size] }
 
 pub fn of_loop(number: Size) -> Str { loop_colors[number % loop_colors.size] }
+
+// Returns a loop's `stroke-dasharray`. The lines are solid until the colors run out, and then
+// dashed, with one more dot between the dashes each time that the colors run out again.
+pub fn dashes_of_loop(number: Size) -> Text {
+  repeats = number / loop_colors.size
+  if repeats == 0 { "none" } else { "10 4" + " 3 4".repeat(repeats - 1) }
+}

@@ -7,6 +7,7 @@ import ./shapes { Font, number }
 
 const wrap_width = 440.0
 const indent = 28.0
+const sample_length = 52.0  // How much of a loop's line is shown beside its letter.
 const line_spacing = 1.4
 
 const title_font = Font { size: 26.0, color: palette.ink, weight: "bold" }
@@ -99,9 +100,12 @@ fn Panel.write_gaps(edit self, plan: Plan) {
 fn Panel.write_loops(edit self, plan: Plan) {
   if not plan.rotations.is_empty() { @heading("Loops") }
   for loop_number, rotation in plan.rotations {
-    @parts.push(cards.loop_badge((cards.badge_radius, @next_middle(plain_font)), loop_number))
+    middle = @next_middle(plain_font)
+    sample = "{number(indent)},{number(middle)} h{number(sample_length)}"
+    @parts.push(cards.loop_badge((cards.badge_radius, middle), loop_number))
+    @parts.push(cards.loop_line(sample, loop_number))
     names = rotation.crops.map(crop => crop.name).join(", ")
-    @write(plain_font, "{years_text(rotation.crops.size)}: {names}", indent)
+    @write(plain_font, "{years_text(rotation.crops.size)}: {names}", indent + sample_length + 10.0)
     @height += 6.0
   }
 }

@@ -1,4 +1,4 @@
-import ./drawings { Band, Drawing, DrawnCard, DrawnWheel, Point }
+import ./drawings { Band, Drawing, DrawnCard, DrawnWheel, Look, Point }
 import ./farm_file
 import ./farms { Farm }
 import ./model { Model }
@@ -57,21 +57,20 @@ fn check_loops(plan: Plan, drawing: Drawing) {
     expect drawn.cards.map(card => card.name.text)
       == wheel.network.years.map(year => year.crop.name)
 
-    var steps = List<((Size, Size), Text)>(), letters = List.filled(drawn.cards.size, List<Text>())
+    var steps = List<((Size, Size), Look)>(), letters = List.filled(drawn.cards.size, List<Text>())
     for along in wheel.loops.sorted_by(each => each.number) {
       name = loop_name(along.number)
       for position, at in along.years {
-        steps.push(((at, along.years[(position + 1) % along.years.size]), drawing.color_of(name)))
+        steps.push(((at, along.years[(position + 1) % along.years.size]), drawing.look_of(name)))
         letters[at].push(name)
       }
     }
 
-    expect drawn.arrows.map(arrow => (drawn.ends_of(arrow), arrow.look.color)).sorted()
-      == steps.sorted()
+    expect drawn.arrows.map(arrow => (drawn.ends_of(arrow), arrow.look)).sorted() == steps.sorted()
     expect drawn.cards.map(card => card.badges.map(badge => badge.letter)) == letters
     for card in drawn.cards {
       for badge in card.badges {
-        expect badge.color == drawing.color_of(badge.letter)
+        expect badge.color == drawing.look_of(badge.letter).color
         expect 0.0 < card.body.fraction(badge.at) < 1.0
         expect (badge.at.radius() - card.body.inner).abs() < cards.badge_radius
       }
@@ -273,8 +272,8 @@ test "the wheels are apart and on the page, and the panel spells out each loop" 
     expect drawing.panel_words.contains(" {loop_name(number)} {length}: {names} ")
   }
 
-  // An arrow has only its color to say which loop it's on.
-  expect Set.of(drawing.key.first_items(8).map(badge => badge.color)).size
+  // Colors are easier to tell apart than dashes, so none repeats before it has to.
+  expect Set.of(drawing.key.first_items(8).map(entry => entry.0.color)).size
     == min(drawing.key.size, 8)
 }
 

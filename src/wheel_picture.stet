@@ -11,7 +11,6 @@ import ./wheels { Loop, Wheel, loop_name }
 const card_share = 0.68  // The rest of each sector is room for the lines to change lanes.
 const max_card_angle = 1.0
 const lane_gap = 22.0
-const line_width = 4.0
 const line_pitch = 12.0
 const arrow_length = 11.0
 const min_curve_steps = 20
@@ -142,16 +141,15 @@ fn WheelPicture.arrow(self, from: Size, to: Size, number: Size) -> Html {
   }
 
   // The wider line underneath makes a crossing look like a bridge, and not like a junction.
-  color = palette.of_loop(number)
   corners = [
     shapes.point(entry - 5.5, end),
     shapes.point(entry + 5.5, end),
     shapes.point(entry, tip),
   ]
   parts = [
-    shapes.stroke(path, palette.paper, line_width + 4.0),
-    shapes.stroke(path, color, line_width),
-    shapes.polygon(corners, color),
+    shapes.stroke(path, palette.paper, cards.line_width + 4.0),
+    cards.loop_line(path, number),
+    shapes.polygon(corners, palette.of_loop(number)),
   ]
   "<g class='arrow'>{parts}</g>\n"
 }
