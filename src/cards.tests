@@ -48,3 +48,10 @@ test "a card makes room for its markers" {
   marked = card_for("Mar-Jun", [Marker { label: "The far end of the long meadow", is_held: false }])
   expect marked.needed_length() > bare.needed_length() and marked.reach() > bare.reach()
 }
+
+// Chromium drew this name 244.5 pixels wide. It leaves out the letters that don't fit on a curve.
+test "a card is long enough for a name in Cyrillic capitals" {
+  card = card_for("Mar-Jun", [])
+  spinach = Card { ..card, crop: Crop { ..card.crop, name: "ШПИНАТ ШИРОКОЛИСТНЫЙ" } }
+  expect spinach.needed_length() > 244.5
+}
