@@ -44,7 +44,14 @@ pub fn Band.covers(self, point: Point) -> Bool {
 
 pub data Badge { letter: Text, color: Text, at: Point }
 
-pub data Label { text: Text, color: Text, middle: Point }
+// `curve` is the path that the text runs along, and is empty for upright text.
+pub data Label { text: Text, color: Text, font_size: F64, middle: Point, curve: List<Point> = [] }
+
+pub fn length_of(line: [Point]) -> F64 {
+  var length = 0.0
+  for index in 1..line.size { length += line[index - 1].distance(line[index]) }
+  length
+}
 
 // `overhangs` are the tips of the points that show a season running over New Year.
 pub data Calendar {
@@ -81,7 +88,7 @@ pub data DrawnWheel { center: Point, cards: List<DrawnCard>, arrows: List<DrawnA
 pub data Drawing {
   wheels: List<DrawnWheel>,
   key: List<(Badge, Look)>,  // Each loop's letter, and the line that's shown after it.
-  panel_words: Text,         // All the panel's lines, with a space between each two.
+  panel_lines: List<Label>,  // Each begins at its `middle`, which is relative to the panel.
   panel_left: F64,
   far_corner: Point,  // The page's bottom right.
 }
@@ -166,11 +173,12 @@ fn read_badges(svg: Str) -> List<Badge> {
 fn read_upright_labels(svg: Str) -> List<Label> {
   pieces(svg, "<text").map(text => {
     baseline = read_point("{attribute(text, "x")},{attribute(text, "y")}")
-    rise = read_number(attribute(text, "font-size")) / 3.0
+    font_size = read_number(attribute(text, "font-size"))
     Label {
       text: between(text, ">", "<"),
       color: attribute(text, "fill"),
-      middle: Point { x: baseline.x, y: baseline.y - rise },
+      font_size,
+      middle: Point { x: baseline.x, y: baseline.y - font_size / 3.0 },
     }
   })
 }
@@ -182,7 +190,9 @@ fn read_curved_labels(svg: Str, curves: Map<Text, Str>) -> List<Label> {
     Label {
       text: between(text, "startOffset='50%'>", "<"),
       color: attribute(text, "fill"),
+      font_size: read_number(attribute(" {text}", "font-size")),
       middle: curve[curve.size / 2],
+      curve,
     }
   })
 }
@@ -258,7 +268,7 @@ pub fn Drawing.new(svg: Str) -> Drawing {
     ),
     key: pieces(panel, "<circle")
       .map(entry => (read_badges("<circle{entry}")[0], read_look(pieces(entry, "<path")[0]))),
-    panel_words: read_upright_labels(panel).map(label => label.text).join(" "),
+    panel_lines: read_upright_labels(panel),
     panel_left: read_shift(panel).x,
     far_corner: read_point(attribute(svg, "viewBox").trim_prefix("0 0 ").replace(" ", ",")),
   }
@@ -279,6 +289,9 @@ pub fn DrawnWheel.reach(self) -> F64 {
     + @arrows.flat_map(arrow => arrow.line)
   points.map(point => point.radius()).max() else panic("a wheel has a card")
 }
+
+// Returns all the panel's lines, with a space between each two.
+pub fn Drawing.panel_words(self) -> Text { @panel_lines.map(label => label.text).join(" ") }
 
 // Returns the look that the panel gives for a loop.
 pub fn Drawing.look_of(self, letter: Str) -> Look {

@@ -1,6 +1,7 @@
-import ./drawings { Band, Drawing, DrawnCard, DrawnWheel, Look, Point }
+import ./drawings { Band, Drawing, DrawnCard, DrawnWheel, Label, Look, Point, length_of }
 import ./farm_file
 import ./farms { Farm }
+import ./letter_widths
 import ./model { Model }
 import ./networks { Year }
 import ./samples { any_order, lettered_farm, spell }
@@ -247,7 +248,8 @@ test "each field's marker is on its place, and says if it's held" (seed: u32) {
 
   for index, field in farm.fields {
     expect marked.count(each => each == index) == if plan.places[index] is none { 0 } else { 1 }
-    expect drawing.panel_words.contains(" {index} now {field.present.name}, {plan.advice(index)} ")
+    expect drawing.panel_words()
+      .contains(" {index} now {field.present.name}, {plan.advice(index)} ")
   }
 }
 
@@ -269,7 +271,7 @@ test "the wheels are apart and on the page, and the panel spells out each loop" 
   for number, rotation in plan.rotations {
     length = rotation.crops.size.with_noun("year", "years")
     names = rotation.crops.map(crop => crop.name).join(", ")
-    expect drawing.panel_words.contains(" {loop_name(number)} {length}: {names} ")
+    expect drawing.panel_words().contains(" {loop_name(number)} {length}: {names} ")
   }
 
   // Colors are easier to tell apart than dashes, so none repeats before it has to.
@@ -288,4 +290,34 @@ test "the first loop and the ninth leave a fork by lines that look different" {
     arrow => text_between(arrow.split_text("<path").list()[2], "fill='none'", "/>")
   )
   expect looks[0] != looks[1]
+}
+
+fn real_width(label: Label) -> F64 {
+  letter_widths.of(label.text.replace("&amp;", "&"), label.font_size)
+}
+
+// One letter over and over is the worst case for it, since no narrower one makes up for it.
+test "a long name of any letter fits its card, its marker and the page" {
+  letters = letter_widths.letters()
+  long_name = "{letters[each(0..letters.size)]}".repeat(60)
+  var names: List<Text> = ["Roots", "Beet", "North"]
+  names[each(0..3)] = long_name
+  [family, crop, field] = names else panic("there are three")
+  farm = farm_file.parse("""
+    family {family}: wait 0
+    crop {crop}: {family}, May-Sep
+    after {crop}: {crop}
+    field {field}: {crop}
+    """)
+  drawing = Drawing(svg(Plan(farm, 1)))
+  card = drawing.wheels[0].cards[0]
+  marker = card.markers[0]
+  for label in [card.name, card.detail, marker.label] {
+    expect real_width(label) <= length_of(label.curve)
+  }
+
+  expect real_width(marker.label) <= length_of(marker.line)
+  for line in drawing.panel_lines {
+    expect drawing.panel_left + line.middle.x + real_width(line) <= drawing.far_corner.x
+  }
 }
