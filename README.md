@@ -79,8 +79,9 @@ Against a slow model, on random farms of up to 10 crops, with seasons, `want` li
 By examples: reading the farm file, the ties between rotations and between places, that loops share
 the years they can, and the messages and the other exit codes.
 
-No test looks at how a browser shows the picture, such as whether a label fits its card in the
-viewer's font.
+Names are tested to fit their cards and markers at the widths of Helvetica and Arial, in Latin,
+Greek and Cyrillic letters. A viewer that has neither font may use a wider one. No test runs a
+browser.
 
 The selection is a few loops, and not always the fewest. A plan for 40 crops takes a second or two,
 and one for 150 about a minute. Showing that a crop fits no rotation can take longer, if the waits

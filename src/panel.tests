@@ -2,7 +2,7 @@ import ./samples { lettered_farm }
 
 test "text wraps between words, and loses none" {
   font = Font { size: 10.0, color: "black" }
-  expect wrapped(font, "one to the extraordinarily far field", 60.0)
+  expect wrapped(font, "one to the extraordinarily far field", 65.0)
     == ["one to the", "extraordinarily", "far field"]
 }
 

@@ -1,17 +1,23 @@
 // SVG shapes around a center at (0, 0). Angles are in radians, clockwise from the top.
 import markup
 import math { pi }
-import unicode
 
 // The part of a circle between two angles, where `from` is less than `to`.
 pub data Arc { radius: F64, from: F64, to: F64 }
 
 pub data Font { size: F64, color: Str, weight: Str = "normal" }
 
-// We can't know the viewer's font, so this allows for a wide one.
+// A little more than any letter of each kind takes in bold Helvetica or Arial, as a share of the
+// font's size. It mustn't be too low, as a browser leaves out letters that don't fit on a curve.
+table letter_width(letter: Char) -> F64 {
+  'A'..='Z' or 'm' or 'w' or '%' or '&' or '@' => 1.02
+  ' '..='~' or '·'                             => 0.63
+  'ß'..='ÿ' or 'α'..='ω' or 'а'..='я'          => 0.9
+  else                                         => 1.25
+}
+
 pub fn Font.width_of(self, text: Str) -> F64 {
-  wide_letters = text.bytes.count(byte => byte is 'A'..='Z' | 'm' | 'w')
-  (F64(unicode.display_width(text)) * 0.58 + F64(wide_letters) * 0.34) * @size
+  text.char_list().sum(letter => letter_width(letter)) * @size
 }
 
 pub fn number(value: F64) -> Text { value.to_fixed(1) }
