@@ -1,6 +1,6 @@
 import ./model { Model }
 import ./networks { Year }
-import ./samples { lettered_farm, spell, spelling }
+import ./samples { any_order, lettered_farm, spell, spelling }
 
 // The loops are ABCDE and ABCDF, so they only part after D.
 fn advice_after(history: Text) -> Text {
@@ -221,4 +221,11 @@ test "a junction names its loops if another loop has that crop too" {
       2  now A (on A, B)  next B (A) or D (B)
 
     """
+}
+
+// Five families with these waits have room for 16 years between them, but no order fits.
+test "a farm whose waits fit no order is told so, without trying each crop of each family" {
+  farm =
+    lettered_farm("ABCDE:3 FGHIJ:3 KLMNO:4 PQRST:4 UVWXY:6", any_order("ABCDEFGHIJKLMNOPQRSTUVWXY"))
+  expect Plan(farm, 16).gaps().size == 25
 }
