@@ -98,6 +98,9 @@ fn Search.explore(edit self, draft: Draft) {
   claim @farm == old @farm
 
   if not @is_worth_trying(@promise(draft)) { return }
+
+  // Until there's an answer, no limit on effort would get the search out of a dead end.
+  if @best is none and not draft.can_be_finished() { return }
   if draft.cycle() is some(cycle) {
     // This is none for a repeat of a shorter rotation, which has been tried already.
     if Rotation.from_any_start(@farm, cycle) is some(rotation) {

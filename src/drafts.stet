@@ -1,6 +1,6 @@
 // A draft is a rotation that's partly decided. It keeps the crops that are still possible in each
 // year, so that a search can drop a dead end long before it has filled every year.
-import ./crops { Crop }
+import ./crops { Crop, Family }
 import ./farms { Farm }
 
 // The pairs that a rotation can use, by crop id and in both directions.
@@ -73,14 +73,46 @@ pub fn Draft.with_crop(self, year: Int, crop: Crop) -> Draft? {
   draft.settled[year] = crop.id
   for other in @farm.crops {
     if other.id != crop.id { draft.rule_out(year, other.id) }
-    if other.family.id != crop.family.id { continue }
-    for distance in 1..=crop.family.wait {
-      draft.rule_out((year + distance) % @length(), other.id)
-      draft.rule_out((year - distance).floor_mod(@length()), other.id)
+  }
+
+  if draft.give_to_family(year, crop.family) { draft } else { none }
+}
+
+// Keeps a year for one family, and the years around it for others. Returns false at a dead end.
+fn Draft.give_to_family(edit self, year: Int, family: Family) -> Bool {
+  for crop in @farm.crops {
+    if crop.family.id != family.id {
+      @rule_out(year, crop.id)
+      continue
+    }
+
+    for distance in 1..=family.wait {
+      @rule_out((year + distance) % @length(), crop.id)
+      @rule_out((year - distance).floor_mod(@length()), crop.id)
     }
   }
 
-  if draft.narrow() and draft.has_enough_families() { draft } else { none }
+  @narrow() and @has_enough_families()
+}
+
+// Whether there's a way to fill the other years, once one is decided. This only has to try
+// families, which are far fewer than crops. When each year has one, the waits are kept, and
+// `narrow` has left just the crops that link up all the way round.
+pub fn Draft.can_be_finished(self) -> Bool { @can_give_families_to(@undecided_years()) }
+
+fn Draft.can_give_families_to(self, years: [Int]) -> Bool {
+  year = years.min_by(each => @choice_count(each)) else return true
+  others = years.filter(other => other != year)
+  for family in @farm.families {
+    if not @farm.crops.any(crop => crop.family.id == family.id and @allows(year, crop.id)) {
+      continue
+    }
+
+    var draft = copy self
+    if draft.give_to_family(year, family) and draft.can_give_families_to(others) { return true }
+  }
+
+  false
 }
 
 // Rules out each crop that nothing can come before or after. Returns false if a year has none left.
@@ -133,8 +165,11 @@ pub fn Draft.allows_step(self, earlier_id: Size, later_id: Size) -> Bool {
   false
 }
 
+fn Draft.undecided_years(self) -> List<Int> {
+  List.filled_by(@length(), year => year).filter(year => @settled[year] is none)
+}
+
 // Returns the undecided year with the fewest choices, where a dead end will show soonest.
 pub fn Draft.tightest_year(self) -> Int {
-  years = List.filled_by(@length(), year => year).filter(year => @settled[year] is none)
-  years.min_by(year => @choice_count(year)) else panic("the draft is finished")
+  @undecided_years().min_by(year => @choice_count(year)) else panic("the draft is finished")
 }

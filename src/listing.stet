@@ -24,6 +24,7 @@ fn each_completion<E>(farm: Farm, draft: Draft, year: Int, visit: fn(Rotation) f
     return
   }
 
+  if not draft.can_be_finished() { return }
   for crop in farm.crops {
     if draft.with_crop(year, crop) is some(next) { each_completion(farm, next, year + 1, visit) }
   }
