@@ -81,6 +81,8 @@ fn write_plan(plan: Plan, text: Str, out: Path?) -> u8 {
 }
 
 fn run(options: Options) -> u8 {
+  claim if succeeds and options.command is not :list(_) { write_plan returned result }
+
   file = match options.command {
     :list(named) | :plan(named) | :draw(named) => named
   }
@@ -105,6 +107,8 @@ fn run(options: Options) -> u8 {
 }
 
 fn main() -> u8 {
+  claim every run(_) returned code { result == code }
+
   options = cli.read<Options>("rotations") catch e { return cli.report(e) }
   run(options) catch failure {
     (exit_code, message) = match failure {
