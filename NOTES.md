@@ -4,7 +4,11 @@
 - **What does "stay away for 3 years" count?** Here it's three whole years of other families in between, so the family is back in the fourth year at the soonest. That's the safer reading. A wait of 0 lets a family follow itself.
 - **Do growing seasons limit what may follow what, or are they only drawn?** Here they limit it. If a crop would still be in the ground after the month in which the next is sown, that pair isn't used, and the command says so.
 - **Can a field grow two crops in a year?** Here it grows one. A fallow year or a cover crop is listed as a crop.
-- **Which year does a crop that stands over New Year belong to?** Here it's the calendar year that holds most of its months, or the year of sowing if they tie. Waits are counted in those years. That suits the northern hemisphere better than the southern.
+- **Which year does a crop that stands over New Year belong to?** Here it's the calendar year that holds most of its months, or the year of sowing if they tie. Waits are counted in those years, and not in months, which has two effects that may not be wanted.
+  - A family can be away for up to 11 months less than its wait. With `--years 5`, the example lets Garlic be sown 43 months after Leeks are cleared, though Alliums wait 4 years. Counting months would be stricter, and would refuse that junction.
+  - Southern summers fall into different years. Pumpkin (Nov-Apr) isn't allowed after Tomatoes (Oct-Mar), since it would be sown in the same spring. A line that gave the month in which the farm's year begins would mend that.
+- **What should a field grow if it fits no loop?** Here it's named, and gets no marker and no next crop, even if its crop may be followed by one that's on a loop. It could be given a few years that lead onto a loop.
+- **Do loops have to share every year that they safely could?** Here they share most. Each loop is joined in turn, and years that are already drawn keep their order round the wheel. So after A > B > D and A > C > D, the loop A > B > C > E > D gets a second C. Sharing more would mean laying the wheel out again at each join.
 
 ## Rules that must always hold
 1. No rotation brings a family back before its wait is over, however many times I go round it.
@@ -19,7 +23,7 @@
 - Each wanted crop that has no loop yet gets the rotation with the most such crops. Ties go to fewer years of unwanted crops that aren't on a loop yet, then to running along loops already chosen, then to fewer years. A loop that later ones make needless is dropped.
 - The search for a better rotation has a fixed effort, and the search for a first one has no limit. The same file always gives the same plan.
 - The loops for the wanted crops don't depend on the fields. A field that none of them suits gets an extra loop, if any rotation suits it.
-- Loops only share years that they have in the same order. Loops that can share none are drawn apart, so a crop can be drawn more than once.
+- Loops only share years that they have in the same order round the wheel. Loops that can share none are drawn apart, so a crop can be drawn more than once.
 - If a field's crop is drawn more than once, its marker goes on the year that best matches its past, among those that are safe for it.
 - If a crop is drawn more than once, `plan` says which one a junction or a field is at, as in "after Clover (on A, C)". A crew on any other loop mustn't switch there. For a loop that has the crop twice it gives the year, as in "after Clover (on A, year 3 of B)". Years count from 1, in the order in which the loop is listed.
 - Each loop's line has its own look, which the panel shows beside its letter. The first eight are solid, and the colors then repeat with dashes and dots.

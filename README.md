@@ -10,7 +10,8 @@ picture has a calendar with season ticks for each year, and a marker for each fi
     tmp/main list examples/market-garden.farm --years 5
 
 - `draw` makes the SVG. Open it in a web browser.
-- `plan` says the same in text: the loops, their junctions, and what each field grows next.
+- `plan` says the same in text: the loops, their junctions, and what each field grows next. A
+  junction such as "after Peas (on A, B)" is only for a field that's on one of those loops.
 - `list` prints every rotation once, shortest first. A farm with few rules can have billions.
 
 `--years` is the longest rotation to look for, and is 8 by default. `-o` saves the result.
@@ -20,7 +21,7 @@ and drawn. It's 2 for bad input, and 3 if the output couldn't be written.
 
 ## The farm file
 
-    # A family stays away from a field for this many whole years.
+    # Between two crops of a family, a field grows others for this many years.
     family Legumes: wait 1
     family Brassicas: wait 2
     family Roots: wait 2
@@ -50,6 +51,7 @@ These hold for the farm as it was read, and for the plan that `plan` and `draw` 
 the file, and turning the plan into words and shapes, are only tested.
 
 - No rotation brings a family back before its wait is over, across the join or on any later lap.
+  Waits count crops, one a year. If a season runs over New Year, the gap in months can be shorter.
 - Each step of a rotation, including the last to the first, and each arrow of a plan, is a pair that
   the grower listed and whose seasons don't overlap. A season is counted in the year that holds most
   of it.
@@ -68,21 +70,23 @@ the file, and turning the plan into words and shapes, are only tested.
 
 Against a slow model, on random farms of up to 10 crops, with seasons, `want` lines and fields:
 
-- `list` misses no rotation and prints none twice. Every wanted crop and field that can be covered
-  is, and just the others are named. These use farms of up to 6 crops.
+- `list` misses no rotation and prints none twice. No rotation is longer than `--years`, and none is
+  selected twice. Every wanted crop and field that can be covered is, and just the others are
+  named. These use farms of up to 6 crops.
 - The text of `plan` is read back. What each field is told is safe, and it's held no longer than it
-  needs to be on its loop. A crew that switches at the listed junctions keeps every rule.
+  needs to be on its loop. A crew that switches wherever a junction's words fit keeps every rule.
 - The SVG is read back from its coordinates. Each arrow leaves its card and touches the next, runs
   under none, and has a look that only its loop has. The loops' letters, the calendars, the season
   ticks and the markers are where they belong, and the wheels are apart and on the page.
 
-By examples: reading the farm file, the ties between rotations and between places, that loops share
-the years they can, and the messages and the other exit codes.
+By examples: reading the farm file, the ties between rotations and between places, which years loops
+share, and the messages and the other exit codes.
 
 Names are tested to fit their cards and markers at the widths of Helvetica and Arial, in Latin,
 Greek and Cyrillic letters. A viewer that has neither font may use a wider one. No test runs a
 browser.
 
-The selection is a few loops, and not always the fewest. A plan for 40 crops takes a second or two,
-and one for 150 about a minute. Showing that a crop fits no rotation can take longer, if the waits
-are nearly as long as the number of families.
+The selection is a few loops, and not always the fewest, and they don't always share every year that
+they could. A plan for 40 crops takes a second or two, and one for 150 up to a minute. Showing that
+a crop fits no rotation has no limit on its time. That can be long if `--years` is large and there
+are many families whose waits only just fail to fit.
