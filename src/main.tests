@@ -141,3 +141,107 @@ test "a reader that goes away ends the tool with 141" with scenarios {
     expect process.wait_for_exit(1m) == 141
   })
 }
+
+// Expects a command to succeed and print this, given a farm in the file `farm`.
+fn expect_output(command: Str, farm: Str, expected: Str) {
+  scenarios.run(main, autostart: false, files: [("farm", "{farm}")], () => {
+    result = run_command(command)
+    expect result.exit_code == 0 and result.stdout == expected
+  })
+}
+
+test "a rotation isn't listed if its months bring a family back too soon" with scenarios {
+  farm = """
+    family Alliums: wait 1
+    family Legumes: wait 1
+    family Roots: wait 1
+    crop Leeks: Alliums, Jun-Mar
+    crop Peas: Legumes, Apr-Jul
+    crop Garlic: Alliums, Oct-Jul
+    crop Carrots: Roots, Apr-Sep
+    after Leeks: Peas
+    after Peas: Garlic, Carrots
+    after Garlic: Carrots
+    after Carrots: Leeks, Garlic
+    """
+  expect_output("list farm --years 5", farm, """
+    Garlic > Carrots
+    Leeks > Peas > Carrots
+    Leeks > Peas > Carrots > Garlic > Carrots
+
+    """)
+}
+
+test "a family may be sown in the month in which its wait ends, but not before" with scenarios {
+  farm = """
+    family Alliums: wait 1
+    family Legumes: wait 1
+    family Roots: wait 1
+    crop Onions: Alliums, Mar-Aug
+    crop Shallots: Alliums, Feb-Jul
+    crop Leeks: Alliums, Jun-Mar
+    crop Peas: Legumes, Apr-Jul
+    crop Carrots: Roots, Apr-Sep
+    after Onions, Shallots: Carrots
+    after Carrots: Leeks
+    after Leeks: Peas
+    after Peas: Onions, Shallots
+    """
+  expect_output("list farm --years 4", farm, "Onions > Carrots > Leeks > Peas\n")
+}
+
+test "a field's past keeps a family away by the months too" with scenarios {
+  farm = """
+    family Alliums: wait 1
+    family Legumes: wait 1
+    family Roots: wait 1
+    family Brassicas: wait 1
+    crop Peas: Legumes, Apr-Jul
+    crop Garlic: Alliums, Oct-Jul
+    crop Cabbage: Brassicas, Apr-Oct
+    crop Carrots: Roots, Apr-Sep
+    crop Leeks: Alliums, Jun-Mar
+    crop Onions: Alliums, Mar-Aug
+    after Peas: Garlic, Cabbage
+    after Garlic, Cabbage: Carrots
+    after Carrots: Peas
+    want: Garlic, Cabbage
+    field North: Leeks, Peas
+    field South: Onions, Peas
+    """
+  expect_output("plan farm --years 3", farm, """
+    Loops
+      A  3 years  Peas > Garlic > Carrots
+      B  3 years  Peas > Cabbage > Carrots
+    Junctions
+      after Peas  Garlic (A) or Cabbage (B)
+    Fields
+      North  now Peas  next Cabbage, keeping to loop B for 1 year
+      South  now Peas  next Garlic (A) or Cabbage (B)
+
+    """)
+}
+
+test "loops aren't joined if a switch would be some months too soon" with scenarios {
+  farm = """
+    family Alliums: wait 1
+    family Legumes: wait 1
+    family Roots: wait 1
+    family Brassicas: wait 1
+    crop Peas: Legumes, Apr-Jul
+    crop Garlic: Alliums, Oct-Jul
+    crop Carrots: Roots, Apr-Sep
+    crop Cabbage: Brassicas, Apr-Oct
+    crop Leeks: Alliums, Jun-Mar
+    after Peas: Garlic, Cabbage
+    after Garlic: Carrots
+    after Cabbage: Leeks
+    after Carrots, Leeks: Peas
+    """
+  expect_output("plan farm --years 3", farm, """
+    Loops
+      A  3 years  Peas > Garlic > Carrots
+      B  3 years  Peas > Cabbage > Leeks
+
+    """)
+}
