@@ -63,3 +63,13 @@ pub spec fn Season.overlaps(self, next_year: Season) -> Bool {
 pub fn Season.is_over_before(self, next_year: Season) -> Bool {
   @span().1 <= next_year.span().0 + 12
 }
+
+// Whether `later` would bring back the family of `earlier` before its wait is over, if it's grown
+// `years_apart` years afterwards. A wait counts the crops in between, and also the months from
+// clearing to sowing.
+pub spec fn is_too_soon(earlier: Crop, later: Crop, years_apart: Int) -> Bool {
+  crops_between = years_apart - 1
+  months_between = 12 * years_apart + later.season.span().0 - earlier.season.span().1
+  earlier.family.id == later.family.id
+    and (crops_between < earlier.family.wait or months_between < 12 * earlier.family.wait)
+}

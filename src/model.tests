@@ -48,7 +48,26 @@ fn made_up_from(seed: u32, alphabet: Str, fewest_crops: Int, longest_wait: Int) 
     if has_want_line and rng.below(3) > 0 { want_line.push_char(letter) }
   }
 
-  Model { letters, families, waits, pairs, seasons, want_line }
+  farm = Model { letters, families, waits, pairs, seasons, want_line }
+  if rng.below(2) == 0 { farm } else { farm.made_wintry(longest_wait, edit rng) }
+}
+
+// Random seasons seldom make a wait's months matter. So this puts the crops in families of two,
+// where one is cleared and the other sown at about the same time in winter.
+fn Model.made_wintry(self, longest_wait: Int, edit rng: random.Rng) -> Model {
+  var farm = Model { ..self, families: [], waits: [], seasons: [] }
+  for first in 0..@letters.size by 2 {
+    farm.families.push(@letters[first..].first_bytes(2))
+    farm.waits.push(1 + rng.below(1 + rng.below(longest_wait)))
+    cleared = 11 + rng.below(4)
+    sown = cleared + 1 - rng.below(4)
+    both = [(5, cleared % 12), (sown % 12, 7)]
+    late_one = rng.below(2)
+    farm.seasons.extend([both[late_one], both[1 - late_one]])
+  }
+
+  farm.seasons.truncate(@letters.size)
+  farm
 }
 
 pub fn Model.farm(self, extra_lines: Str = "") -> Farm {
@@ -96,8 +115,15 @@ pub fn Model.seasons_overlap(self, pair: Str) -> Bool {
 // Whether the last crop of `grown` was planted while its family should have stayed away.
 pub fn Model.ends_too_soon(self, grown: Str) -> Bool {
   family = @family_of(grown.bytes[grown.size - 1])
-  grown.bytes[..grown.size - 1].last_items(@waits[family])
-    .any(letter => @family_of(letter) == family)
+  sown = 12 * (grown.size - 1) + @months_in_ground(grown.bytes[grown.size - 1])[0]
+  for year, letter in grown.bytes[..grown.size - 1] {
+    if @family_of(letter) != family { continue }
+    others_between = grown.bytes[year + 1..].count(other => @family_of(other) != family)
+    cleared = 12 * year + (@months_in_ground(letter).last() else panic("a season has a month"))
+    if others_between < @waits[family] or sown - cleared < 12 * @waits[family] { return true }
+  }
+
+  false
 }
 
 // Whether a field could grow `future` after `past`, whatever the past itself got wrong.
@@ -136,7 +162,7 @@ pub fn Model.rotations(self, max_years: Int) -> List<Text> {
 pub fn Model.histories(self, seed: u32, count: Size = 3) -> List<Text> {
   var rng = random.new(seed), histories = List<Text>.filled(count, "")
   for edit history in histories {
-    for _ in 0..=rng.below(4) { history.add(@letters[rng.below(@letters.size)..][..1]) }
+    for _ in 0..=rng.below(5) { history.add(@letters[rng.below(@letters.size)..][..1]) }
   }
 
   histories
@@ -161,8 +187,9 @@ pub fn Model.can_continue(self, history: Str, rotation: Str) -> Bool {
   false
 }
 
-// Follows every route from the year at `at`, for `steps` more years.
-pub fn Model.can_take_any_route(self, years: [Year], grown: Str, at: Size, steps: Int) -> Bool {
+// Follows every route from the year at `at`, for `steps` more years. No made-up wait is over 4
+// years, and its months can keep a family away for one more.
+pub fn Model.can_take_any_route(self, years: [Year], grown: Str, at: Size, steps: Int = 5) -> Bool {
   steps == 0 or years[at].next.all(to => {
     name = years[to].crop.name
     @can_grow(grown, name) and @can_take_any_route(years, grown + name, to, steps - 1)
@@ -184,4 +211,20 @@ test "the made-up farms often have seasons and want lines that matter" {
   }
 
   expect with_rotations >= 30 and narrowed_by_seasons >= 8 and with_unwanted_crop >= 15
+}
+
+test "some made-up farms lose a rotation to the months of a wait alone" {
+  var count = 0
+  for seed in 0..100 {
+    farm = made_up(u32(seed))
+    all_summer = Model { ..farm, seasons: farm.seasons.map(_ => (4, 8)) }
+    is_just_too_soon = all_summer.rotations(4).any(word => {
+      steps = List.filled_by(word.size, year => "{word.repeat(2)[year..][..2]}")
+      not steps.any(pair => farm.seasons_overlap(pair)) and not farm.can_grow(word, word)
+    })
+
+    if is_just_too_soon { count += 1 }
+  }
+
+  expect count >= 5
 }

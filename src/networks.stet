@@ -2,7 +2,7 @@
 //
 // It isn't enough to test each junction by itself. Two switches that are each safe can make a
 // shortcut when a crew takes both, so the rule here is about all routes.
-import ./crops { Crop, Family }
+import ./crops { Crop, Family, is_too_soon }
 
 // `next` has the positions of the years that this one's arrows lead to.
 pub data Year { crop: Crop, next: List<Size> }
@@ -99,9 +99,11 @@ pub proof fn every_route_waits(network: Network, route: [Size], first: Size, lat
   require is_route(network.years, route), first < later < route.size
 
   spec family = network.years[route[first]].crop.family
-  claim if network.years[route[later]].crop.family.id == family.id {
-    later - first - 1 >= family.wait
-  }
+  claim not is_too_soon(
+    network.years[route[first]].crop,
+    network.years[route[later]].crop,
+    later - first,
+  )
 
   if later - first <= family.wait { route_meets(network.years, route, first, later, family.wait) }
 }

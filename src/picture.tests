@@ -196,7 +196,7 @@ test "the picture shows the plan's loops, and any route along its arrows is safe
     for card in wheel.cards { check_card(made_up, card) }
     years = years_drawn(farm, wheel)
     for at, year in years {
-      expect not year.next.is_empty() and made_up.can_take_any_route(years, year.crop.name, at, 4)
+      expect not year.next.is_empty() and made_up.can_take_any_route(years, year.crop.name, at)
     }
   }
 }
@@ -237,7 +237,7 @@ test "each field's marker is on its place, and says if it's held" (seed: u32) {
         index = name.to_int() else panic("fields are numbered")
         marked.push(index)
         place = plan.places[index] else panic("a field with no place has a marker")
-        is_free = made_up.can_take_any_route(years, histories[index], at, 4)
+        is_free = made_up.can_take_any_route(years, histories[index], at)
         expect (place.wheel, place.year()) == (wheel_index, at)
         expect histories[index].ends_with(card.name.text)
         expect (hold is none) == is_free and (marker.color == palette.warning) != is_free

@@ -2,7 +2,7 @@
 //
 // A network is safe for a field that has always followed it. A real field may have come some other
 // way, so it may have to keep to one loop for a while before every arrow is safe for it.
-import ./crops { Family }
+import ./crops { Family, is_too_soon }
 import ./farms { Field }
 import ./networks { Network, Year, is_route, meets, route_meets, within_reach }
 import ./wheels { Loop, Wheel, follows_arrows }
@@ -153,9 +153,7 @@ pub proof fn past_crops_stay_away(
   spec years = wheels[place.wheel].network.years
   spec family = field.past[index].family
   spec years_ago = field.past.size - index
-  claim if years[route[years_ahead]].crop.family.id == family.id {
-    years_ago + years_ahead - 1 >= family.wait
-  }
+  claim not is_too_soon(field.past[index], years[route[years_ahead]].crop, years_ago + years_ahead)
 
   held = place.path.size - 1
   if held < years_ahead <= family.wait - years_ago {

@@ -55,7 +55,7 @@ test "a field has a place if a loop suits it, and is safe from there" (seed: u32
     years = wheel.network.years
     held = spelling(place.path[1..].map(at => years[at].crop))
     expect history.ends_with(years[place.year()].crop.name) and made_up.can_grow(history, held)
-    expect made_up.can_take_any_route(years, history + held, place.path[held.size], 4)
+    expect made_up.can_take_any_route(years, history + held, place.path[held.size])
     for step in 1..place.path.size {
       expect wheel.loops_between(place.path[step - 1], place.path[step]).has(place.loop_number)
     }

@@ -77,7 +77,7 @@ fn check_advice(made_up: Model, plan: Plan, index: Size, history: Str) {
   present = row[1].trim_prefix("now ")
   (ways, hold) = row[2].trim_prefix("next ").cut_text(", keeping to loop ")
   if hold is none {
-    expect made_up.can_take_any_route(years, history, place.year(), 4)
+    expect made_up.can_take_any_route(years, history, place.year())
     expect Set.of(read_ways(ways).map(way => way.0))
       == Set.of(years[place.year()].next.map(to => years[to].crop.name))
     for (crop, name) in read_ways(ways) {
@@ -92,14 +92,14 @@ fn check_advice(made_up: Model, plan: Plan, index: Size, history: Str) {
   along = wheel.loops.first_where(each => loop_name(each.number) == name) else panic("no such loop")
   var grown = "", at = place.year()
   for _ in 0..(digits.to_int() else panic("not a number")) {
-    expect not made_up.can_take_any_route(years, history + grown, at, 4)
+    expect not made_up.can_take_any_route(years, history + grown, at)
     at = along.year_after(at) else panic("the field isn't on its loop")
     grown.add(years[at].crop.name)
   }
 
   expect grown.first_bytes(1) == ways and made_up.can_grow(history, grown)
   expect future_on(report, name, present).starts_with(grown)
-  expect made_up.can_take_any_route(years, history + grown, at, 4)
+  expect made_up.can_take_any_route(years, history + grown, at)
 }
 
 test "what each field is told is safe after its past, and holds it no longer" (seed: u32) {
@@ -158,9 +158,7 @@ test "a crew that switches at the report's junctions keeps every rule" (seed: u3
   plan = Plan(farm, 5)
   report = plan.report()
   years = offered_routes(farm, report)
-  for at, year in years {
-    expect made_up.can_take_any_route(years, year.crop.name, at, 4)
-  }
+  for at, year in years { expect made_up.can_take_any_route(years, year.crop.name, at) }
 
   forks = plan.wheels.flat_map(wheel => wheel.network.years.filter(year => year.next.size > 1))
   expect rows_of(report, "Junctions").map(row => row[1].count(" or ") + 1)

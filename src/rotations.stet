@@ -1,6 +1,6 @@
 // What makes a sequence of crops a rotation. Only this module can create one, so whatever a search
 // proposes, every Rotation keeps these rules.
-import ./crops { Crop }
+import ./crops { Crop, is_too_soon }
 import ./farms { Farm }
 
 // One crop for each year. After the last year, the first comes again.
@@ -116,7 +116,7 @@ pub proof fn no_family_returns_early(rotation: Rotation, first_year: Size, later
 
   spec first = rotation.crops[first_year % rotation.crops.size]
   spec later = rotation.crops[later_year % rotation.crops.size]
-  claim if first.family.id == later.family.id { later_year - first_year - 1 >= first.family.wait }
+  claim not is_too_soon(first, later, later_year - first_year)
 }
 
 // No rotation is another one, or itself, started in a different year.

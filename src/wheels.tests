@@ -60,7 +60,7 @@ test "any rotations are joined whole and once round, and every route is safe" (s
 
     for at, year in years {
       expect year.next.all(to => not wheel.loops_between(at, to).is_empty())
-      expect made_up.can_take_any_route(years, year.crop.name, at, 4)
+      expect made_up.can_take_any_route(years, year.crop.name, at)
     }
   }
 
