@@ -1,17 +1,15 @@
 # Notes
 
 ## Open questions about the spec
-- **What does "stay away for 3 years" count?** Here it's three whole years of other families in between, so the family is back in the fourth year at the soonest. That's the safer reading. A wait of 0 lets a family follow itself.
 - **Do growing seasons limit what may follow what, or are they only drawn?** Here they limit it. If a crop would still be in the ground after the month in which the next is sown, that pair isn't used, and the command says so.
 - **Can a field grow two crops in a year?** Here it grows one. A fallow year or a cover crop is listed as a crop.
-- **Which year does a crop that stands over New Year belong to?** Here it's the calendar year that holds most of its months, or the year of sowing if they tie. Waits are counted in those years, and not in months, which has two effects that may not be wanted.
-  - A family can be away for up to 11 months less than its wait. With `--years 5`, the example lets Garlic be sown 43 months after Leeks are cleared, though Alliums wait 4 years. Counting months would be stricter, and would refuse that junction.
+- **Which year does a crop that stands over New Year belong to?** Here it's the calendar year that holds most of its months, or the year of sowing if they tie.
   - Southern summers fall into different years. Pumpkin (Nov-Apr) isn't allowed after Tomatoes (Oct-Mar), since it would be sown in the same spring. A line that gave the month in which the farm's year begins would mend that.
 - **What should a field grow if it fits no loop?** Here it's named, and gets no marker and no next crop, even if its crop may be followed by one that's on a loop. It could be given a few years that lead onto a loop.
 - **Do loops have to share every year that they safely could?** Here they share most. Each loop is joined in turn, and years that are already drawn keep their order round the wheel. So after A > B > D and A > C > D, the loop A > B > C > E > D gets a second C. Sharing more would mean laying the wheel out again at each join.
 
 ## Rules that must always hold
-1. No rotation brings a family back before its wait is over, however many times I go round it.
+1. No family is sown in a field until its full wait has passed since it was cleared there. A wait of N years asks for N crops of other families in between, and 12 × N months from clearing to sowing. No rotation breaks that, however many times I go round it, and nothing that keeps it is refused as too soon.
 2. Whichever arrows a crew follows, and however often it switches loops, no family comes back too soon.
 3. A crop only comes after one that I said it may follow.
 4. The same rotation, started in another year or gone round twice, is never counted twice, and the list misses none.
@@ -19,6 +17,7 @@
 6. A field's marker is on the crop that it has now, and what it's told to grow next is safe after what it really grew.
 
 ## Other rules
+- A wait of 0 lets a family follow itself.
 - A rotation is written from the start that comes first, by the order of the crops in the file.
 - Each wanted crop that has no loop yet gets the rotation with the most such crops. Ties go to fewer years of unwanted crops that aren't on a loop yet, then to running along loops already chosen, then to fewer years. A loop that later ones make needless is dropped.
 - The search for a better rotation has a fixed effort, and the search for a first one has no limit. The same file always gives the same plan.

@@ -21,7 +21,7 @@ and drawn. It's 2 for bad input, and 3 if the output couldn't be written.
 
 ## The farm file
 
-    # Between two crops of a family, a field grows others for this many years.
+    # How many years a family has to stay away from a field.
     family Legumes: wait 1
     family Brassicas: wait 2
     family Roots: wait 2
@@ -43,7 +43,13 @@ and drawn. It's 2 for bad input, and 3 if the output couldn't be written.
     # What a field has grown, oldest first, ending with this year's crop.
     field North: Cabbage, Carrots, Peas
 
-Give each field as many years as your longest wait, since the program only knows of those you list.
+A wait of N years asks for two things between any two crops of a family in one field: at least N
+crops of other families, and at least 12 × N months from the month in which the earlier is cleared
+to the month in which the later is sown. With a wait of 1, after leeks that are cleared in March,
+onions may be sown the next March, but not in February.
+
+Give each field one year more than your longest wait, counting this year, since the program only
+knows of those you list. If that wait is 4, list five crops: this year's and the four before it.
 
 ## What's proved
 
@@ -51,7 +57,7 @@ These hold for the farm as it was read, and for the plan that `plan` and `draw` 
 the file, and turning the plan into words and shapes, are only tested.
 
 - No rotation brings a family back before its wait is over, across the join or on any later lap.
-  Waits count crops, one a year. If a season runs over New Year, the gap in months can be shorter.
+  Here and below, a wait counts both the crops and the months.
 - Each step of a rotation, including the last to the first, and each arrow of a plan, is a pair that
   the grower listed and whose seasons don't overlap. A season is counted in the year that holds most
   of it.

@@ -38,8 +38,8 @@ pub fn find(
 ) -> Rotation? {
   claim if result is some(rotation) { steps_are_allowed(farm, rotation.crops) }
 
-  // Two loops can always be joined along a stretch as long as the longest wait, so sharing more
-  // than that would only make the new loop longer.
+  // Two loops can be joined along a stretch as long as the longest wait, unless its months add a
+  // year. So sharing more than that would seldom do anything but make the new loop longer.
   usable_waits = farm.crops.map(crop => crop.family.wait).filter(wait => wait < max_years)
   longest_wait = usable_waits.max() else return none
   var search = Search { farm, wishes, enough_shared_steps: max(longest_wait - 1, 1) }
@@ -53,7 +53,7 @@ pub fn find(
     var draft = Draft.new(farm, successions, length)
     for year in 1..length {
       for crop in farm.crops {
-        if field.must_avoid(crop.family, year) { draft.rule_out(year, crop.id) }
+        if field.must_avoid(crop, year) { draft.rule_out(year, crop.id) }
       }
     }
 

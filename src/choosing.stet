@@ -26,7 +26,7 @@ fn suits(rotation: Rotation, field: Field) -> Bool {
     if crop.id != field.present.id { continue }
     years_ahead = List.filled_by(length, index => index + 1)
     if not years_ahead.any(
-      ahead => field.must_avoid(rotation.crops[(start + ahead) % length].family, ahead)
+      ahead => field.must_avoid(rotation.crops[(start + ahead) % length], ahead)
     ) {
       return true
     }

@@ -6,7 +6,7 @@ pub type Month = Int where 0 <= it < 12
 // A season runs from the month of sowing to the month of clearing, and may pass New Year.
 pub data Season { sown: Month, cleared: Month }
 
-// `wait` is how many whole years have to pass before the family is in the same field again.
+// `wait` is how many years the family has to stay away from a field, as `is_too_soon` counts them.
 pub data Family { id: Size, name: Text, wait: Size }
 
 // The ids of crops and of families are their positions in the farm's lists.
@@ -72,4 +72,13 @@ pub spec fn is_too_soon(earlier: Crop, later: Crop, years_apart: Int) -> Bool {
   months_between = 12 * years_apart + later.season.span().0 - earlier.season.span().1
   earlier.family.id == later.family.id
     and (crops_between < earlier.family.wait or months_between < 12 * earlier.family.wait)
+}
+
+// No two seasons overlap by a whole year, so their months can add only one year to a wait.
+pub fn Crop.keeps_out(self, later: Crop, years_apart: Int) -> Bool {
+  claim result == is_too_soon(self, later, years_apart)
+
+  if later.family.id != @family.id { return false }
+  years_apart <= @family.wait
+    or (years_apart == @family.wait + 1 and not @season.is_over_before(later.season))
 }

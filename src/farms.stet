@@ -35,12 +35,12 @@ pub fn Farm.season_clashes(self) -> List<(Crop, Crop)> {
   clashes
 }
 
-// Whether something that the field grew before this year still keeps a family away, `years_ahead`
+// Whether something that the field grew before this year still keeps a crop out, `years_ahead`
 // years from now.
-pub fn Field.must_avoid(self, family: Family, years_ahead: Int) -> Bool {
-  for index, crop in @past {
+pub fn Field.must_avoid(self, crop: Crop, years_ahead: Int) -> Bool {
+  for index, earlier in @past {
     years_ago = @past.size - index
-    if crop.family.id == family.id and years_ago + years_ahead <= family.wait { return true }
+    if earlier.keeps_out(crop, years_ago + years_ahead) { return true }
   }
 
   false

@@ -2,7 +2,7 @@
 //
 // A network is safe for a field that has always followed it. A real field may have come some other
 // way, so it may have to keep to one loop for a while before every arrow is safe for it.
-import ./crops { Family, is_too_soon }
+import ./crops { Crop, is_too_soon }
 import ./farms { Field }
 import ./networks { Network, Year, is_route, meets, route_meets, within_reach }
 import ./wheels { Loop, Wheel, follows_arrows }
@@ -23,34 +23,30 @@ pub spec fn keeps_to(along: Loop, path: [Size]) -> Bool {
   }
 }
 
-// Whether a family that has to stay away for `away` more years is met neither along the path, nor
-// on any route from its end.
-pub spec fn stays_away(years: [Year], path: [Size], family_id: Int, away: Int) -> Bool {
+// Whether nothing that's too soon after `earlier`, which was grown `years_ago` years before the
+// path begins, is met along the path or on any route from its end.
+pub spec fn stays_away(years: [Year], path: [Size], earlier: Crop, years_ago: Int) -> Bool {
   path.size > 0
     and (every step in 1..path.size {
-      path[step] < years.size and (step > away or years[path[step]].crop.family.id != family_id)
+      path[step] < years.size and not is_too_soon(earlier, years[path[step]].crop, years_ago + step)
     })
-    and not meets(years, path[path.size - 1], family_id, away - (path.size - 1))
+    and not meets(years, path[path.size - 1], earlier, years_ago + path.size - 1)
 }
 
 pub spec fn respects_past(years: [Year], field: Field, path: [Size]) -> Bool {
-  every index, crop in field.past {
-    stays_away(years, path, crop.family.id, crop.family.wait - (field.past.size - index))
-  }
+  every index, crop in field.past { stays_away(years, path, crop, field.past.size - index) }
 }
 
-fn keeps_away(years: [Year], path: [Size], family: Family, years_ago: Size) -> Bool {
+fn keeps_away(years: [Year], path: [Size], earlier: Crop, years_ago: Size) -> Bool {
   require path.size > 0, every at in path { at < years.size }
 
-  claim result == stays_away(years, path, family.id, family.wait - years_ago)
+  claim result == stays_away(years, path, earlier, years_ago)
 
-  away = family.wait - years_ago
   for step in 1..path.size {
-    if step <= away and years[path[step]].crop.family.id == family.id { return false }
+    if earlier.keeps_out(years[path[step]].crop, years_ago + step) { return false }
   }
 
-  still_away = away - (path.size - 1)
-  still_away <= 0 or not within_reach(years, family.id, still_away)[path[path.size - 1]]
+  not within_reach(years, earlier, years_ago + path.size - 1)[path[path.size - 1]]
 }
 
 fn is_safe_path(years: [Year], field: Field, path: [Size]) -> Bool {
@@ -59,7 +55,7 @@ fn is_safe_path(years: [Year], field: Field, path: [Size]) -> Bool {
   claim result == respects_past(years, field, path)
 
   for index, crop in field.past {
-    if not keeps_away(years, path, crop.family, field.past.size - index) { return false }
+    if not keeps_away(years, path, crop, field.past.size - index) { return false }
   }
 
   true
@@ -151,12 +147,13 @@ pub proof fn past_crops_stay_away(
   require index < field.past.size, 0 < years_ahead < route.size
 
   spec years = wheels[place.wheel].network.years
-  spec family = field.past[index].family
+  spec earlier = field.past[index]
   spec years_ago = field.past.size - index
-  claim not is_too_soon(field.past[index], years[route[years_ahead]].crop, years_ago + years_ahead)
+  spec is_early = is_too_soon(earlier, years[route[years_ahead]].crop, years_ago + years_ahead)
+  claim not is_early
 
   held = place.path.size - 1
-  if held < years_ahead <= family.wait - years_ago {
-    route_meets(years, route, held, years_ahead, family.wait - years_ago - held)
+  if is_early and held < years_ahead {
+    route_meets(years, route, held, years_ahead, earlier, years_ago + held)
   }
 }

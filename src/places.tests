@@ -61,3 +61,13 @@ test "a field has a place if a loop suits it, and is safe from there" (seed: u32
     }
   }
 }
+
+// README.md asks for one year more than the longest wait. This shows that it's needed, and enough.
+test "the crop of as many years ago as its wait can hold a field, and an older one can't" {
+  leeks = "family Alliums: wait 4\ncrop L: Alliums, May-Feb\ncrop G: Alliums, Oct-Jul\n"
+  fields = model.field_lines(["LAAAA", "LAAAAA"])
+  farm = lettered_farm("A:0", leeks + any_order("AG") + fields)
+  years = joining.join(spell_rotations(farm, "AAAAG"))[0].network.years
+  expect years[4].crop.name == "G"
+  expect farm.fields.map(field => is_safe_path(years, field, [3, 4])) == [false, true]
+}

@@ -16,9 +16,7 @@ pub spec fn years_until(from: Int, to: Int, length: Int) -> Int {
 pub spec fn waits_hold(cycle: [Crop]) -> Bool {
   every from in 0..cycle.size {
     every to in 0..cycle.size {
-      if cycle[from].family.id == cycle[to].family.id {
-        years_until(from, to, cycle.size) > cycle[from].family.wait
-      }
+      not is_too_soon(cycle[from], cycle[to], years_until(from, to, cycle.size))
     }
   }
 }
@@ -53,7 +51,7 @@ fn keeps_waits(cycle: [Crop]) -> Bool {
   for from, earlier in cycle {
     for to, later in cycle {
       years = if to > from { to - from } else { to - from + cycle.size }
-      if earlier.family.id == later.family.id and years <= earlier.family.wait { return false }
+      if earlier.keeps_out(later, years) { return false }
     }
   }
 
