@@ -4,7 +4,22 @@ import ./crops { Crop, Family }
 import ./farms { Farm }
 
 // The pairs that a rotation can use, by crop id and in both directions.
-pub type Successions { followers: List<List<Size>>, leaders: List<List<Size>> }
+pub type Successions { followers: List<List<Size>>, leaders: List<List<Size>>, delays: List<Delay> }
+
+// A crop has to be a year further from some of its `relatives` than their wait alone asks, because
+// of their months. They mustn't be exactly `years_later`, which is negative if they come first.
+data Delay { crop_id: Size, relatives: List<Size>, years_later: Int }
+
+fn delays_of(farm: Farm, crop: Crop) -> List<Delay> {
+  if crop.family.wait == 0 { return [] }  // `followers` already keeps these apart.
+  years = crop.family.wait + 1
+  later = farm.crops.filter(other => crop.keeps_out(other, years))
+  earlier = farm.crops.filter(other => other.keeps_out(crop, years))
+  [
+    Delay { crop_id: crop.id, relatives: later.map(other => other.id), years_later: years },
+    Delay { crop_id: crop.id, relatives: earlier.map(other => other.id), years_later: -years },
+  ].filter(delay => not delay.relatives.is_empty())
+}
 
 pub fn Successions.new(farm: Farm) -> Successions {
   var followers = List.filled(farm.crops.size, List<Size>())
@@ -20,7 +35,7 @@ pub fn Successions.new(farm: Farm) -> Successions {
     }
   }
 
-  Successions { followers, leaders }
+  Successions { followers, leaders, delays: farm.crops.flat_map(crop => delays_of(farm, crop)) }
 }
 
 pub type Draft {
@@ -96,12 +111,12 @@ fn Draft.give_to_family(edit self, year: Int, family: Family) -> Bool {
 }
 
 // Whether there's a way to fill the other years, once one is decided. This only has to try
-// families, which are far fewer than crops. When each year has one, the waits are kept, and
-// `narrow` has left just the crops that link up all the way round.
+// families, which are far fewer than crops, and then the two sides of each delay. After that the
+// waits are kept, and `narrow` has left just the crops that link up all the way round.
 pub fn Draft.can_be_finished(self) -> Bool { @can_give_families_to(@undecided_years()) }
 
 fn Draft.can_give_families_to(self, years: [Int]) -> Bool {
-  year = years.min_by(each => @choice_count(each)) else return true
+  year = years.min_by(each => @choice_count(each)) else return @can_keep_delays()
   others = years.filter(other => other != year)
   for family in @farm.families {
     if not @farm.crops.any(crop => crop.family.id == family.id and @allows(year, crop.id)) {
@@ -115,7 +130,30 @@ fn Draft.can_give_families_to(self, years: [Int]) -> Bool {
   false
 }
 
-// Rules out each crop that nothing can come before or after. Returns false if a year has none left.
+// Where a crop and its relatives could still be too close, this tries the relatives' year without
+// them, and then with only them.
+fn Draft.can_keep_delays(self) -> Bool {
+  for delay in @successions.delays {
+    for year in 0..@length() {
+      other_year = @year_of_relatives(year, delay)
+      if @allows(year, delay.crop_id) and delay.relatives.any(id => @allows(other_year, id)) {
+        return [false, true].any(has_relative => {
+          var draft = copy self
+          for crop in @farm.crops {
+            if delay.relatives.has(crop.id) != has_relative { draft.rule_out(other_year, crop.id) }
+          }
+
+          draft.narrow() and draft.can_keep_delays()
+        })
+      }
+    }
+  }
+
+  true
+}
+
+// Rules out each crop that nothing can come before or after, or that can't keep a delay. Returns
+// false if a year has none left.
 fn Draft.narrow(edit self) -> Bool {
   loop {
     var has_changed = false
@@ -132,11 +170,27 @@ fn Draft.narrow(edit self) -> Bool {
         }
       }
 
+      for delay in @successions.delays {
+        if @allows(year, delay.crop_id) and @leaves_only_relatives(year, delay) {
+          @rule_out(year, delay.crop_id)
+          has_changed = true
+        }
+      }
+
       if @choice_count(year) == 0 { return false }
     }
 
     if not has_changed { return true }
   }
+}
+
+fn Draft.year_of_relatives(self, year: Int, delay: Delay) -> Int {
+  (year + delay.years_later).floor_mod(@length())
+}
+
+fn Draft.leaves_only_relatives(self, year: Int, delay: Delay) -> Bool {
+  other_year = @year_of_relatives(year, delay)
+  delay.relatives.count(id => @allows(other_year, id)) == @choice_count(other_year)
 }
 
 // Without this test, a farm with too few families for its waits is only refused after a search has

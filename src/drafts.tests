@@ -45,3 +45,97 @@ test "more crops in each family don't change the answer, or hold it up" (seed: u
   expect suits_field(many, 18) == suits_field(few, 18)
   expect shortest_listed(many, 18) == shortest_listed(few, 18)
 }
+
+const winter_seasons = ["Jun-Mar", "Oct-Jul", "Dec-Oct", "Feb-Jan", "Apr-Sep"]
+
+// Makes up four families with three kinds of crop each, whose seasons often make a wait longer. The
+// seed decides everything but how many crops there are of each kind. The farm has one field.
+fn wintry_farm(seed: u32, crops_each: Int) -> Farm {
+  var rng = random.new(seed), lines = "", kinds = List<Text>()
+  for family in 0..4 {
+    lines.add("family f{family}: wait {2 + rng.below(2)}\n")
+    for _ in 0..3 {
+      season = winter_seasons[rng.below(winter_seasons.size)]
+      names = List.filled_by(crops_each, index => "{kinds.size}.{index}")
+      for name in names { lines.add("crop {name}: f{family}, {season}\n") }
+      kinds.push(names.join(", "))
+    }
+  }
+
+  for earlier in kinds {
+    for later in kinds {
+      if rng.below(3) == 0 { lines.add("after {earlier}: {later}\n") }
+    }
+  }
+
+  lettered_farm("", "{lines}field North: {rng.below(kinds.size)}.0")
+}
+
+test "a dead end that's only in the months isn't tried with each crop either" (seed: u32) {
+  (few, many) = (wintry_farm(seed, 1), wintry_farm(seed, 6))
+  expect suits_field(many, 12) == suits_field(few, 12)
+  expect shortest_listed(many, 12) == shortest_listed(few, 12)
+}
+
+// Tries every crop in each year that's left, and only uses the rules that are proved.
+fn can_go_round(farm: Farm, grown: [Crop], length: Int) -> Bool {
+  last = grown[grown.size - 1]
+  for year, crop in grown[..grown.size - 1] {
+    years_apart = grown.size - 1 - year
+    if crop.keeps_out(last, years_apart) or last.keeps_out(crop, length - years_apart) {
+      return false
+    }
+  }
+
+  if last.keeps_out(last, length) { return false }
+  if grown.size == length { return farm.may_follow(last, grown[0]) }
+  farm.crops.any(crop => farm.may_follow(last, crop) and can_go_round(farm, grown + [crop], length))
+}
+
+// If a draft were wrongly thought open, the search would go on to try all its crops.
+test "a draft can be finished just if some crops fill it" (seed: u32) {
+  farm = wintry_farm(seed, 1)
+  successions = Successions.new(farm)
+  for length in 1..=12 {
+    for crop in farm.crops {
+      started = Draft.new(farm, successions, length).with_crop(0, crop)
+      expect (started is some(draft) and draft.can_be_finished())
+        == can_go_round(farm, [crop], length)
+    }
+  }
+}
+
+// After a stretch with billions of choices, there are two ways back to the start. One has Garlic
+// too soon after Leeks, and the other has Beans too soon after Vetch. No one year shows that.
+test "two ways that each break a different wait by its months are seen to be a dead end" {
+  var lines = """
+    family Alliums: wait 1
+    family Legumes: wait 1
+    crop Leeks: Alliums, Jun-Mar
+    crop Peas: Legumes, Apr-Jul
+    crop Garlic: Alliums, Oct-Jul
+    crop Lentils: Legumes, Apr-Jul
+    crop Onions: Alliums, Apr-Aug
+    crop Vetch: Legumes, Jun-Mar
+    crop Chives: Alliums, Apr-Aug
+    crop Beans: Legumes, Oct-Jul
+    after Leeks: Peas
+    after Peas: Garlic
+    after Garlic: Lentils
+    after Onions: Vetch
+    after Vetch: Chives
+    after Chives: Beans
+    after Lentils, Beans: A
+    after A: stage 0
+    after stage 11: Leeks, Onions
+
+    """
+  for stage in 0..12 {
+    lines.add("family stage {stage}: wait 1\n")
+    for index in 0..8 { lines.add("crop {stage}.{index}: stage {stage}, May-Sep\n") }
+    if stage > 0 { lines.add("after stage {stage - 1}: stage {stage}\n") }
+  }
+
+  expect shortest_listed(lettered_farm("A:1", lines), 17) is none
+  expect shortest_listed(lettered_farm("A:1", lines + "after Chives: Lentils"), 17) == 17
+}
