@@ -1,12 +1,7 @@
 # Notes
 
 ## Open questions about the spec
-- **Do growing seasons limit what may follow what, or are they only drawn?** Here they limit it. If a crop would still be in the ground after the month in which the next is sown, that pair isn't used, and the command says so.
-- **Can a field grow two crops in a year?** Here it grows one. A fallow year or a cover crop is listed as a crop.
-- **Which year does a crop that stands over New Year belong to?** Here it's the calendar year that holds most of its months, or the year of sowing if they tie.
-  - Southern summers fall into different years. Pumpkin (Nov-Apr) isn't allowed after Tomatoes (Oct-Mar), since it would be sown in the same spring. A line that gave the month in which the farm's year begins would mend that.
-- **What should a field grow if it fits no loop?** Here it's named, and gets no marker and no next crop, even if its crop may be followed by one that's on a loop. It could be given a few years that lead onto a loop.
-- **Do loops have to share every year that they safely could?** Here they share most. Each loop is joined in turn, and years that are already drawn keep their order round the wheel. So after A > B > D and A > C > D, the loop A > B > C > E > D gets a second C. Sharing more would mean laying the wheel out again at each join.
+There are none.
 
 ## Rules that must always hold
 1. No family is sown in a field until its full wait has passed since it was cleared there. A wait of N years asks for N crops of other families in between, and 12 × N months from clearing to sowing. No rotation breaks that, however many times I go round it, and nothing that keeps it is refused as too soon.
@@ -15,17 +10,25 @@
 4. The same rotation, started in another year or gone round twice, is never counted twice, and the list misses none.
 5. Every crop that I want is on a loop, unless no rotation of that length can hold it, and then I'm told.
 6. A field's marker is on the crop that it has now, and what it's told to grow next is safe after what it really grew.
+7. Moving every season and the year's beginning by the same number of months changes no rotation, junction or advice.
 
 ## Other rules
+- A field grows one crop a year, and the crops listed for it are in consecutive years. A fallow year or a cover crop is listed as a crop.
+- The farm's year begins in January, or in the month that its one `year begins` line gives. A crop belongs to the farm's year that holds most of its months, or to the year of sowing if they tie. Overlaps and waits both go by that.
+- Seasons limit what may follow what. If a crop would still be in the ground after the month in which the next is sown, that pair isn't used, and the command says so.
 - A wait of 0 lets a family follow itself.
+- `--years` is at most 100.
 - A rotation is written from the start that comes first, by the order of the crops in the file.
 - Each wanted crop that has no loop yet gets the rotation with the most such crops. Ties go to fewer years of unwanted crops that aren't on a loop yet, then to running along loops already chosen, then to fewer years. A loop that later ones make needless is dropped.
 - The search for a better rotation has a fixed effort, and the search for a first one has no limit. The same file always gives the same plan.
 - The loops for the wanted crops don't depend on the fields. A field that none of them suits gets an extra loop, if any rotation suits it.
+- A field that fits no loop is named, and gets no marker and no next crop, even if its crop may be followed by one that's on a loop.
+- Loops needn't be the very fewest, nor share every year that they safely could.
 - Loops only share years that they have in the same order round the wheel. Loops that can share none are drawn apart, so a crop can be drawn more than once.
 - If a field's crop is drawn more than once, its marker goes on the year that best matches its past, among those that are safe for it.
 - If a crop is drawn more than once, `plan` says which one a junction or a field is at, as in "after Clover (on A, C)". A crew on any other loop mustn't switch there. For a loop that has the crop twice it gives the year, as in "after Clover (on A, year 3 of B)". Years count from 1, in the order in which the loop is listed.
 - Each loop's line has its own look, which the panel shows beside its letter. The first eight are solid, and the colors then repeat with dashes and dots.
 - A field's past may break the rules. Only what it grows from next year on has to keep them.
+- Each card's calendar begins with the first month of the farm's year. Its ticks are always before March, June, September and December, and a point means that the crop stands over the turn of the farm's year.
 - Lines can be in any order, and names in any case. A name can't have a comma or a colon. If a crop and a family have the same name, it means the crop. A `#` only starts a comment at the start of a line.
 - `-o` refuses to overwrite the farm file.
