@@ -21,6 +21,9 @@ and drawn. It's 2 for bad input, and 3 if the output couldn't be written.
 
 ## The farm file
 
+    # Without this line, the year begins in January.
+    year begins: Jan
+
     # How many years a family has to stay away from a field.
     family Legumes: wait 1
     family Brassicas: wait 2
@@ -43,6 +46,11 @@ and drawn. It's 2 for bad input, and 3 if the output couldn't be written.
     # What a field has grown, oldest first, ending with this year's crop.
     field North: Cabbage, Carrots, Peas
 
+A field grows one crop in each of the farm's years. A crop belongs to the year that holds most of
+its months, or to the year of sowing if they tie. So a southern farm, whose summer runs over New
+Year, might say `year begins: Jul`. Seasons are still written with their real months, and each
+calendar in the picture begins with that one.
+
 A wait of N years asks for two things between any two crops of a family in one field: at least N
 crops of other families, and at least 12 × N months from the month in which the earlier is cleared
 to the month in which the later is sown. With a wait of 1, after leeks that are cleared in March,
@@ -59,8 +67,8 @@ the file, and turning the plan into words and shapes, are only tested.
 - No rotation brings a family back before its wait is over, across the join or on any later lap.
   Here and below, a wait counts both the crops and the months.
 - Each step of a rotation, including the last to the first, and each arrow of a plan, is a pair that
-  the grower listed and whose seasons don't overlap. A season is counted in the year that holds most
-  of it.
+  the grower listed and whose seasons don't overlap. A season is counted in the farm's year that
+  holds most of it.
 - A rotation has one possible start, so none is another begun in a different year.
 - Each rotation that's selected is a loop in the plan, with its own crops in order. Each step of a
   loop is an arrow, and there are no other arrows.

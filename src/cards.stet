@@ -1,6 +1,6 @@
 // Draws one year as a curved card, with its crop, its season, its loops and its fields' markers.
 import markup
-import ./crops { Crop, month_names }
+import ./crops { Crop, Month, calendar_month, farm_month, month_names }
 import ./palette
 import ./shapes { Arc, Font }
 import ./wheels { loop_name }
@@ -8,7 +8,7 @@ import ./wheels { loop_name }
 // `is_held` is true for a field that has to keep to one loop for now.
 pub data Marker { label: Text, is_held: Bool }
 
-pub data Card { crop: Crop, loop_numbers: List<Size>, markers: List<Marker> }
+pub data Card { crop: Crop, year_begins: Month, loop_numbers: List<Size>, markers: List<Marker> }
 
 pub const height = 72.0
 pub const badge_radius = 9.0
@@ -25,7 +25,7 @@ const name_font = Font { size: 17.0, color: palette.ink, weight: "bold" }
 const detail_font = Font { size: 10.5, color: palette.faint_ink }
 const marker_font = Font { size: 12.0, color: "white", weight: "bold" }
 
-fn Card.detail(self) -> Text { "{@crop.family.name} · {@crop.season.label()}" }
+fn Card.detail(self) -> Text { "{@crop.family.name} · {@crop.season.label(@year_begins)}" }
 
 // How long the card has to be to hold all that's on it.
 pub fn Card.needed_length(self) -> F64 {
@@ -62,7 +62,7 @@ pub fn Card.draw(self, arc: Arc, edit curved: CurvedText) -> Html {
   face = arc.moved_out(-4.0)
   var parts: List<Html> = [
     arc.band(height, shades.pale, shades.strong),
-    calendar(@crop, arc.moved_out((height - calendar_height) / 2.0)),
+    calendar(@crop, @year_begins, arc.moved_out((height - calendar_height) / 2.0)),
     curved.write(face.moved_out(7.0 * arc.upward()), name_font, @crop.name),
     curved.write(face.moved_out(-10.5 * arc.upward()), detail_font, @detail()),
   ]
@@ -97,8 +97,8 @@ pub fn loop_line(path: Str, number: Size) -> Html {
   "<path d='M{path}' fill='none' stroke='{palette.of_loop(number)}' stroke-width='{line_width}' stroke-dasharray='{palette.dashes_of_loop(number)}' stroke-linejoin='round'/>"
 }
 
-// Draws January to December clockwise, and fills the months in which the crop is in the ground.
-fn calendar(crop: Crop, strip: Arc) -> Html {
+// Draws the farm's year clockwise, and fills the months in which the crop is in the ground.
+fn calendar(crop: Crop, year_begins: Month, strip: Arc) -> Html {
   color = palette.of_family(crop.family).strong
   (first, last) = crop.season.span()
   growing = strip.part(F64(max(first, 0)) / 12.0, F64(min(last, 11) + 1) / 12.0)
@@ -109,7 +109,8 @@ fn calendar(crop: Crop, strip: Arc) -> Html {
   if first < 0 { parts.push(overhang(strip, strip.from, -1.0, color)) }
   if last > 11 { parts.push(overhang(strip, strip.to, 1.0, color)) }
 
-  for month, name in month_names {
+  for month in 0..12 {
+    name = month_names[calendar_month(month, year_begins)]
     font = Font {
       size: 8.5,
       color: if first <= month <= last { "white" } else { palette.faint_ink },
@@ -120,8 +121,8 @@ fn calendar(crop: Crop, strip: Arc) -> Html {
   }
 
   // The four seasons begin in March, June, September and December, in either hemisphere.
-  for month in [2.0, 5.0, 8.0, 11.0] {
-    angle = strip.at(month / 12.0)
+  for month in 2..12 by 3 {
+    angle = strip.at(F64(farm_month(month, year_begins)) / 12.0)
     inner = shapes.point(strip.radius - calendar_height / 2.0, angle)
     outer = shapes.point(strip.radius + calendar_height / 2.0 + tick_length, angle)
     parts.push(shapes.stroke("{inner} L{outer}", palette.ink, 1.2))
@@ -130,7 +131,7 @@ fn calendar(crop: Crop, strip: Arc) -> Html {
   "<g class='seasons'>{parts}</g>"
 }
 
-// A point on the end of the calendar shows that the season runs over New Year.
+// A point on the end of the calendar shows that the season runs over the turn of the farm's year.
 fn overhang(strip: Arc, edge: F64, direction: F64, color: Str) -> Html {
   corners = [
     shapes.point(strip.radius + calendar_height / 2.0, edge),

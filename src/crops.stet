@@ -3,8 +3,12 @@
 // A month of the calendar, where January is 0.
 pub type Month = Int where 0 <= it < 12
 
-// A season runs from the month of sowing to the month of clearing, and may pass New Year.
-pub data Season { sown: Month, cleared: Month }
+// A month of the farm's year, where 0 is the one in which that begins.
+pub type FarmMonth = Int where 0 <= it < 12
+
+// A season runs from the month of sowing to the month of clearing, and may pass the turn of the
+// farm's year. It's kept in the farm's months, so only reading and showing it need the calendar's.
+pub data Season { sown: FarmMonth, cleared: FarmMonth }
 
 // `wait` is how many years the family has to stay away from a field, as `is_too_soon` counts them.
 pub data Family { id: Size, name: Text, wait: Size }
@@ -17,7 +21,7 @@ pub const month_names: List<Text> = [
   "July", "August", "September", "October", "November", "December",
 ]
 
-fn parse_month(text: Str) -> Month? {
+pub fn parse_month(text: Str) -> Month? {
   word = text.trim()
   number = try month_names.find_where(
     name => word.equals_no_case_ascii(name) or word.equals_no_case_ascii(name[..3])
@@ -25,16 +29,37 @@ fn parse_month(text: Str) -> Month? {
   Month.of(number)
 }
 
-// Reads a season such as "Mar-Sep" or "October - July".
-pub fn parse_season(text: Str) -> Season? {
-  (sown, cleared) = text.cut('-')
-  Season { sown: try parse_month(sown), cleared: try parse_month(try cleared) }
+pub fn farm_month(month: Month, year_begins: Month) -> FarmMonth {
+  claim calendar_month(result, year_begins) == month
+
+  (month - year_begins).floor_mod(12)
 }
 
-pub fn Season.label(self) -> Text { "{month_names[@sown][..3]}-{month_names[@cleared][..3]}" }
+pub fn calendar_month(month: FarmMonth, year_begins: Month) -> Month { (year_begins + month) % 12 }
 
-// Returns the season's first and last month, counted from January of the crop's own year. That's
-// the year that holds most of the season, so the first may be negative or the last above 11.
+// A season is the same if its months and the year's beginning are all moved alike.
+pub proof fn moving_changes_no_farm_month(month: Month, year_begins: Month, moved_by: Size) {
+  claim farm_month((month + moved_by) % 12, (year_begins + moved_by) % 12)
+    == farm_month(month, year_begins)
+}
+
+// Reads a season such as "Mar-Sep" or "October - July".
+pub fn parse_season(text: Str, year_begins: Month) -> Season? {
+  (sown, cleared) = text.cut('-')
+  Season {
+    sown: farm_month(try parse_month(sown), year_begins),
+    cleared: farm_month(try parse_month(try cleared), year_begins),
+  }
+}
+
+pub fn Season.label(self, year_begins: Month) -> Text {
+  sown = month_names[calendar_month(@sown, year_begins)]
+  cleared = month_names[calendar_month(@cleared, year_begins)]
+  "{sown[..3]}-{cleared[..3]}"
+}
+
+// Returns the season's first and last month, counted from the beginning of the crop's own year.
+// That's the farm's year that holds most of it, so the first may be negative or the last above 11.
 pub fn Season.span(self) -> (Int, Int) {
   spec length = result.1 - result.0 + 1
   spec in_own_year = min(result.1, 11) - max(result.0, 0) + 1
@@ -43,9 +68,9 @@ pub fn Season.span(self) -> (Int, Int) {
   claim 2 * in_own_year > length or (2 * in_own_year == length and result.0 == @sown)
 
   if @sown <= @cleared { return (@sown, @cleared) }
-  months_before_new_year = 12 - @sown
-  months_after_new_year = @cleared + 1
-  if months_after_new_year > months_before_new_year {
+  months_before_turn = 12 - @sown
+  months_after_turn = @cleared + 1
+  if months_after_turn > months_before_turn {
     (@sown - 12, @cleared)
   } else {
     (@sown, @cleared + 12)

@@ -6,6 +6,7 @@ import ./farms { Farm, Field }
 pub data Mistake { line_number: Int, message: Text }
 
 table Keyword | example: Str {
+  year        | "year begins: Jul"
   family      | "family Brassicas: wait 3"
   crop        | "crop Kale: Brassicas, Jun-Dec"
   after       | "after Peas, Beans: Kale, Roots"
@@ -31,7 +32,7 @@ fn parse_line(number: Int, text: Str) -> Line {
   first_word = head.words().first() else ""
   keyword = Keyword.from_name(first_word.lower_ascii()) else fail Mistake {
     line_number: number,
-    message: "a line has to begin with family, crop, after, want, field or #",
+    message: "a line has to begin with year, family, crop, after, want, field or #",
   }
 
   subject = unicode.trim(head.trim_prefix(first_word))
@@ -62,9 +63,22 @@ fn Names.declare(edit self, line: Line) -> Size {
 
 type Reader {
   farm: Farm = Farm { families: [], crops: [], listed_followers: [], wanted: [], fields: [] },
+  has_read_year: Bool = false,
   family_names: Names = Names {},
   crop_names: Names = Names {},
   field_names: Names = Names {},
+}
+
+fn Reader.read_year(edit self, line: Line) {
+  [name] = line.items else fail line.malformed()
+  if not line.subject.equals_no_case_ascii("begins") { fail line.malformed() }
+  if @has_read_year {
+    fail line.mistake("there's already a line that says when the year begins")
+  }
+
+  @farm.year_begins =
+    crops.parse_month(name) else fail line.mistake("\"{name}\" isn't a month like Jul")
+  @has_read_year = true
 }
 
 fn Reader.read_family(edit self, line: Line) {
@@ -81,8 +95,8 @@ fn Reader.read_crop(edit self, line: Line) {
   [family_name, months] = line.items else fail line.malformed()
   family = @family_names.find(family_name)
     else fail line.mistake("there's no family named \"{family_name}\"")
-  season =
-    crops.parse_season(months) else fail line.mistake("\"{months}\" isn't a season like Mar-Sep")
+  season = crops.parse_season(months, @farm.year_begins)
+    else fail line.mistake("\"{months}\" isn't a season like Mar-Sep")
   id = @crop_names.declare(line)
   @farm.crops.push(Crop { id, name: line.subject, family: @farm.families[family], season })
   @farm.listed_followers.push([])
@@ -144,6 +158,7 @@ pub fn parse(text: Str) -> Farm {
   var reader = Reader {}
   for line in lines {
     match line.keyword {
+      :year => reader.read_year(line)
       :family => reader.read_family(line)
       :crop => reader.read_crop(line)
       :after => reader.read_after(line)

@@ -20,7 +20,7 @@ test "reads every kind of line, in any order and any case" {
   farm = parse(sample)
   expect names(farm.crops) == "Peas Beans Kale Garlic"
   expect farm.crops.map(crop => crop.family.wait) == [1, 1, 3, 0]
-  expect farm.crops[3].season.label() == "Oct-Jul"
+  expect farm.crops[3].season.label(farm.year_begins) == "Oct-Jul"
   expect farm.listed_followers == [[2, 3], [2, 3], [0, 1, 3], [0, 1, 3]]
   expect names(farm.wanted) == "Kale Garlic"
 
@@ -63,7 +63,7 @@ fn complaint(line: Str) -> Text {
 
 test "a mistake is reported with its line" {
   expect complaint(each("plant Kale: now", ": Kale", "Kale"))
-    == "a line has to begin with family, crop, after, want, field or #"
+    == "a line has to begin with year, family, crop, after, want, field or #"
   expect complaint("family Roots: wait -1") == "-1 isn't a possible number of years to wait"
   expect complaint("family LEGUMES: wait 1") == "there's already a family named \"LEGUMES\""
   expect complaint("crop kale: Legumes, May-Jun") == "there's already a crop named \"kale\""
@@ -84,6 +84,34 @@ test "a malformed line gets an example" {
   expect complaint("crop Beet: Legumes") == "expected a line like \"crop Kale: Brassicas, Jun-Dec\""
   expect complaint(each("want Kale: Peas", "want:", "want: Kale,"))
     == "expected a line like \"want: Kale, Peas\""
+}
+
+test "the year begins in January, unless a line anywhere says otherwise" {
+  expect parse(sample).year_begins == 0
+
+  line = each("year begins: Jul", "YEAR  Begins : july")
+  farm = parse(each("{line}\n{sample}", "{sample}\n{line}"))
+  expect farm.year_begins == 6
+  expect farm.crops[3].season.label(6) == "Oct-Jul" and farm.crops[3].season.span() == (3, 12)
+}
+
+test "the year begins in one month, and only one line says which" {
+  expect complaint(
+    each(
+      "year begins:",
+      "year begins Jul",
+      "year: Jul",
+      "year ends: Jun",
+      "year begins: Jul, Aug",
+      "year begins: Jul,",
+    )
+  ) == "expected a line like \"year begins: Jul\""
+  not_a_month = each("7", "Ju", "Jul-Jun", "Jul Aug", "Jul # winter", "Jul: Aug")
+  expect complaint("year begins: {not_a_month}") == "\"{not_a_month}\" isn't a month like Jul"
+  expect parse("year begins: Jan\n\nyear begins: {each("Jan", "Aug")}") fails Mistake {
+    line_number: 3,
+    ..,
+  }
 }
 
 test "a damaged file is read or refused" (position: u16, new_byte: u8?) {

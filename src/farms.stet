@@ -1,10 +1,11 @@
 // Everything that the grower has said about her farm.
-import ./crops { Crop, Family }
+import ./crops { Crop, Family, Month }
 
 // `past` has the crops of the years just before this one, with the oldest first.
 pub data Field { name: Text, past: List<Crop>, present: Crop }
 
 pub data Farm {
+  year_begins: Month = 0,
   families: List<Family>,
   crops: List<Crop>,
   listed_followers: List<List<Size>>,  // For each crop, the ids of those that may follow it.

@@ -49,8 +49,9 @@ fn say(message: Str) { Log.line("rotations: {system.unquoted_line(message)}") }
 
 fn note_season_clashes(farm: Farm) {
   for (earlier, later) in farm.season_clashes() {
-    first = "{earlier.name} ({earlier.season.label()})"
-    say("{later.name} ({later.season.label()}) can't follow {first}, as their seasons overlap")
+    first = "{earlier.name} ({earlier.season.label(farm.year_begins)})"
+    second = "{later.name} ({later.season.label(farm.year_begins)})"
+    say("{second} can't follow {first}, as their seasons overlap")
   }
 }
 

@@ -245,3 +245,58 @@ test "loops aren't joined if a switch would be some months too soon" with scenar
 
     """)
 }
+
+const southern_farm = """
+  year begins: Jul
+  family Nightshades: wait 2
+  family Cucurbits: wait 2
+  family Legumes: wait 1
+  crop Tomatoes: Nightshades, Oct-Mar
+  crop Pumpkin: Cucurbits, Nov-Apr
+  crop Beans: Legumes, Nov-Mar
+  after Tomatoes: Pumpkin
+  after Pumpkin: Beans
+  after Beans: Tomatoes
+
+  """
+
+test "a year that begins in July holds a southern summer" with scenarios {
+  expect_output("list farm --years 100", southern_farm, "Tomatoes > Pumpkin > Beans\n")
+}
+
+test "waits go by the farm's year" with scenarios {
+  farm = """
+    family Alliums: wait 1
+    family Legumes: wait 1
+    family Roots: wait 1
+    crop Leeks: Alliums, Dec-Sep
+    crop Peas: Legumes, Oct-Jan
+    crop Garlic: Alliums, Apr-Jan
+    crop Carrots: Roots, Oct-Mar
+    after Leeks: Peas
+    after Peas: Garlic, Carrots
+    after Garlic: Carrots
+    after Carrots: Leeks, Garlic
+    Year begins: july
+    """
+  expect_output("list farm --years 5", farm, """
+    Garlic > Carrots
+    Leeks > Peas > Carrots
+    Leeks > Peas > Carrots > Garlic > Carrots
+
+    """)
+}
+
+test "a note gives a season's real months, and a second beginning is bad input" with scenarios {
+  scenarios.run(main, autostart: false, () => {
+    write_file("farm", southern_farm + "crop Leeks: Legumes, Dec-Nov\nafter Leeks: Tomatoes")
+    expect run_command("list farm").stderr.lines()[0]
+      == "rotations: Tomatoes (Oct-Mar) can't follow Leeks (Dec-Nov), as their seasons overlap"
+
+    write_file("farm", southern_farm + "year begins: Aug\n")
+    expect run_command("list farm") == CommandResult {
+      exit_code: 2,
+      stderr: "rotations: farm:11: there's already a line that says when the year begins\n",
+    }
+  })
+}

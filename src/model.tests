@@ -12,6 +12,7 @@ pub data Model {
   pairs: List<Text>,          // "AB" says that the grower lets B follow A.
   seasons: List<(Int, Int)>,  // Each crop's months of sowing and clearing, where January is 0.
   want_line: Text,            // This is empty if the farm has no such line.
+  year_begins: Int = 0,       // If this is January, the farm has no such line.
 }
 
 const months = ["Jan", "Feb", "Mar", "Apr", "May", "Jun", "Jul", "Aug", "Sep", "Oct", "Nov", "Dec"]
@@ -48,8 +49,18 @@ fn made_up_from(seed: u32, alphabet: Str, fewest_crops: Int, longest_wait: Int) 
     if has_want_line and rng.below(3) > 0 { want_line.push_char(letter) }
   }
 
-  farm = Model { letters, families, waits, pairs, seasons, want_line }
-  if rng.below(2) == 0 { farm } else { farm.made_wintry(longest_wait, edit rng) }
+  var farm = Model { letters, families, waits, pairs, seasons, want_line }
+  if rng.below(2) > 0 { farm = farm.made_wintry(longest_wait, edit rng) }
+  if rng.below(2) > 0 { farm.moved(rng.below(12)) } else { farm }
+}
+
+// Returns the farm with every season and the year's beginning some months later.
+pub fn Model.moved(self, later: Int) -> Model {
+  Model {
+    ..self,
+    seasons: @seasons.map(((sown, cleared)) => ((sown + later) % 12, (cleared + later) % 12)),
+    year_begins: (@year_begins + later) % 12,
+  }
 }
 
 // Random seasons seldom make a wait's months matter. So this puts the crops in families of two,
@@ -79,6 +90,7 @@ pub fn Model.farm(self, extra_lines: Str = "") -> Farm {
 
   for pair in @pairs { text.add("after {pair[..1]}: {pair[1..]}\n") }
   for letter in @want_line.chars { text.add("want: {letter}\n") }
+  if @year_begins != 0 { text.add("year begins: {months[@year_begins]}\n") }
   samples.lettered_farm("", text + extra_lines)
 }
 
@@ -97,13 +109,18 @@ pub fn Model.season_label(self, letter: u8) -> Text {
   "{months[sown]}-{months[cleared]}"
 }
 
-// Returns each month in which the crop is in the ground, counted from January of its own year.
+// Returns each month in which the crop is in the ground, counted from the beginning of its own
+// year.
 pub fn Model.months_in_ground(self, letter: u8) -> List<Int> {
   (sown, cleared) = @season_of(letter)
   var in_ground: List<Int> = [sown]
   while (sown + in_ground.size - 1) % 12 != cleared { in_ground.push(sown + in_ground.size) }
-  is_mostly_next_year = in_ground.count(month => month >= 12) > in_ground.count(month => month < 12)
-  if is_mostly_next_year { in_ground.map(month => month - 12) } else { in_ground }
+
+  // Of years that tie, this picks the first.
+  own_year = [@year_begins - 12, @year_begins, @year_begins + 12].min_by(
+    start => in_ground.count(month => not start <= month < start + 12)
+  ) else panic("there are three")
+  in_ground.map(month => month - own_year)
 }
 
 // Whether the first crop of a pair is still in the ground after a month of next year's crop.
@@ -202,7 +219,7 @@ test "the made-up farms often have seasons and want lines that matter" {
   for seed in 0..100 {
     farm = made_up(u32(seed))
     words = farm.rotations(3)
-    all_summer = Model { ..farm, seasons: farm.seasons.map(_ => (4, 8)) }
+    all_summer = Model { ..farm, seasons: farm.seasons.map(_ => (4, 8)), year_begins: 0 }
     if words.size > 1 { with_rotations += 1 }
     if not words.is_empty() and words != all_summer.rotations(3) { narrowed_by_seasons += 1 }
     if words.join("").bytes.any(letter => not farm.wanted().bytes.has(letter)) {
@@ -217,7 +234,7 @@ test "some made-up farms lose a rotation to the months of a wait alone" {
   var count = 0
   for seed in 0..100 {
     farm = made_up(u32(seed))
-    all_summer = Model { ..farm, seasons: farm.seasons.map(_ => (4, 8)) }
+    all_summer = Model { ..farm, seasons: farm.seasons.map(_ => (4, 8)), year_begins: 0 }
     is_just_too_soon = all_summer.rotations(4).any(word => {
       steps = List.filled_by(word.size, year => "{word.repeat(2)[year..][..2]}")
       not steps.any(pair => farm.seasons_overlap(pair)) and not farm.can_grow(word, word)

@@ -1,6 +1,7 @@
 // The column of text beside the wheels: each field's next crop, the loops, and the key.
 import markup
 import ./cards
+import ./crops { Month, calendar_month, month_names }
 import ./palette
 import ./plans { Plan, years_text }
 import ./shapes { Font, number }
@@ -17,11 +18,20 @@ const plain_font = Font { size: 14.0, color: palette.ink }
 const warning_font = Font { size: 14.0, color: palette.warning }
 const key_font = Font { size: 12.5, color: palette.faint_ink }
 
-const key = [
-  "Where arrows fork, either way keeps every family away for long enough. Lines that only cross don't join.",
-  "A marker shows where a field is this year. A red one has to keep to one loop for now, because of what it grew before.",
-  "The strip on a card is its calendar, with a tick for each season. The crop is in the ground in the filled months, and a point means that it stands over New Year.",
-]
+fn key(year_begins: Month) -> List<Text> {
+  (first, last) = (month_names[year_begins], month_names[calendar_month(11, year_begins)])
+  (calendar, turn) = if year_begins == 0 {
+    ("calendar", "New Year")
+  } else {
+    ("calendar from {first} to {last}", "the turn of the farm's year, from {last} into {first}")
+  }
+
+  [
+    "Where arrows fork, either way keeps every family away for long enough. Lines that only cross don't join.",
+    "A marker shows where a field is this year. A red one has to keep to one loop for now, because of what it grew before.",
+    "The strip on a card is its {calendar}, with a tick for each season. The crop is in the ground in the filled months, and a point means that it stands over {turn}.",
+  ]
+}
 
 pub type Panel {
   pub readonly parts: List<Html> = [],
@@ -37,7 +47,7 @@ pub fn Panel.new(plan: Plan) -> Panel {
   panel.write_loops(plan)
   panel.write_families(plan)
   panel.heading("How to read this")
-  for paragraph in key {
+  for paragraph in key(plan.farm.year_begins) {
     panel.write(key_font, paragraph)
     panel.height += 6.0
   }

@@ -1,3 +1,5 @@
+import ./drawings { Drawing }
+import ./picture
 import ./samples { lettered_farm }
 
 test "text wraps between words, and loses none" {
@@ -26,4 +28,16 @@ test "the panel warns of a field that's held or on no loop, and of no other" {
   plan = Plan(lettered_farm("A:0 B:0 C:2 D:2 E:0", steps + fields), 3)
   advice = Panel(plan).parts.map(part => part.xml()).filter(part => part.contains(">now "))
   expect advice.map(line => line.contains(palette.warning)) == [false, true, true]
+}
+
+fn calendar_key(lines: Str) -> Text {
+  words = Drawing(picture.svg(Plan(lettered_farm("A:0", "after A: A\n{lines}"), 1))).panel_words()
+  (words.cut_text("The strip on a card is its ").1 else "").replace("&#39;", "'")
+}
+
+test "the panel says which months a calendar has, and what its point means" {
+  middle = "with a tick for each season. The crop is in the ground in the filled months, and a point means that it stands over"
+  expect calendar_key(each("", "year begins: Jan")) == "calendar, {middle} New Year."
+  expect calendar_key("year begins: Jul")
+    == "calendar from July to June, {middle} the turn of the farm's year, from June into July."
 }

@@ -102,7 +102,8 @@ fn check_card(made_up: Model, card: DrawnCard) {
 
   calendar = card.calendar
   in_ground = made_up.months_in_ground(letter)
-  expect calendar.months.map(month => month.text).join("") == "JFMAMJJASOND"
+  expect calendar.months.map(month => month.text).join("")
+    == "JFMAMJJASOND".repeat(2)[made_up.year_begins..][..12]
   for month, label in calendar.months {
     expect card.body.covers(label.middle)
     expect (card.body.fraction(label.middle) * 12.0).floor() == F64(month)
@@ -122,7 +123,7 @@ fn check_card(made_up: Model, card: DrawnCard) {
   // The ticks come before March, June, September and December, and stick out of the card.
   expect calendar.ticks.size == 4
   for season, tick in calendar.ticks {
-    fraction = F64(2 + 3 * season) / 12.0
+    fraction = F64((14 + 3 * season - made_up.year_begins) % 12) / 12.0
     [inside, outside] = tick else panic("a tick is one line")
     expect card.body.is_crossed_at(fraction, inside) and outside.radius() > card.body.outer
     expect Band { ..card.body, outer: outside.radius() }.is_crossed_at(fraction, outside)
@@ -171,7 +172,7 @@ test "each loop has a look of its own, however many there are" {
   check_loops(plan, Drawing(svg(plan)))
 }
 
-test "every season is drawn in its own months, between the same four ticks" {
+test "every season is drawn in its own months, between the same four ticks, whenever the year begins" {
   seasons: List<(Int, Int)> = [(each(0..12), each(0..12))]
   one_crop = Model {
     letters: "A",
@@ -180,6 +181,7 @@ test "every season is drawn in its own months, between the same four ticks" {
     pairs: ["AA"],
     seasons,
     want_line: "",
+    year_begins: each(0..12),
   }
 
   check_card(one_crop, Drawing(svg(Plan(one_crop.farm(), 1))).wheels[0].cards[0])

@@ -165,6 +165,14 @@ test "a crew that switches at the report's junctions keeps every rule" (seed: u3
     == forks.map(year => year.next.size)
 }
 
+test "moving every season and the year's beginning alike changes no plan" (seed: u32) {
+  made_up = model.made_up_large(seed)
+  fields = model.field_lines(made_up.histories(seed, 6))
+  (farm, moved) = (made_up.farm(fields), made_up.moved(1 + Int(seed) % 11).farm(fields))
+  expect Farm { ..moved, year_begins: farm.year_begins } == farm
+  expect Plan(moved, 5).report() == Plan(farm, 5).report()
+}
+
 test "a crop that a loop has twice is named with its year" {
   // Switching to B at the A that follows C would bring their family back after only one year.
   steps = "after A: B, C, D\nafter B: E\nafter C, D, E: A\n"

@@ -41,7 +41,12 @@ fn card_for(plan: Plan, wheel_index: Int, at: Size) -> Card {
   }
 
   loop_numbers = wheel.loops.filter(each => each.years.has(at)).map(each => each.number).sorted()
-  Card { crop: wheel.network.years[at].crop, loop_numbers, markers }
+  Card {
+    crop: wheel.network.years[at].crop,
+    year_begins: plan.farm.year_begins,
+    loop_numbers,
+    markers,
+  }
 }
 
 pub fn WheelPicture.new(plan: Plan, wheel_index: Int) -> WheelPicture {
