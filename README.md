@@ -14,7 +14,8 @@ picture has a calendar with season ticks for each year, and a marker for each fi
   junction such as "after Peas (on A, B)" is only for a field that's on one of those loops.
 - `list` prints every rotation once, shortest first. A farm with few rules can have billions.
 
-`--years` is the longest rotation to look for, and is 8 by default. `-o` saves the result.
+`--years` is the longest rotation to look for. It's 8 by default, and at most 100. `-o` saves the
+result.
 
 The exit code is 1 if a wanted crop or a field fits no rotation, though the rest is still planned
 and drawn. It's 2 for bad input, and 3 if the output couldn't be written.

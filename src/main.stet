@@ -19,7 +19,9 @@ Options is cli.Cli {
   command as "COMMAND", years as "-y --years N", out as "-o --out FILE"
 }
 
-type Years = Int where it >= 1
+const most_years = 100
+
+type Years = Int where 1 <= it <= most_years
 
 type Command =
   | list(farm: cli.File)  // list every rotation
@@ -110,7 +112,18 @@ fn run(options: Options) -> u8 {
 fn main() -> u8 {
   claim every run(_) returned code { result == code }
 
-  options = cli.read<Options>("rotations") catch e { return cli.report(e) }
+  options = cli.read<Options>("rotations") catch e {
+    // If a number is too large even for an Int, cli's own message leaves out the limit.
+    is_bad_years = e.reason is :invalid and "{e.name}" == "--years"
+    return cli.report(
+      if is_bad_years {
+        cli.invalid("rotations", "--years must be 1 to {most_years}")
+      } else {
+        e
+      }
+    )
+  }
+
   run(options) catch failure {
     (exit_code, message) = match failure {
       :bad_input(text) => (u8(2), text)

@@ -126,10 +126,19 @@ test "bad input exits with 2, and says where it is" with scenarios {
     write_file("empty", "")
     expect run_command("list empty")
       == CommandResult { exit_code: 2, stderr: "rotations: empty: there are no crops\n" }
+  })
+}
 
-    expect run_command("list farm --years 0") == CommandResult {
-      exit_code: 2,
-      stderr: "rotations: --years must be at least 1 (see --help)\n",
+test "--years is from 1 to 100" with scenarios {
+  with_farm("", () => {
+    expect run_command("plan farm --years 1").exit_code == 1
+    for command in ["list", "plan", "draw"] {
+      for years in ["0", "101", "100000", "99999999999999999999"] {
+        expect run_command("{command} farm --years {years}") == CommandResult {
+          exit_code: 2,
+          stderr: "rotations: --years must be 1 to 100 (see --help)\n",
+        }
+      }
     }
   })
 }

@@ -27,3 +27,13 @@ test "$(grep -o "class='field'" large.svg | wc -l)" -eq 12
 
 grep -v '^field' large.farm > no-fields.farm
 test "$("$PROGRAM" plan no-fields.farm | grep -c ' 8 years ')" -eq 6
+
+# The longest search that's allowed, on a farm that has no rotation, and on the example.
+make_farm 2 1 2 > none.farm
+"$PROGRAM" list none.farm --years 100 > list
+test ! -s list
+status=0
+"$PROGRAM" plan none.farm --years 100 > plan || status=$?
+test "$status" -eq 1
+test ! -s plan
+"$PROGRAM" draw "$(dirname "$0")/../examples/market-garden.farm" --years 100 -o long.svg
