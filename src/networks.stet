@@ -56,22 +56,6 @@ fn are_alike(one: Crop, other: Crop) -> Bool {
   one.season == other.season and one.family == other.family
 }
 
-proof fn alike_crops_meet_alike(years: [Year], from: Int, one: Crop, other: Crop, years_ago: Int) {
-  claim if are_alike(one, other) {
-    meets(years, from, one, years_ago) == meets(years, from, other, years_ago)
-  }
-
-  decreases one.family.wait + 1 - years_ago
-
-  if are_alike(one, other) and years_ago <= one.family.wait and 0 <= from < years.size {
-    prove every to in years[from].next {
-      meets(years, to, one, years_ago + 1) == meets(years, to, other, years_ago + 1)
-    } by {
-      alike_crops_meet_alike(years, to, one, other, years_ago + 1)
-    }
-  }
-}
-
 // Returns none if some route would bring a family back too soon.
 pub fn Network.of(take years: List<Year>) -> Network? {
   claim (result is not none) == no_early_return(old years)
@@ -95,8 +79,6 @@ pub fn Network.of(take years: List<Year>) -> Network? {
     is_near = within_reach(years, kind, 0)
     prove every at, year in years {
       if are_alike(kind, year.crop) { is_near[at] == meets(years, at, year.crop, 0) }
-    } by {
-      alike_crops_meet_alike(years, at, kind, year.crop, 0)
     }
 
     for at, year in years {
