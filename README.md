@@ -70,6 +70,8 @@ the file, and turning the plan into words and shapes, are only tested.
 - Each step of a rotation, including the last to the first, and each arrow of a plan, is a pair that
   the grower listed and whose seasons don't overlap. A season is counted in the farm's year that
   holds most of it.
+- A month that's turned into the farm's own, counted from when its year begins, turns back
+  unchanged. It's the same farm month if it and the year's beginning are moved alike.
 - A rotation has one possible start, so none is another begun in a different year.
 - Each rotation that's selected is a loop in the plan, with its own crops in order. Each step of a
   loop is an arrow, and there are no other arrows.
@@ -83,19 +85,22 @@ the file, and turning the plan into words and shapes, are only tested.
 
 ## What's only tested
 
-Against a slow model, on random farms of up to 10 crops, with seasons, `want` lines and fields:
+Against a slow model, on random farms of up to 10 crops, with seasons, `want` lines, fields and
+years that begin in any month:
 
 - `list` misses no rotation and prints none twice. No rotation is longer than `--years`, and none is
   selected twice. Every wanted crop and field that can be covered is, and just the others are
   named. These use farms of up to 6 crops.
 - The text of `plan` is read back. What each field is told is safe, and it's held no longer than it
   needs to be on its loop. A crew that switches wherever a junction's words fit keeps every rule.
+- Moving every season and the year's beginning alike changes nothing that `plan` prints about the
+  loops, the junctions and the fields.
 - The SVG is read back from its coordinates. Each arrow leaves its card and touches the next, runs
   under none, and has a look that only its loop has. The loops' letters, the calendars, the season
   ticks and the markers are where they belong, and the wheels are apart and on the page.
 
 By examples: reading the farm file, the ties between rotations and between places, which years loops
-share, and the messages and the other exit codes.
+share, how much of a field's past can matter, and the messages and the other exit codes.
 
 Names are tested to fit their cards and markers at the widths of Helvetica and Arial, in Latin,
 Greek and Cyrillic letters. A viewer that has neither font may use a wider one. No test runs a
