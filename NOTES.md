@@ -11,6 +11,9 @@ There are none.
 5. Every crop that I want is on a loop, unless no rotation of that length can hold it, and then I'm told.
 6. A field's marker is on the crop that it has now, and what it's told to grow next is safe after what it really grew.
 7. Moving every season and the year's beginning by the same number of months changes no rotation, junction or advice.
+8. Every row of a schedule keeps my pairs, seasons and waits, after all the past that I listed, and ends where the field can stay on a loop for ever. No need outranks that.
+9. A field that has such a row gets one.
+10. The misses are exactly where the table differs from my needs.
 
 ## Other rules
 - A field grows one crop a year, and the crops listed for it are in consecutive years. A fallow year or a cover crop is listed as a crop.
@@ -32,3 +35,10 @@ There are none.
 - Each card's calendar begins with the first month of the farm's year. Its ticks are always before March, June, September and December, and a point means that the crop stands over the turn of the farm's year.
 - Lines can be in any order, and names in any case. A name can't have a comma or a colon. If a crop and a family have the same name, it means the crop. A `#` only starts a comment at the start of a line.
 - `-o` refuses to overwrite the farm file.
+- A row ends on a loop if its last crop is one of that loop's years, and the field could carry on round from that year. Being able to step onto a loop the year after isn't enough.
+- A row's first step, from the crop that the field has now, can be a detour too. A loop's step from its last year to its first isn't one.
+- A `need` line has one name. Its numbers are plain digits, and there may be spaces round the dash. A number that doesn't fit in 63 bits is bad input.
+- A need may ask for more fields than there are, or name a family that has no crops. It's then missed every year.
+- `schedule` doesn't repeat what `plan` says about crops and fields that are on no loop, and they don't change its exit code. Nor does being unsure that the table is the best.
+- Only `schedule` takes `--ahead`.
+- The search for a better table has a fixed effort, and the search for a field's first row has no limit.
