@@ -2,6 +2,7 @@
 import unicode
 import ./crops { Crop, Family }
 import ./farms { Farm, Field }
+import ./needs { FieldCount, Need }
 
 pub data Mistake { line_number: Int, message: Text }
 
@@ -11,6 +12,7 @@ table Keyword | example: Str {
   crop        | "crop Kale: Brassicas, Jun-Dec"
   after       | "after Peas, Beans: Kale, Roots"
   want        | "want: Kale, Peas"
+  need        | "need Brassicas: 1-3"
   field       | "field North: Peas, Kale"
 }
 
@@ -32,7 +34,7 @@ fn parse_line(number: Int, text: Str) -> Line {
   first_word = head.words().first() else ""
   keyword = Keyword.from_name(first_word.lower_ascii()) else fail Mistake {
     line_number: number,
-    message: "a line has to begin with year, family, crop, after, want, field or #",
+    message: "a line has to begin with year, family, crop, after, want, need, field or #",
   }
 
   subject = unicode.trim(head.trim_prefix(first_word))
@@ -62,7 +64,14 @@ fn Names.declare(edit self, line: Line) -> Size {
 }
 
 type Reader {
-  farm: Farm = Farm { families: [], crops: [], listed_followers: [], wanted: [], fields: [] },
+  farm: Farm = Farm {
+    families: [],
+    crops: [],
+    listed_followers: [],
+    wanted: [],
+    needs: [],
+    fields: [],
+  },
   has_read_year: Bool = false,
   family_names: Names = Names {},
   crop_names: Names = Names {},
@@ -102,6 +111,11 @@ fn Reader.read_crop(edit self, line: Line) {
   @farm.listed_followers.push([])
 }
 
+// Looks up a name that no crop has.
+fn Reader.family_id(self, line: Line, name: Str) -> Size {
+  @family_names.find(name) else fail line.mistake("there's no crop or family named \"{name}\"")
+}
+
 // A family's name stands for all of its crops, unless a crop has that name too.
 fn Reader.crop_ids(self, line: Line, names: [Str]) -> List<Size> {
   var ids = List<Size>()
@@ -109,8 +123,7 @@ fn Reader.crop_ids(self, line: Line, names: [Str]) -> List<Size> {
     if @crop_names.find(name) is some(id) {
       ids.push(id)
     } else {
-      family = @family_names.find(name)
-        else fail line.mistake("there's no crop or family named \"{name}\"")
+      family = @family_id(line, name)
       ids.append(@farm.crops.filter(crop => crop.family.id == family).map(crop => crop.id))
     }
   }
@@ -139,6 +152,33 @@ fn Reader.read_want(edit self, line: Line) {
   for crop in @named_crops(line) { @farm.wanted.push_unique(crop) }
 }
 
+fn Line.field_count(self, text: Str) -> FieldCount {
+  digits = unicode.trim(text)
+  if digits.is_empty() or not digits.bytes.all(byte => byte.is_digit()) { fail @malformed() }
+  digits.to_int() else fail @mistake("{digits} isn't a possible number of fields")
+}
+
+// Returns a crop's or a family's name, as it was declared.
+fn Reader.declared_name(self, line: Line, name: Str) -> Text {
+  if @crop_names.find(name) is some(id) { return @farm.crops[id].name }
+  @farm.families[@family_id(line, name)].name
+}
+
+fn Reader.read_need(edit self, line: Line) {
+  [amount] = line.items else fail line.malformed()
+  (first, second) = amount.cut('-')
+  fewest = line.field_count(first)
+  most: FieldCount? = if second is some(digits) { line.field_count(digits) } else { none }
+  if most is some(limit) and limit < fewest { fail line.mistake("the range {amount} is backwards") }
+
+  name = @declared_name(line, line.subject)
+  if @farm.needs.any(need => need.name == name) {
+    fail line.mistake("there's already a need for \"{line.subject}\"")
+  }
+
+  @farm.needs.push(Need { name, crop_ids: @crop_ids(line, [line.subject]), fewest, most })
+}
+
 fn Reader.read_field(edit self, line: Line) {
   var past = @named_crops(line)
   present = past.pop() else panic("a line has at least one item")
@@ -163,10 +203,16 @@ pub fn parse(text: Str) -> Farm {
       :crop => reader.read_crop(line)
       :after => reader.read_after(line)
       :want => reader.read_want(line)
+      :need => reader.read_need(line)
       :field => reader.read_field(line)
     }
   }
 
   if reader.farm.wanted.is_empty() { reader.farm.wanted = reader.farm.crops }
+  if reader.farm.needs.is_empty() {
+    reader.farm.needs =
+      reader.farm.wanted.map(crop => Need { name: crop.name, crop_ids: [crop.id], fewest: 1 })
+  }
+
   reader.farm
 }

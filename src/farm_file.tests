@@ -63,7 +63,7 @@ fn complaint(line: Str) -> Text {
 
 test "a mistake is reported with its line" {
   expect complaint(each("plant Kale: now", ": Kale", "Kale"))
-    == "a line has to begin with year, family, crop, after, want, field or #"
+    == "a line has to begin with year, family, crop, after, want, need, field or #"
   expect complaint("family Roots: wait -1") == "-1 isn't a possible number of years to wait"
   expect complaint("family LEGUMES: wait 1") == "there's already a family named \"LEGUMES\""
   expect complaint("crop kale: Legumes, May-Jun") == "there's already a crop named \"kale\""
@@ -111,6 +111,37 @@ test "the year begins in one month, and only one line says which" {
   expect parse("year begins: Jan\n\nyear begins: {each("Jan", "Aug")}") fails Mistake {
     line_number: 3,
     ..,
+  }
+}
+
+fn needs_of(text: Str) -> List<Text> {
+  parse(text).needs.map(need => "{need.name} {need.crop_ids} {need.label()}")
+}
+
+test "needs keep their order, and are spelled as their names were declared" {
+  expect needs_of("need KALE: 2\n{sample}\nNeed legumes : 0 - 3\nneed Peas: 1-1\nneed Alliums: 0")
+    == ["Kale [2] 2", "Legumes [0, 1] 0-3", "Peas [0] 1-1", "Alliums [3] 0"]
+  expect needs_of("family A: wait 0\ncrop a: A, May-Jun\ncrop B: A, May-Jun\nneed A: 1")
+    == ["a [0] 1"]
+}
+
+test "with no need line, each wanted crop needs 1" {
+  expect needs_of("want: Garlic\n{sample}") == ["Garlic [3] 1", "Kale [2] 1"]
+}
+
+test "a bad need is reported with its line" {
+  expect complaint("need Beet: 1") == "there's no crop or family named \"Beet\""
+  expect complaint("need Kale, Peas: 1") == "there's no crop or family named \"Kale, Peas\""
+  expect complaint("need Kale: 3-2") == "the range 3-2 is backwards"
+  expect complaint("need Kale: 9223372036854775807") == "nothing"
+  expect complaint("need Kale: 1-9223372036854775808")
+    == "9223372036854775808 isn't a possible number of fields"
+  amount = each("", "-1", "+1", "1.5", "1-", "1--2", "1-+2", "1-2-3", "1, 2", "1 2", "two", "1_0")
+  expect complaint(each("need Kale: {amount}", "need: 1", "need Kale"))
+    == "expected a line like \"need Brassicas: 1-3\""
+  expect parse("need Legumes: 1\nneed legumes: 1\n{sample}") fails Mistake {
+    line_number: 2,
+    message: "there's already a need for \"legumes\"",
   }
 }
 

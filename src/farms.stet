@@ -1,5 +1,6 @@
 // Everything that the grower has said about her farm.
 import ./crops { Crop, Family, Month }
+import ./needs { Need }
 
 // `past` has the crops of the years just before this one, with the oldest first.
 pub data Field { name: Text, past: List<Crop>, present: Crop }
@@ -10,6 +11,7 @@ pub data Farm {
   crops: List<Crop>,
   listed_followers: List<List<Size>>,  // For each crop, the ids of those that may follow it.
   wanted: List<Crop>,
+  needs: List<Need>,
   fields: List<Field>,
 }
 

@@ -129,6 +129,20 @@ test "bad input exits with 2, and says where it is" with scenarios {
   })
 }
 
+test "list, plan and draw refuse a bad need, and ignore a good one" with scenarios {
+  with_farm("field North: Peas\n", () => {
+    write_file("good", small_farm + "field North: Peas\nneed Kale: 7\nneed Roots: 0-0")
+    write_file("bad", small_farm + "need Kale: 1\nneed kale: 1-2")
+    for command in ["list", "plan", "draw"] {
+      expect run_command("{command} good") == run_command("{command} farm")
+      expect run_command("{command} bad") == CommandResult {
+        exit_code: 2,
+        stderr: "rotations: bad:12: there's already a need for \"kale\"\n",
+      }
+    }
+  })
+}
+
 test "--years is from 1 to 100" with scenarios {
   with_farm("", () => {
     expect run_command("plan farm --years 1").exit_code == 1
