@@ -204,6 +204,20 @@ pub fn Model.can_continue(self, history: Str, rotation: Str) -> Bool {
   false
 }
 
+// Returns every row of this many years that a field could grow, and then stay on one of the loops.
+pub fn Model.rows(self, history: Str, loops: [Text], years: Int) -> List<Text> {
+  var rows: List<Text> = [""]
+  for _ in 0..years {
+    rows = rows.flat_map(row => {
+      @letters.char_list()
+        .filter(letter => @can_grow(history + row, "{letter}"))
+        .map(letter => "{row}{letter}")
+    })
+  }
+
+  rows.filter(row => loops.any(word => @can_continue(history + row, word)))
+}
+
 // Follows every route from the year at `at`, for `steps` more years. No made-up wait is over 4
 // years, and its months can keep a family away for one more.
 pub fn Model.can_take_any_route(self, years: [Year], grown: Str, at: Size, steps: Int = 5) -> Bool {
