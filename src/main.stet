@@ -7,6 +7,7 @@ import ./farms { Farm }
 import ./listing
 import ./picture
 import ./plans { Plan, years_text }
+import ./schedules { Schedule }
 
 // Finds crop rotations, and draws them as joined loops.
 data Options {
@@ -23,10 +24,21 @@ const most_years = 100
 
 type Years = Int where 1 <= it <= most_years
 
+data Horizon {
+  ahead: YearsAhead = 5,  // how many years to schedule
+}
+
+Horizon is cli.Cli { ahead as "--ahead N" }
+
+const most_years_ahead = 10
+
+type YearsAhead = Int where 1 <= it <= most_years_ahead
+
 type Command =
-  | list(farm: cli.File)  // list every rotation
-  | plan(farm: cli.File)  // select a few, and say what each field grows next
-  | draw(farm: cli.File)  // draw that plan as an SVG
+  | list(farm: cli.File)               // list every rotation
+  | plan(farm: cli.File)               // select a few, and say what each field grows next
+  | draw(farm: cli.File)               // draw that plan as an SVG
+  | schedule(farm: cli.File, Horizon)  // give each field a crop for each of the next years
 
 type Failure = bad_input(Text) | write_failed(Text)
 
@@ -83,11 +95,23 @@ fn write_plan(plan: Plan, text: Str, out: Path?) -> u8 {
   if gaps.is_empty() { 0 } else { 1 }
 }
 
+// Returns the exit code, which is 1 if there's a miss or a field without a row.
+fn write_schedule(schedule: Schedule, out: Path?) -> u8 {
+  claim if succeeds {
+    result == if schedule.leaves_nothing_out() { 0 } else { 1 }
+  }
+
+  io.save_or_print(out, add => add(schedule.report())) catch e { fail Failure.write_failed("{e}") }
+  for warning in schedule.warnings() { say(warning) }
+  if schedule.is_complete() { 0 } else { 1 }
+}
+
 fn run(options: Options) -> u8 {
-  claim if succeeds and options.command is not :list(_) { write_plan returned result }
+  claim if succeeds and options.command is :plan(_) | :draw(_) { write_plan returned result }
+  claim if succeeds and options.command is :schedule(_, _) { write_schedule returned result }
 
   file = match options.command {
-    :list(named) | :plan(named) | :draw(named) => named
+    :list(named) | :plan(named) | :draw(named) | :schedule(named, _) => named
   }
 
   out = options.out?.path()
@@ -106,24 +130,29 @@ fn run(options: Options) -> u8 {
       plan = Plan(farm, options.years)
       write_plan(plan, picture.svg(plan), out)
     }
+    :schedule(_, horizon) => {
+      if farm.fields.is_empty() { fail Failure.bad_input("{file.text()}: there are no fields") }
+      plan = Plan(farm, options.years)
+      write_schedule(Schedule(plan, horizon.ahead), out)
+    }
+  }
+}
+
+// If a number is too large even for an Int, or is a fraction, cli's own message leaves out the
+// limit.
+fn with_limit(take e: cli.Error) -> cli.Error {
+  match ("{e.name}"[..], e.reason) {
+    ("--years", :invalid) => cli.invalid("rotations", "--years must be 1 to {most_years}")
+    ("--ahead", :invalid | :bad_number) =>
+      cli.invalid("rotations", "--ahead must be 1 to {most_years_ahead}")
+    else => e
   }
 }
 
 fn main() -> u8 {
   claim every run(_) returned code { result == code }
 
-  options = cli.read<Options>("rotations") catch e {
-    // If a number is too large even for an Int, cli's own message leaves out the limit.
-    is_bad_years = e.reason is :invalid and "{e.name}" == "--years"
-    return cli.report(
-      if is_bad_years {
-        cli.invalid("rotations", "--years must be 1 to {most_years}")
-      } else {
-        e
-      }
-    )
-  }
-
+  options = cli.read<Options>("rotations") catch e { return cli.report(with_limit(e)) }
   run(options) catch failure {
     (exit_code, message) = match failure {
       :bad_input(text) => (u8(2), text)

@@ -323,3 +323,108 @@ test "a note gives a season's real months, and a second beginning is bad input" 
     }
   })
 }
+
+const meadow_farm = """
+  family Legumes: wait 1
+  family Brassicas: wait 2
+  family Roots: wait 1
+  family Grasses: wait 0
+  family Cucurbits: wait 2
+  crop Peas: Legumes, Mar-Jul
+  crop Cabbage: Brassicas, Apr-Oct
+  crop Carrots: Roots, Apr-Oct
+  crop Pasture: Grasses, Jan-Dec
+  crop Oats: Grasses, Mar-Aug
+  crop Squash: Cucurbits, May-Oct
+  after Peas: Cabbage, Squash
+  after Cabbage: Carrots
+  after Carrots: Peas
+  after Pasture: Oats
+  after Oats: Peas
+  want: Peas, Cabbage, Carrots
+
+  """
+
+fn result_of(command: Str, farm: Str) -> CommandResult {
+  var result = CommandResult {}
+  scenarios.run(main, autostart: false, files: [("farm", "{farm}")], () => {
+    result = run_command(command)
+  })
+
+  result
+}
+
+test "schedule leads a field back to a loop, and names one that can't get there" with scenarios {
+  lines = "need Peas: 0-2\nfield Home: Carrots, Peas\nfield New: Pasture\nfield Stuck: Peas, Squash"
+  expect result_of("schedule farm --ahead 3", meadow_farm + lines) == CommandResult {
+    exit_code: 1,
+    stdout: """
+      Schedule
+        Field  Now      +1       +2       +3
+        Home   Peas     Cabbage  Carrots  Peas
+        New    Pasture  Oats*    Peas*    Cabbage
+        Stuck  Squash   -        -        -
+
+      """,
+    stderr: "rotations: no row of 3 years ends on a loop for Stuck, which has Squash after Peas\n"
+      + unsure,
+  }
+}
+
+const unsure = "rotations: the search stopped unsure that this table is the best\n"
+
+test "a need is missed before a row is left off the loops" with scenarios {
+  needs = "need Squash: 1\nneed Roots: 0-1\n"
+  fields = "field North: Carrots, Peas\nfield South: Cabbage, Carrots, Peas"
+  expect result_of("schedule farm --ahead 2", meadow_farm + needs + fields) == CommandResult {
+    exit_code: 1,
+    stdout: """
+      Schedule
+        Field  Now   +1       +2
+        North  Peas  Cabbage  Carrots
+        South  Peas  Cabbage  Carrots
+      Misses
+        +1  Squash  has 0, needs 1
+        +2  Squash  has 0, needs 1
+        +2  Roots   has 2, needs 0-1
+
+      """,
+    stderr: unsure,
+  }
+}
+
+test "schedule goes 5 years ahead, and takes --years and --out as plan does" with scenarios {
+  with_farm("want: Kale\nneed Peas: 0-1\nfield North: Peas", () => {
+    printed = run_command("schedule farm")
+    expect printed.exit_code == 0
+    expect printed.stdout.lines()[0..2].map(line => line.words().list().join(" "))
+      == ["Schedule", "Field Now +1 +2 +3 +4 +5"]
+    expect run_command("schedule farm -o saved") == CommandResult { ..printed, stdout: "" }
+    expect read_file("saved") == printed.stdout
+    expect run_command("schedule farm -o ./farm").exit_code == 2
+    expect run_command("schedule farm -o nowhere/saved").exit_code == 3
+
+    without_loops = run_command("schedule farm --years 2 --ahead 1")
+    expect without_loops.exit_code == 1
+    expect without_loops.stdout == "Schedule\n  Field  Now   +1\n  North  Peas  -\n"
+  })
+}
+
+test "--ahead is from 1 to 10, and only for schedule" with scenarios {
+  with_farm("field North: Peas", () => {
+    expect run_command("schedule farm --ahead 10").stdout.lines()[1].ends_with("  +10")
+    for years in ["0", "-1", "11", "2.5", "99999999999999999999"] {
+      expect run_command("schedule farm --ahead {years}") == CommandResult {
+        exit_code: 2,
+        stderr: "rotations: --ahead must be 1 to 10 (see --help)\n",
+      }
+    }
+
+    expect run_command("plan farm --ahead 3").exit_code == 2
+  })
+}
+
+test "a farm with no fields can't be scheduled" with scenarios {
+  expect result_of("schedule farm", small_farm)
+    == CommandResult { exit_code: 2, stderr: "rotations: farm: there are no fields\n" }
+}

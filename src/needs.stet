@@ -8,3 +8,9 @@ pub data Need { name: Text, crop_ids: List<Size>, fewest: FieldCount, most: Fiel
 pub fn Need.label(self) -> Text {
   if @most is some(most) { "{@fewest}-{most}" } else { "{@fewest}" }
 }
+
+// How many fields too few or too many this is.
+pub fn Need.missed_by(self, has: FieldCount) -> Int {
+  if has < @fewest { return @fewest - has }
+  if @most is some(most) and has > most { has - most } else { 0 }
+}

@@ -70,7 +70,7 @@ pub fn Plan.gaps(self) -> List<Text> {
   gaps
 }
 
-fn history_text(field: Field) -> Text {
+pub fn history_text(field: Field) -> Text {
   past = field.past.map(crop => crop.name).join(", ")
   after_past = if past.is_empty() { "" } else { " after {past}" }
   ", which has {field.present.name}{after_past}"
@@ -119,7 +119,7 @@ pub fn Plan.advice(self, field_index: Size) -> Text {
   "next {next}, keeping to loop {loop_name(place.loop_number)} for {years_text(place.years_held())}"
 }
 
-fn section(title: Str, rows: [List<Text>]) -> Text {
+pub fn section(title: Str, rows: [List<Text>]) -> Text {
   if rows.is_empty() { return "" }
   lines = unicode.format_table(rows, []).lines().map(line => "  {line}\n")
   "{title}\n{lines.join("")}"

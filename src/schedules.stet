@@ -1,0 +1,141 @@
+// The table of what each field grows in each of the next years, and where it misses the needs.
+import ./crops { Crop }
+import ./farms { Field }
+import ./first_row
+import ./needs { FieldCount, Need }
+import ./outlooks { Choices }
+import ./plans { Plan, section, years_text }
+import ./rows { is_good_row }
+
+// A crop for each year from next year on, or none if the field has no good row.
+type Row = List<Crop>?
+
+// The report is made from a Schedule, so these claims are about what it shows.
+pub type Schedule {
+  plan: read Plan,
+  years: Size,
+  rows: List<Row>,  // One for each of the farm's fields.
+  is_known_best: Bool,
+}
+  claim @rows.size == @plan.farm.fields.size and every index, found in @rows {
+    if found is some(row) { is_right_row(@plan, @years, @plan.farm.fields[index], row) }
+  }
+
+spec fn is_right_row(plan: Plan, years: Int, field: Field, row: [Crop]) -> Bool {
+  opaque
+
+  row.size == years and is_good_row(plan.farm, plan.rotations, field, row)
+}
+
+fn checked_row(plan: Plan, choices: Choices, field: Field, picked: [Size]) -> List<Crop> {
+  claim is_right_row(plan, choices.years, field, result)
+
+  row = picked.map(choice => copy choices.crop(choice))
+  if row.size != choices.years or not rows.is_good(plan.farm, plan.rotations, field, row) {
+    panic("the search gave a field a row that breaks a rule")
+  }
+
+  row
+}
+
+pub fn Schedule.new(plan: Plan, years: Size) -> Schedule {
+  require years > 0
+
+  choices = Choices(plan.farm, plan.rotations, years)
+  found = plan.farm.fields.map(field => {
+    first_row.find(choices, choices.outlook(field))
+      .map(picked => checked_row(plan, choices, field, picked))
+  })
+
+  Schedule { plan, years, rows: found, is_known_best: false }
+}
+
+// A year is counted from 0, which is next year.
+data Miss { year: Size, need: Need, has: FieldCount }
+
+spec fn counts_for(found: Row, year: Int, need: Need) -> Bool {
+  found is some(row) and 0 <= year < row.size and need.crop_ids.has(row[year].id)
+}
+
+spec fn Schedule.is_miss(self, miss: Miss) -> Bool {
+  miss.year < @years
+    and @plan.farm.needs.has(miss.need)
+    and miss.has == @rows.count(row => counts_for(row, miss.year, miss.need))
+    and (miss.has < miss.need.fewest or (miss.need.most is some(most) and miss.has > most))
+}
+
+fn Schedule.fields_for(self, year: Size, need: Need) -> FieldCount {
+  require year < @years
+
+  claim result == @rows.count(row => counts_for(row, year, need))
+
+  @rows.count(found => found is some(row) and year < row.size and need.crop_ids.has(row[year].id))
+}
+
+fn Schedule.misses(self) -> List<Miss> {
+  claim every miss: Miss { result.has(miss) == @is_miss(miss) }
+
+  var misses = List<Miss>()
+  for year in 0..@years {
+    for need in @plan.farm.needs {
+      has = @fields_for(year, need)
+      if need.missed_by(has) > 0 { misses.push(Miss { year, need, has }) }
+    }
+  }
+
+  misses
+}
+
+pub spec fn Schedule.leaves_nothing_out(self) -> Bool {
+  not @rows.has(none) and every miss: Miss { not @is_miss(miss) }
+}
+
+pub fn Schedule.is_complete(self) -> Bool {
+  claim result == @leaves_nothing_out()
+
+  not @rows.has(none) and @misses().is_empty()
+}
+
+// Returns what the grower should know besides the table.
+pub fn Schedule.warnings(self) -> List<Text> {
+  var warnings = List<Text>()
+  for index, field in @plan.farm.fields {
+    if @rows[index] is none {
+      warnings.push(
+        "no row of {years_text(@years)} ends on a loop for {field.name}{plans.history_text(field)}"
+      )
+    }
+  }
+
+  if not @is_known_best {
+    warnings.push("the search stopped unsure that this table is the best")
+  }
+
+  warnings
+}
+
+fn Schedule.cells(self, field: Field, found: Row) -> List<Text> {
+  row = found else return List<Text>.filled(@years, "-")
+  List.filled_by(row.size, year => {
+    before = if year == 0 { field.present } else { row[year - 1] }
+    star = if rows.is_detour(@plan.rotations, before, row[year]) { "*" } else { "" }
+    "{row[year].name}{star}"
+  })
+}
+
+fn year_label(year: Size) -> Text { "+{year + 1}" }
+
+pub fn Schedule.report(self) -> Text {
+  var lines: List<List<Text>> = [
+    ["Field", "Now"] + List.filled_by(@years, year => year_label(year)),
+  ]
+  for index, field in @plan.farm.fields {
+    lines.push([field.name, field.present.name] + @cells(field, @rows[index]))
+  }
+
+  misses: List<List<Text>> = @misses().map(miss => {
+    [year_label(miss.year), miss.need.name, "has {miss.has}, needs {miss.need.label()}"]
+  })
+
+  section("Schedule", lines) + section("Misses", misses)
+}
