@@ -218,6 +218,15 @@ pub fn Model.rows(self, history: Str, loops: [Text], years: Int) -> List<Text> {
   rows.filter(row => loops.any(word => @can_continue(history + row, word)))
 }
 
+pub fn is_detour(pair: Str, loops: [Text]) -> Bool {
+  not loops.any(word => word.repeat(2).contains(pair))
+}
+
+pub fn detours(history: Str, row: Str, loops: [Text]) -> Int {
+  grown = history.last_bytes(1) + row
+  List.filled_by(row.size, year => year).count(year => is_detour(grown[year..][..2], loops))
+}
+
 // Follows every route from the year at `at`, for `steps` more years. No made-up wait is over 4
 // years, and its months can keep a family away for one more.
 pub fn Model.can_take_any_route(self, years: [Year], grown: Str, at: Size, steps: Int = 5) -> Bool {

@@ -25,6 +25,9 @@ fn Choice.fits(self, farm: Farm, earlier: Crop, years_apart: Int) -> Bool {
 // The numbers of the choices that are still open, for each year that's left.
 pub type Outlook = List<List<Size>>
 
+// A field before any of its row is decided, with the id of the crop that it has now.
+pub data Start { crop_id: Size, outlook: Outlook }
+
 // Every rule for a row is about two of its years, so a row is good if each two of its choices fit.
 pub type Choices {
   pub readonly years: Size,
@@ -62,8 +65,7 @@ pub fn Choices.may_follow(self, crop_id: Size, choice: Size) -> Bool {
 
 pub fn Choices.is_detour(self, crop_id: Size, choice: Size) -> Bool { @detours[crop_id][choice] }
 
-// Returns a field's outlook before any of its row is decided.
-pub fn Choices.outlook(self, field: Field) -> Outlook {
+pub fn Choices.start(self, field: Field) -> Start {
   crop_count = @fitting.size
   outlook = List.filled_by(@years, year => {
     List<Size>.filled_by(@all.size, number => number).filter(number => {
@@ -72,7 +74,7 @@ pub fn Choices.outlook(self, field: Field) -> Outlook {
     })
   })
 
-  @after(field.present.id, outlook)
+  Start { crop_id: field.present.id, outlook: @after(field.present.id, outlook) }
 }
 
 fn Choices.suits_past(self, choice: Size, past: [Crop], years_ahead: Int) -> Bool {

@@ -43,7 +43,7 @@ pub fn Schedule.new(plan: Plan, years: Size) -> Schedule {
 
   choices = Choices(plan.farm, plan.rotations, years)
   found = plan.farm.fields.map(field => {
-    first_row.find(choices, choices.outlook(field))
+    first_row.find(choices, choices.start(field).outlook)
       .map(picked => checked_row(plan, choices, field, picked))
   })
 

@@ -1,0 +1,95 @@
+// Searches for one field's cheapest row, given a price for each crop in each year.
+import ./outlooks { Choices, Outlook, Start }
+
+pub data Prices {
+  crops: List<List<Int>>,  // By the year and the crop's id.
+  detour: Int,
+}
+
+fn Prices.of_step(self, choices: Choices, year: Size, earlier_id: Size, choice: Size) -> Int {
+  @crops[year][choices.crop(choice).id]
+    + if choices.is_detour(earlier_id, choice) { @detour } else { 0 }
+}
+
+pub fn Prices.of_row(self, choices: Choices, start: Start, row: [Size]) -> Int {
+  var total = 0, earlier_id = start.crop_id
+  for year, choice in row {
+    total += @of_step(choices, year, earlier_id, choice)
+    earlier_id = choices.crop(choice).id
+  }
+
+  total
+}
+
+// `effort` counts the pairs of choices that were looked at. If it's under the search's limit,
+// there's no cheaper row.
+pub data Found { row: List<Size>, price: Int, effort: Int }
+
+// What a step of the search takes besides its pairs, in the same units.
+const effort_of_a_step = 300
+
+type Search {
+  choices: read Choices,
+  prices: read Prices,
+  limit: Int,
+  path: List<Size> = [],
+  found: Found,
+}
+
+// Returns `known`, which is one of the field's good rows, unless it finds a cheaper one.
+pub fn find(choices: Choices, start: Start, prices: Prices, known: [Size], limit: Int) -> Found {
+  found = Found { row: copy known, price: prices.of_row(choices, start, known), effort: 0 }
+  var search = Search { choices, prices, limit, found }
+  search.explore(start.crop_id, start.outlook, 0)
+  search.found
+}
+
+// Returns, for each choice in the outlook's first year, a price that the years after it can't beat.
+// That only keeps the rules between years in a row, so it's exact if there are two years left.
+fn Search.promises(edit self, outlook: Outlook) -> List<Int> {
+  var promises = List.filled(outlook[outlook.size - 1].size, 0)
+  for step in reverse 1..outlook.size {
+    prices = @prices.crops[@path.size + step]
+    for index, choice in outlook[step] { promises[index] += prices[@choices.crop(choice).id] }
+    promises = outlook[step - 1].map(crop_id => {
+      var lowest = Int.max_value()
+      for index, choice in outlook[step] {
+        if promises[index] < lowest and @choices.may_follow(crop_id, choice) {
+          detour = if @choices.is_detour(crop_id, choice) { @prices.detour } else { 0 }
+          lowest = min(lowest, promises[index] + detour)
+        }
+      }
+
+      lowest
+    })
+
+    @found.effort += outlook[step - 1].size * outlook[step].size
+  }
+
+  promises
+}
+
+fn Search.explore(edit self, earlier_id: Size, outlook: Outlook, spent: Int) {
+  if outlook.is_empty() {
+    @found.row = @path
+    @found.price = spent
+    return
+  }
+
+  @found.effort += effort_of_a_step * outlook.size
+  promises = @promises(outlook)
+  var options = List<(Int, Int, Size)>()
+  for index, choice in outlook[0] {
+    so_far = spent + @prices.of_step(@choices, @path.size, earlier_id, choice)
+    options.push((so_far + promises[index], so_far, choice))
+  }
+
+  options.sort()
+  for index, (promise, so_far, choice) in options {
+    // The first option is always tried, so that even a low limit gets to the end of a row.
+    if promise >= @found.price or (index > 0 and @found.effort >= @limit) { return }
+    @path.push(choice)
+    @explore(@choices.crop(choice).id, @choices.with_first(choice, outlook), so_far)
+    _ = @path.pop()
+  }
+}
