@@ -1,7 +1,7 @@
 // The table of what each field grows in each of the next years, and where it misses the needs.
+import ./best_table
 import ./crops { Crop }
 import ./farms { Field }
-import ./first_row
 import ./needs { FieldCount, Need }
 import ./outlooks { Choices }
 import ./plans { Plan, section, years_text }
@@ -38,16 +38,16 @@ fn checked_row(plan: Plan, choices: Choices, field: Field, picked: [Size]) -> Li
   row
 }
 
-pub fn Schedule.new(plan: Plan, years: Size) -> Schedule {
+pub fn Schedule.new(plan: Plan, years: Size, effort: Int = best_table.usual_effort) -> Schedule {
   require years > 0
 
   choices = Choices(plan.farm, plan.rotations, years)
-  found = plan.farm.fields.map(field => {
-    first_row.find(choices, choices.start(field).outlook)
-      .map(picked => checked_row(plan, choices, field, picked))
+  found = best_table.find(plan.farm, choices, effort)
+  checked = List.filled_by(plan.farm.fields.size, index => {
+    found.rows[index].map(picked => checked_row(plan, choices, plan.farm.fields[index], picked))
   })
 
-  Schedule { plan, years, rows: found, is_known_best: false }
+  Schedule { plan, years, rows: checked, is_known_best: found.is_known_best }
 }
 
 // A year is counted from 0, which is next year.

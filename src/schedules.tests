@@ -1,0 +1,136 @@
+// These tests read a schedule's report back, and compare it with the slow model.
+import random
+import ./model { Model }
+import ./samples { spelling }
+
+// `most` is 99 if the need has no upper end, as no made-up farm has that many fields.
+data ModelNeed { name: Text, letters: Text, fewest: Int, most: Int }
+
+type Case {
+  made_up: Model,
+  histories: List<Text>,
+  needs: List<ModelNeed>,
+  need_lines: Text,
+  years: Size,
+}
+
+fn made_up_case(take made_up: Model, seed: u32, most_fields: Int, most_years: Int) -> Case {
+  var rng = random.new(seed), needs = List<ModelNeed>(), need_lines = ""
+  fields = 1 + rng.below(most_fields)
+  var subjects = made_up.letters.char_list().map(letter => ("{letter}", "{letter}"))
+  for index, family in made_up.families { subjects.push(("f{index}", family)) }
+  rng.shuffle(edit subjects)
+  for (name, letters) in subjects.first_items(rng.below(subjects.size + 1)) {
+    fewest = rng.below(2 + fields / 3)
+    most = if rng.below(2) > 0 { fewest + rng.below(2) } else { 99 }
+    needs.push(ModelNeed { name, letters, fewest, most })
+    need_lines.add("need {name}: {needs[needs.size - 1].label()}\n")
+  }
+
+  if needs.is_empty() {
+    needs = made_up.wanted()
+      .char_list()
+      .map(letter => ModelNeed { name: "{letter}", letters: "{letter}", fewest: 1, most: 99 })
+  }
+
+  // A field with a long random past seldom has a row.
+  histories =
+    made_up.histories(seed, fields).map(history => "{history.last_bytes(1 + history.size % 3)}")
+  Case { made_up, histories, needs, need_lines, years: 1 + rng.below(most_years) }
+}
+
+fn ModelNeed.label(self) -> Text {
+  if @most == 99 { "{@fewest}" } else { "{@fewest}-{@most}" }
+}
+
+// In a table, a field without a row has a dash for each year.
+fn ModelNeed.fields_in(self, table: [Text], year: Int) -> Int {
+  table.count(row => @letters.bytes.has(row[year]))
+}
+
+// Returns the total of the misses, and the number of detours.
+fn Case.cost(self, loops: [Text], table: [Text]) -> (Int, Int) {
+  var misses = 0, detours = 0
+  for year in 0..@years {
+    for need in @needs {
+      has = need.fields_in(table, year)
+      misses += max(need.fewest - has, 0) + max(has - need.most, 0)
+    }
+  }
+
+  for index, row in table {
+    if not row.has('-') { detours += model.detours(@histories[index], row, loops) }
+  }
+
+  (misses, detours)
+}
+
+// Returns the words of the report that the ticket asks for, if the schedule has this table.
+fn Case.words(self, loops: [Text], table: [Text]) -> Text {
+  var words = "Schedule Field Now", misses = ""
+  for year in 0..@years {
+    words.add(" +{year + 1}")
+    for need in @needs {
+      has = need.fields_in(table, year)
+      if not need.fewest <= has <= need.most {
+        misses.add(" +{year + 1} {need.name} has {has}, needs {need.label()}")
+      }
+    }
+  }
+
+  for index, row in table {
+    grown = @histories[index].last_bytes(1) + row
+    words.add(" {index} {grown[..1]}")
+    for year, letter in row.bytes {
+      is_detour = letter != '-' and model.is_detour(grown[year..][..2], loops)
+      words.add(" {Char(letter)}{if is_detour { "*" } else { "" }}")
+    }
+  }
+
+  if misses.is_empty() { words } else { "{words} Misses{misses}" }
+}
+
+// `options` has the rows that the model allows each field.
+type Outcome { loops: List<Text>, options: List<List<Text>>, table: List<Text>, is_sure: Bool }
+
+// Makes the schedule, and expects all that holds for a farm of any size.
+fn Case.outcome(self, effort: Int) -> Outcome {
+  farm = @made_up.farm(model.field_lines(@histories) + @need_lines)
+  plan = Plan(farm, 5)
+  schedule = Schedule(plan, @years, effort)
+  loops = plan.rotations.map(rotation => spelling(rotation.crops))
+  table = schedule.report()
+    .lines()[2..][..@histories.size]
+    .map(line => line.words().list()[2..].join("").replace("*", ""))
+
+  expect schedule.report().words().list().join(" ") == @words(loops, table)
+  expect schedule.is_complete() == (@cost(loops, table).0 == 0 and not table.join("").has('-'))
+
+  var options = List<List<Text>>()
+  for index, history in @histories {
+    good_rows = @made_up.rows(history, loops, @years)
+    expect schedule.warnings().any(line => line.contains("for {index},")) == good_rows.is_empty()
+    options.push(if good_rows.is_empty() { ["-".repeat(@years)] } else { good_rows })
+    expect options[index].has(table[index])
+  }
+
+  is_sure = not schedule.warnings().any(line => line.contains("unsure"))
+  Outcome { loops, options, table, is_sure }
+}
+
+test "no change to one row makes a medium farm's table better, even with no effort" (seed: u32) {
+  case = made_up_case(model.made_up_large(seed), seed, 12, 3)
+  outcome = case.outcome(0)
+  cost = case.cost(outcome.loops, outcome.table)
+  for index, options in outcome.options {
+    var changed = copy outcome.table
+    for row in options {
+      changed[index] = row
+      expect case.cost(outcome.loops, changed) >= cost
+    }
+  }
+}
+
+test "a large farm's table keeps every rule, however little effort it gets" (seed: u32) {
+  _ = made_up_case(model.made_up(seed), seed, 30, 3).outcome(each(0, 100_000))
+}
