@@ -21,12 +21,8 @@ pub fn Prices.of_row(self, choices: Choices, start: Start, row: [Size]) -> Int {
   total
 }
 
-// `effort` counts the pairs of choices that were looked at. If it's under the search's limit,
-// there's no cheaper row.
+// If `effort` is under the search's limit, there's no cheaper row.
 pub data Found { row: List<Size>, price: Int, effort: Int }
-
-// What a step of the search takes besides its pairs, in the same units.
-const effort_of_a_step = 300
 
 type Search {
   choices: read Choices,
@@ -76,7 +72,7 @@ fn Search.explore(edit self, earlier_id: Size, outlook: Outlook, spent: Int) {
     return
   }
 
-  @found.effort += effort_of_a_step * outlook.size
+  @found.effort += outlooks.effort_of_a_step(outlook)
   promises = @promises(outlook)
   var options = List<(Int, Int, Size)>()
   for index, choice in outlook[0] {

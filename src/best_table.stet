@@ -1,15 +1,21 @@
 // Searches for the rows that together miss the needs least, and then have the fewest detours.
 import ./best_row { Prices }
+import ./exact_table
 import ./farms { Farm }
 import ./first_row
 import ./outlooks { Choices, Start }
 import ./tallies { Tally, miss_price }
 
-// `rows` has each field's choices, or none if it has no good row.
+// `rows` has the ids of each field's crops, or none if it has no good row.
 pub data Found { rows: List<List<Size>?>, is_known_best: Bool }
 
 // A large farm uses this up in a few seconds.
 pub const usual_effort = 1_000_000_000
+
+// Up to this size, the table has to be the very best, whatever effort that takes.
+fn is_small(farm: Farm, years: Size) -> Bool {
+  farm.fields.size <= 3 and farm.crops.size <= 6 and years <= 5
+}
 
 // Up to this size, no change to a single row may make the table better, whatever effort that takes.
 fn is_medium(farm: Farm, years: Size) -> Bool {
@@ -20,24 +26,37 @@ fn is_medium(farm: Farm, years: Size) -> Bool {
 type Search {
   farm: read Farm,
   choices: read Choices,
-  starts: read List<Start>,
+  starts: [Start],
   rows: List<List<Size>>,
   tallies: List<Tally>,  // One for each year.
   effort: Int = 0,       // How much has been used.
 }
 
 pub fn find(farm: Farm, choices: Choices, effort: Int = usual_effort) -> Found {
-  var found = List<List<Size>?>(), starts = List<Start>(), rows = List<List<Size>>()
-  for field in farm.fields {
+  var fields = List<Size>(), starts = List<Start>(), first_rows = List<List<Size>>()
+  for index, field in farm.fields {
     start = choices.start(field)
-    first = first_row.find(choices, start.outlook)
-    if first is some(row) {
-      starts.push(start)
-      rows.push(row)
-    }
-
-    found.push(first)
+    first_rows.push(first_row.find(choices, start.outlook) else continue)
+    starts.push(start)
+    fields.push(index)
   }
+
+  (best_rows, is_known_best) = improve(farm, choices, starts, first_rows, effort)
+  var rows = List<List<Size>?>.filled(farm.fields.size, none)
+  for index, field in fields { rows[field] = best_rows[index] }
+  Found { rows, is_known_best }
+}
+
+// Returns the best rows that it finds, and whether it knows that none are better.
+fn improve(
+  farm: Farm,
+  choices: Choices,
+  starts: [Start],
+  take rows: List<List<Size>>,
+  effort: Int,
+) -> (List<List<Size>>, Bool) {
+  exact_effort = if is_small(farm, choices.years) { Int.max_value() } else { effort }
+  if exact_table.find(farm, choices, starts, exact_effort) is some(best) { return (best, true) }
 
   var search = Search {
     farm,
@@ -49,15 +68,7 @@ pub fn find(farm: Farm, choices: Choices, effort: Int = usual_effort) -> Found {
 
   for field in 0..starts.size { search.count(field) }
   search.settle(if is_medium(farm, choices.years) { Int.max_value() } else { effort })
-
-  var done = 0
-  for edit slot in found {
-    if slot is none { continue }
-    slot = copy search.rows[done]
-    done += 1
-  }
-
-  Found { rows: found, is_known_best: starts.is_empty() }
+  (search.rows.map(row => row.map(choice => choices.crop(choice).id)), false)
 }
 
 fn Search.count(edit self, field: Size) {

@@ -366,12 +366,9 @@ test "schedule leads a field back to a loop, and names one that can't get there"
         Stuck  Squash   -        -        -
 
       """,
-    stderr: "rotations: no row of 3 years ends on a loop for Stuck, which has Squash after Peas\n"
-      + unsure,
+    stderr: "rotations: no row of 3 years ends on a loop for Stuck, which has Squash after Peas\n",
   }
 }
-
-const unsure = "rotations: the search stopped unsure that this table is the best\n"
 
 test "a need is missed before a row is left off the loops" with scenarios {
   needs = "need Squash: 1\nneed Roots: 0-1\n"
@@ -389,7 +386,6 @@ test "a need is missed before a row is left off the loops" with scenarios {
         +2  Roots   has 2, needs 0-1
 
       """,
-    stderr: unsure,
   }
 }
 
@@ -427,4 +423,130 @@ test "--ahead is from 1 to 10, and only for schedule" with scenarios {
 test "a farm with no fields can't be scheduled" with scenarios {
   expect result_of("schedule farm", small_farm)
     == CommandResult { exit_code: 2, stderr: "rotations: farm: there are no fields\n" }
+}
+
+const potato_farm = """
+  family Legumes: wait 1
+  family Brassicas: wait 2
+  family Nightshades: wait 2
+  family Roots: wait 1
+  crop Peas: Legumes, Mar-Jul
+  crop Kale: Brassicas, Jun-Dec
+  crop Cabbage: Brassicas, Apr-Oct
+  crop Potatoes: Nightshades, Apr-Sep
+  crop Carrots: Roots, Apr-Oct
+  after Peas: Brassicas, Potatoes
+  after Brassicas: Potatoes
+  after Potatoes: Carrots
+  after Carrots: Peas
+  want: Peas, Cabbage, Potatoes, Carrots
+
+  """
+
+test "a field takes a detour to meet a need" with scenarios {
+  lines = """
+    need Potatoes: 1
+    field North: Carrots, Peas
+    field Middle: Potatoes, Carrots, Peas, Cabbage
+    field South: Peas, Potatoes, Carrots
+    """
+  expect result_of("schedule farm --ahead 4", potato_farm + lines) == CommandResult {
+    stdout: """
+      Schedule
+        Field   Now      +1        +2        +3        +4
+        North   Peas     Cabbage   Potatoes  Carrots   Peas
+        Middle  Cabbage  Potatoes  Carrots   Peas      Potatoes*
+        South   Carrots  Peas      Cabbage   Potatoes  Carrots
+
+      """,
+  }
+}
+
+test "a field counts for its crop's need and its family's" with scenarios {
+  lines = """
+    need Brassicas: 0-1
+    need Kale: 1
+    need Potatoes: 0-1
+    field North: Potatoes, Carrots, Peas
+    field South: Cabbage, Peas
+    field East: Potatoes, Carrots
+    """
+  expect result_of("schedule farm --ahead 2", potato_farm + lines) == CommandResult {
+    exit_code: 1,
+    stdout: """
+      Schedule
+        Field  Now      +1        +2
+        North  Peas     Kale*     Potatoes*
+        South  Peas     Potatoes  Carrots
+        East   Carrots  Peas      Cabbage
+      Misses
+        +2  Kale  has 0, needs 1
+
+      """,
+  }
+}
+
+test "the needs are met in all five years, with the fewest detours" with scenarios {
+  lines = """
+    need Potatoes: 1
+    need Carrots: 0-1
+    field North: Carrots, Peas
+    field Middle: Peas, Cabbage
+    field South: Potatoes, Carrots
+    """
+  expect result_of("schedule farm", potato_farm + lines) == CommandResult {
+    stdout: """
+      Schedule
+        Field   Now      +1        +2        +3        +4         +5
+        North   Peas     Cabbage   Potatoes  Carrots   Peas       Potatoes*
+        Middle  Cabbage  Potatoes  Carrots   Peas      Potatoes*  Carrots
+        South   Carrots  Peas      Cabbage   Potatoes  Carrots    Peas
+
+      """,
+  }
+}
+
+test "with no need line each wanted crop needs a field, and waits keep their months"
+    with scenarios {
+  lines = """
+    family Alliums: wait 1
+    family Legumes: wait 1
+    family Roots: wait 1
+    family Brassicas: wait 1
+    crop Peas: Legumes, Apr-Jul
+    crop Garlic: Alliums, Oct-Jul
+    crop Cabbage: Brassicas, Apr-Oct
+    crop Carrots: Roots, Apr-Sep
+    crop Leeks: Alliums, Jun-Mar
+    crop Onions: Alliums, Mar-Aug
+    after Peas: Garlic, Cabbage
+    after Garlic, Cabbage: Carrots
+    after Carrots: Peas
+    want: Garlic, Cabbage
+    field North: Leeks, Peas
+    field South: Onions, Peas
+    """
+  expect result_of("schedule farm --ahead 2 --years 3", lines) == CommandResult {
+    exit_code: 1,
+    stdout: """
+      Schedule
+        Field  Now   +1       +2
+        North  Peas  Cabbage  Carrots
+        South  Peas  Garlic   Carrots
+      Misses
+        +2  Garlic   has 0, needs 1
+        +2  Cabbage  has 0, needs 1
+
+      """,
+  }
+}
+
+test "a need may be as large as a number can be" with scenarios {
+  most = "{Int.max_value()}"
+  result = result_of(
+    "schedule farm",
+    potato_farm + "need Kale: {most}\nneed Roots: {most}-{most}\nfield North: Peas",
+  )
+  expect result.exit_code == 1 and result.stderr == ""
+  expect result.stdout.contains("  +1  Kale   has 1, needs {most}\n")
 }

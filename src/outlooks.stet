@@ -25,6 +25,10 @@ fn Choice.fits(self, farm: Farm, earlier: Crop, years_apart: Int) -> Bool {
 // The numbers of the choices that are still open, for each year that's left.
 pub type Outlook = List<List<Size>>
 
+// The searches limit their effort and not their time, so that a farm always gets the same table. A
+// unit is about as much work as looking at one pair of choices.
+pub fn effort_of_a_step(outlook: Outlook) -> Int { 100 + outlook.sum(open => 100 + 10 * open.size) }
+
 // A field before any of its row is decided, with the id of the crop that it has now.
 pub data Start { crop_id: Size, outlook: Outlook }
 

@@ -27,11 +27,11 @@ spec fn is_right_row(plan: Plan, years: Int, field: Field, row: [Crop]) -> Bool 
   row.size == years and is_good_row(plan.farm, plan.rotations, field, row)
 }
 
-fn checked_row(plan: Plan, choices: Choices, field: Field, picked: [Size]) -> List<Crop> {
-  claim is_right_row(plan, choices.years, field, result)
+fn checked_row(plan: Plan, years: Size, field: Field, crop_ids: [Size]) -> List<Crop> {
+  claim is_right_row(plan, years, field, result)
 
-  row = picked.map(choice => copy choices.crop(choice))
-  if row.size != choices.years or not rows.is_good(plan.farm, plan.rotations, field, row) {
+  row = crop_ids.map(id => copy plan.farm.crops[id])
+  if row.size != years or not rows.is_good(plan.farm, plan.rotations, field, row) {
     panic("the search gave a field a row that breaks a rule")
   }
 
@@ -41,10 +41,9 @@ fn checked_row(plan: Plan, choices: Choices, field: Field, picked: [Size]) -> Li
 pub fn Schedule.new(plan: Plan, years: Size, effort: Int = best_table.usual_effort) -> Schedule {
   require years > 0
 
-  choices = Choices(plan.farm, plan.rotations, years)
-  found = best_table.find(plan.farm, choices, effort)
+  found = best_table.find(plan.farm, Choices(plan.farm, plan.rotations, years), effort)
   checked = List.filled_by(plan.farm.fields.size, index => {
-    found.rows[index].map(picked => checked_row(plan, choices, plan.farm.fields[index], picked))
+    found.rows[index].map(ids => checked_row(plan, years, plan.farm.fields[index], ids))
   })
 
   Schedule { plan, years, rows: checked, is_known_best: found.is_known_best }

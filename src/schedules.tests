@@ -134,3 +134,34 @@ test "no change to one row makes a medium farm's table better, even with no effo
 test "a large farm's table keeps every rule, however little effort it gets" (seed: u32) {
   _ = made_up_case(model.made_up(seed), seed, 30, 3).outcome(each(0, 100_000))
 }
+
+// Returns the lowest cost of any table that begins with these rows.
+fn Case.lowest_cost(self, outcome: Outcome, begun: List<Text> = []) -> (Int, Int) {
+  if begun.size == outcome.options.size { return @cost(outcome.loops, begun) }
+  costs = outcome.options[begun.size].map(row => @lowest_cost(outcome, begun + [row]))
+  costs.min() else panic("each field has an option")
+}
+
+// Drops years until the model can try every table quickly.
+fn Case.shortened(self) -> Case {
+  outcome = @outcome(0)
+  var tables = 1
+  for options in outcome.options { tables *= options.size }
+  if tables <= 3000 or @years == 1 { self } else { Case { ..self, years: @years - 1 }.shortened() }
+}
+
+test "a small farm gets the very best table, even with no effort" (seed: u32) {
+  case = made_up_case(model.made_up(seed), seed, 3, 5).shortened()
+  outcome = case.outcome(0)
+  expect outcome.is_sure
+  expect case.cost(outcome.loops, outcome.table) == case.lowest_cost(outcome)
+}
+
+test "if the search doesn't say that it's unsure, no table is better" (seed: u32) {
+  case = made_up_case(model.made_up_large(seed), seed, 5, 3).shortened()
+  lowest = case.lowest_cost(case.outcome(0))
+  for effort in [0, 30_000, 1_000_000] {
+    outcome = case.outcome(effort)
+    if outcome.is_sure { expect case.cost(outcome.loops, outcome.table) == lowest }
+  }
+}
