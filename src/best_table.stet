@@ -1,4 +1,5 @@
 // Searches for the rows that together miss the needs least, and then have the fewest detours.
+import random
 import ./best_row { Prices }
 import ./exact_table
 import ./farms { Farm }
@@ -9,8 +10,11 @@ import ./tallies { Tally, miss_price }
 // `rows` has the ids of each field's crops, or none if it has no good row.
 pub data Found { rows: List<List<Size>?>, is_known_best: Bool }
 
-// A large farm uses this up in a few seconds.
-pub const usual_effort = 1_000_000_000
+// Using this up takes a second or two.
+pub const usual_effort = 500_000_000
+
+// Many quick tries at a row gain more than a few thorough ones.
+const effort_of_a_try = 30_000
 
 // Up to this size, the table has to be the very best, whatever effort that takes.
 fn is_small(farm: Farm, years: Size) -> Bool {
@@ -29,7 +33,8 @@ type Search {
   starts: [Start],
   rows: List<List<Size>>,
   tallies: List<Tally>,  // One for each year.
-  effort: Int = 0,       // How much has been used.
+  detours: Int = 0,
+  effort: Int = 0,  // How much has been used.
 }
 
 pub fn find(farm: Farm, choices: Choices, effort: Int = usual_effort) -> Found {
@@ -58,25 +63,48 @@ fn improve(
   exact_effort = if is_small(farm, choices.years) { Int.max_value() } else { effort }
   if exact_table.find(farm, choices, starts, exact_effort) is some(best) { return (best, true) }
 
-  var search = Search {
-    farm,
-    choices,
-    starts,
-    rows,
-    tallies: List.filled(choices.years, Tally(farm)),
-  }
+  var search = Search(farm, choices, starts, rows)
+  settling_effort = if is_medium(farm, choices.years) { Int.max_value() } else { effort / 2 }
+  search.settle(settling_effort)
 
-  for field in 0..starts.size { search.count(field) }
-  search.settle(if is_medium(farm, choices.years) { Int.max_value() } else { effort })
+  // Some slack gets rid of more misses, and then none gets rid of more detours.
+  search.shake(effort / 2, 8)
+  search.shake(effort / 2, 0)
+  search.settle(settling_effort)
   (search.rows.map(row => row.map(choice => choices.crop(choice).id)), false)
+}
+
+fn Search.new(
+  farm: Farm,
+  choices: Choices,
+  starts: [Start],
+  take rows: List<List<Size>>,
+) -> Search {
+  tallies = List.filled(choices.years, Tally(farm))
+  var search = Search { farm, choices, starts, rows, tallies }
+  for field in 0..starts.size { search.count(field) }
+  search
+}
+
+fn Search.detours_of(self, field: Size) -> Int {
+  row = @rows[field]
+  List.filled_by(row.size, year => year).count(year => {
+    @choices.is_detour(if year == 0 { @starts[field].crop_id } else { row[year - 1] }, row[year])
+  })
 }
 
 fn Search.count(edit self, field: Size) {
   for year, choice in @rows[field] { @tallies[year].add(@choices.crop(choice).id) }
+  @detours += @detours_of(field)
 }
 
 fn Search.uncount(edit self, field: Size) {
   for year, choice in @rows[field] { @tallies[year].remove(@choices.crop(choice).id) }
+  @detours -= @detours_of(field)
+}
+
+fn Search.cost(self) -> Int {
+  miss_price(@starts.size, @choices.years) * @tallies.sum(tally => tally.misses) + @detours
 }
 
 // Returns what each cell of one more row would add to the table's cost.
@@ -93,7 +121,7 @@ fn Search.prices(self) -> Prices {
 // Gives a field that isn't counted the cheapest row that it finds, and counts it.
 fn Search.place(edit self, field: Size, prices: Prices, limit: Int) {
   found = best_row.find(@choices, @starts[field], prices, @rows[field], limit)
-  @effort += found.effort
+  @effort += found.effort + 10 * @choices.years * @farm.crops.size  // The prices take some too.
   @rows[field] = found.row
   @count(field)
 }
@@ -109,5 +137,47 @@ fn Search.settle(edit self, effort: Int) {
     }
 
     if @rows == before or @effort - effort_before >= effort { return }
+  }
+}
+
+// Takes out a few rows at random and puts in the cheapest again, over and over. That finds changes
+// that only help together, such as two fields swapping crops. On the way, the table may cost up to
+// `slack` more than the best so far, which is the one that it ends with.
+fn Search.shake(edit self, effort: Int, slack: Int) {
+  fields = List<Size>.filled_by(@starts.size, field => field)
+  var rng = random.new(1), lowest_cost = @cost(), best_rows = copy @rows
+  last_effort = @effort + effort
+  while @effort < last_effort {
+    chosen = rng.sample(fields, min(2 + rng.below(3), fields.size))
+    rows_before = chosen.map(field => copy @rows[field])
+    for field in chosen { @uncount(field) }
+    for field in chosen { @place(field, blurred(@prices(), edit rng), effort_of_a_try) }
+
+    if @cost() < lowest_cost {
+      lowest_cost = @cost()
+      best_rows = @rows
+    } else if @cost() > lowest_cost + slack {
+      @restore(chosen, rows_before)
+    }
+  }
+
+  @restore(fields, best_rows)
+}
+
+// Adds less than a detour to each price, so that rows that tie, or nearly do, all get a turn.
+fn blurred(take prices: Prices, edit rng: random.Rng) -> Prices {
+  prices.detour *= 16
+  for edit of_year in prices.crops {
+    for edit price in of_year { price = 16 * price + rng.below(prices.detour) }
+  }
+
+  prices
+}
+
+fn Search.restore(edit self, fields: [Size], rows: [List<Size>]) {
+  for index, field in fields {
+    @uncount(field)
+    @rows[field] = rows[index]
+    @count(field)
   }
 }

@@ -10,11 +10,11 @@ import ./row_graphs { RowGraph }
 import ./tallies { Tally, miss_price }
 
 // Each combination takes memory as well as time.
-const effort_of_a_combination = 50
+const effort_of_a_combination = 25
 
 // Returns the ids of each field's crops, or none if that would take more effort than this.
 pub fn find(farm: Farm, choices: Choices, starts: [Start], effort: Int) -> List<List<Size>>? {
-  var graphs = List<RowGraph>(), effort_left = effort / 10
+  var graphs = List<RowGraph>(), effort_left = effort / 5
   for start in starts {
     graphs.push(try RowGraph.of(choices, start, edit effort_left))
     if try most_combinations(graphs, choices.years) > effort / effort_of_a_combination {

@@ -1,0 +1,32 @@
+import ./samples { lettered_farm, spell_rotations }
+
+// North can grow A or B, and South can grow A or C, each on a loop of its own.
+fn two_field_farm(needs: Str) -> Farm {
+  steps = "after N: A, B\nafter S: A, C\nafter A: N, S\nafter B: N\nafter C: S\n"
+  lettered_farm("A:0 B:0 C:0 N:0 S:0", "{steps}field North: N\nfield South: S\n{needs}")
+}
+
+// Starts a search of one year from a table such as "AC", which has a crop for each field.
+fn with_search(farm: Farm, table: Str, scene: fn(edit Search)) {
+  choices = Choices(farm, spell_rotations(farm, "NA NB SA SC"), 1)
+  starts = farm.fields.map(field => choices.start(field))
+  rows = List.filled_by(starts.size, field => {
+    starts[field].outlook[0]
+      .filter(choice => choices.crop(choice).name == table[field..][..1])[..1]
+      .map(choice => choice)
+  })
+
+  var search = Search(farm, choices, starts, rows)
+  scene(edit search)
+}
+
+fn Search.table(self) -> Text { @rows.map(row => @choices.crop(row[0]).name).join("") }
+
+test "rows are changed together, where no change to one of them helps" {
+  with_search(two_field_farm("need A: 1\nneed B: 1"), "AC", (edit search) => {
+    search.settle(Int.max_value())
+    expect search.table() == "AC"
+    search.shake(100_000, each(0, 8))
+    expect search.table() == "BA"
+  })
+}
