@@ -66,12 +66,13 @@ fn improve(
   var search = Search(farm, choices, starts, rows)
   settling_effort = if is_medium(farm, choices.years) { Int.max_value() } else { effort / 2 }
   search.settle(settling_effort)
+  if search.is_plainly_best(effort / 10) { return (search.crop_ids(), true) }
 
   // Some slack gets rid of more misses, and then none gets rid of more detours.
   search.shake(effort / 2, 8)
   search.shake(effort / 2, 0)
   search.settle(settling_effort)
-  (search.rows.map(row => row.map(choice => choices.crop(choice).id)), false)
+  (search.crop_ids(), search.is_plainly_best(effort / 10))
 }
 
 fn Search.new(
@@ -84,6 +85,10 @@ fn Search.new(
   var search = Search { farm, choices, starts, rows, tallies }
   for field in 0..starts.size { search.count(field) }
   search
+}
+
+fn Search.crop_ids(self) -> List<List<Size>> {
+  @rows.map(row => row.map(choice => @choices.crop(choice).id))
 }
 
 fn Search.detours_of(self, field: Size) -> Int {
@@ -107,16 +112,15 @@ fn Search.cost(self) -> Int {
   miss_price(@starts.size, @choices.years) * @tallies.sum(tally => tally.misses) + @detours
 }
 
-// Returns what each cell of one more row would add to the table's cost.
-fn Search.prices(self) -> Prices {
+fn Search.prices_by(self, misses: fn(Tally, Size) -> Int) -> Prices {
   per_miss = miss_price(@starts.size, @choices.years)
-  Prices {
-    crops: @tallies.map(
-      tally => List.filled_by(@farm.crops.size, id => per_miss * tally.cost_of(id))
-    ),
-    detour: 1,
-  }
+  crops =
+    @tallies.map(tally => List.filled_by(@farm.crops.size, id => per_miss * misses(tally, id)))
+  Prices { crops, detour: 1 }
 }
+
+// Returns what each cell of one more row would add to the table's cost.
+fn Search.prices(self) -> Prices { @prices_by((tally, id) => tally.cost_of(id)) }
 
 // Gives a field that isn't counted the cheapest row that it finds, and counts it.
 fn Search.place(edit self, field: Size, prices: Prices, limit: Int) {
@@ -180,4 +184,19 @@ fn Search.restore(edit self, fields: [Size], rows: [List<Size>]) {
     @rows[field] = rows[index]
     @count(field)
   }
+}
+
+// No changes to the rows can save more than they do at the tallies' rates. So if no field has a
+// cheaper row at those, no table is better. Some best tables can't be recognized in this way.
+fn Search.is_plainly_best(self, effort: Int) -> Bool {
+  limit = effort / @starts.size
+  [false, true].any(is_precious => {
+    prices = @prices_by((tally, id) => tally.rate_of(id, is_precious))
+    for field, start in @starts {
+      found = best_row.find(@choices, start, prices, @rows[field], limit)
+      if found.effort >= limit or found.row != @rows[field] { return false }
+    }
+
+    true
+  })
 }

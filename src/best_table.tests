@@ -30,3 +30,21 @@ test "rows are changed together, where no change to one of them helps" {
     expect search.table() == "BA"
   })
 }
+
+fn is_plainly_best(needs: Str, table: Str, effort: Int = 100_000) -> Bool {
+  var is_best = false
+  with_search(two_field_farm(needs), table, (edit search) => {
+    is_best = search.is_plainly_best(effort)
+  })
+
+  is_best
+}
+
+test "a table is known to be the best if it misses nothing, or nothing that any field could meet" {
+  expect is_plainly_best("need A: 1\nneed B: 1", "BA")
+  expect is_plainly_best("need A: 1\nneed N: 1", "AC")
+  expect is_plainly_best("need A: 1\nneed B: 1\nneed C: 1", "AC")
+  expect not is_plainly_best("need A: 1\nneed B: 1", "AC")
+  expect not is_plainly_best("need A: 0-1", "AA")
+  expect not is_plainly_best("need A: 1\nneed B: 1", "BA", effort: 0)
+}

@@ -550,3 +550,12 @@ test "a need may be as large as a number can be" with scenarios {
   expect result.exit_code == 1 and result.stderr == ""
   expect result.stdout.contains("  +1  Kale   has 1, needs {most}\n")
 }
+
+test "schedule says when it's unsure of its table, and only then" with scenarios {
+  steps = "after Legumes, Brassicas, Roots, Nightshades: Legumes, Brassicas, Roots, Nightshades\n"
+  fields = List.filled_by(12, number => "field {number}: Peas\n").join("")
+  expect result_of("schedule farm", potato_farm + steps + fields + "need Peas: 0").stderr == ""
+
+  unsure = result_of("schedule farm", potato_farm + steps + fields + "need Kale: 2-2")
+  expect unsure.stderr == "rotations: the search stopped unsure that this table is the best\n"
+}

@@ -28,6 +28,12 @@ pub fn Tally.cost_of(self, crop_id: Size) -> Int {
   })
 }
 
+// Returns a rate for this crop, such that any change of crops adds at least as many misses as the
+// rates of those that come, less the rates of those that go.
+pub fn Tally.rate_of(self, crop_id: Size, is_precious: Bool) -> Int {
+  @needs_of[crop_id].sum(index => @needs[index].rate_at(@counts[index], is_precious))
+}
+
 pub fn Tally.add(edit self, crop_id: Size) {
   @misses += @cost_of(crop_id)
   for index in @needs_of[crop_id] { @counts[index] += 1 }
