@@ -33,6 +33,11 @@ after Sweet corn: Potatoes, Squash
 
 want: Potatoes, Tomatoes, Garlic, Leeks, Peas, Cabbage, Kale, Squash, Carrots
 
+# How many fields a crop or a family needs each year: at least so many, or a range.
+need Potatoes: 1
+need Carrots: 1
+need Brassicas: 0-2
+
 # What each field has grown, oldest first. The last crop is this year's.
 field Top Meadow: Clover, Potatoes
 field Long Acre: Garlic, Peas, Cabbage

@@ -32,4 +32,17 @@ END
 test "$(grep -c "class='year'" loops.svg)" = 10
 test "$(grep -o "class='field'" loops.svg | wc -l)" -eq 6
 
+"$PROGRAM" schedule "$farm" > schedule 2> warnings
+test ! -s warnings
+diff - schedule <<END
+Schedule
+  Field        Now       +1        +2        +3        +4           +5
+  Top Meadow   Potatoes  Garlic*   Carrots   Peas      Cabbage      Squash
+  Long Acre    Cabbage   Carrots*  Clover*   Potatoes  Garlic*      Carrots
+  Pond Field   Clover    Potatoes  Garlic*   Carrots   Peas         Kale
+  Barn Side    Peas      Cabbage   Squash    Clover    Potatoes     Leeks
+  Orchard End  Squash    Clover    Potatoes  Garlic*   Carrots      Peas
+  Low Ground   Peas      Cabbage   Squash    Clover    Sweet corn*  Potatoes*
+END
+
 "$PROGRAM" --help | grep -q usage

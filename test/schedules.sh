@@ -1,0 +1,65 @@
+#!/bin/sh
+# Runs the built program, $PROGRAM, on the farms that are hardest to schedule at each size.
+set -eu
+
+# Prints a farm with this many families, this many crops in each, this wait and this many fields.
+# Anything may follow anything.
+make_farm() {
+  families=$(seq -s ', ' -f 'F%g' "$1")
+  echo "after $families: $families"
+  for family in $(seq "$1"); do
+    echo "family F$family: wait $3"
+    for crop in $(seq "$2"); do echo "crop C$family.$crop: F$family, May-Sep"; done
+  done
+  for field in $(seq "$4"); do echo "field $field: C$((field % $1 + 1)).1"; done
+}
+
+# Schedules a farm within so many seconds, and expects this exit code.
+schedule() {
+  seconds=$1 expected=$2
+  shift 2
+  status=0
+  timeout "$seconds" "$PROGRAM" schedule "$@" > table 2> warnings || status=$?
+  test "$status" -eq "$expected"
+}
+
+# Three fields can each grow a different one of the six crops every year, and the search is sure.
+for wait in 0 1 2 3 4; do
+  make_farm 6 1 "$wait" 3 > small.farm
+  schedule 10 1 small.farm
+  test "$(grep -c 'has 0, needs 1' table)" -eq 15
+  test ! -s warnings
+done
+
+# The ticket's 10 seconds are on top of the plan's, but these plans are quick. Each field can only
+# grow a needed crop once, so every year's misses tempt the search in vain.
+make_farm 25 1 4 12 > medium.farm
+for family in 21 22 23; do echo "need F$family: 12"; done >> medium.farm
+schedule 10 1 medium.farm
+test "$(sed -n '3,14p' table | grep -o 'C2[123]\.1' | wc -l)" -eq 36
+mv table first-table
+schedule 10 1 medium.farm
+cmp table first-table
+
+make_farm 25 1 4 12 > medium.farm
+schedule 10 1 medium.farm
+test "$(grep -c 'has 0, needs 1' table)" -eq 65
+
+# A large farm, as far ahead as is allowed. An exit code of 0 says that every need is met.
+make_farm 12 4 3 200 > large.farm
+schedule 60 0 large.farm --ahead 10
+
+# The only way to the loop opens after eight years, and there are just seven families to fill them.
+make_farm 7 8 30 0 > closed.farm
+cat >> closed.farm <<END
+family Gate: wait 9
+family Grass: wait 0
+crop Gate: Gate, May-Sep
+crop Grass: Grass, May-Sep
+after $(seq -s ', ' -f 'F%g' 7): Gate
+after Gate, Grass: Grass
+want: Grass
+field Stuck: Gate, C1.1
+END
+schedule 60 1 closed.farm --ahead 10
+grep -q Stuck warnings
