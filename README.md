@@ -2,23 +2,27 @@
 
 Finds repeating crop sequences from what may follow what, selects a few that cover the crops you
 want, and draws them as loops that share their common years and branch where they differ. The
-picture has a calendar with season ticks for each year, and a marker for each field.
+picture has a calendar with season ticks for each year, and a marker for each field. It also
+schedules the fields, so that each year has the crops you need.
 
     stet build    # writes tmp/main
     tmp/main draw examples/market-garden.farm -o loops.svg
     tmp/main plan examples/market-garden.farm
+    tmp/main schedule examples/market-garden.farm --ahead 5
     tmp/main list examples/market-garden.farm --years 5
 
 - `draw` makes the SVG. Open it in a web browser.
 - `plan` says the same in text: the loops, their junctions, and what each field grows next. A
   junction such as "after Peas (on A, B)" is only for a field that's on one of those loops.
+- `schedule` gives each field a crop for each of the next years. See "The schedule" below.
 - `list` prints every rotation once, shortest first. A farm with few rules can have billions.
 
 `--years` is the longest rotation to look for. It's 8 by default, and at most 100. `-o` saves the
 result.
 
 The exit code is 1 if a wanted crop or a field fits no rotation, though the rest is still planned
-and drawn. It's 2 for bad input, and 3 if the output couldn't be written.
+and drawn. For `schedule`, it's 1 if a need is missed or a field has no row. It's 2 for bad input,
+and 3 if the output couldn't be written.
 
 ## The farm file
 
@@ -44,6 +48,11 @@ and drawn. It's 2 for bad input, and 3 if the output couldn't be written.
     # Without a want line, every crop is wanted.
     want: Kale, Cabbage
 
+    # How many fields a crop or a family needs each year: at least so many, or the fewest and the
+    # most. Only schedule uses these. Without a need line, each wanted crop needs 1.
+    need Carrots: 1
+    need Brassicas: 1-3
+
     # What a field has grown, oldest first, ending with this year's crop.
     field North: Cabbage, Carrots, Peas
 
@@ -60,10 +69,41 @@ onions may be sown the next March, but not in February.
 Give each field one year more than your longest wait, counting this year, since the program only
 knows of those you list. If that wait is 4, list five crops: this year's and the four before it.
 
+## The schedule
+
+    Schedule
+      Field  Now   +1       +2
+      North  Peas  Cabbage  Carrots
+      South  Peas  Kale*    Carrots*
+    Misses
+      +2  Brassicas  has 0, needs 1
+      +2  Carrots    has 2, needs 0-1
+
+`--ahead` is how many years to schedule. It's 5 by default, and from 1 to 10.
+
+A row may use any crop and pair that you allowed, wanted or not. A `*` marks a detour, which is a
+step that none of `plan`'s loops has. Every row keeps your pairs, seasons and waits, and ends on a
+loop that the field could then stay on for ever. A field with no such row gets `-`, counts for no
+need, and is named on standard error.
+
+A field counts for its crop's need and for its family's. The better table has fewer fields too few
+or too many, over all needs and years, and then fewer detours. The same input always gives the same
+table. How good it is depends on the farm's size:
+
+| Fields | Crops | Years | The table |
+|-|-|-|-|
+| up to 3 | up to 6 | up to 5 | is the very best |
+| up to 12 | up to 25 | up to 5 | can't be made better by changing one field's row, and takes at most 10 seconds more than `plan` (usually one or two) |
+| more | more | more | is the best that a fixed effort finds |
+
+A farm whose fields have few possible rows, like the example, gets the very best table too. If the
+search stops unsure that its table is the best, it says so on standard error. That's usual with many
+fields, even when the table is the best.
+
 ## What's proved
 
-These hold for the farm as it was read, and for the plan that `plan` and `draw` are given. Reading
-the file, and turning the plan into words and shapes, are only tested.
+These hold for the farm as it was read, and for the plan or the schedule that a command is given.
+Reading the file, and turning those into words and shapes, are only tested.
 
 - No rotation brings a family back before its wait is over, across the join or on any later lap.
   Here and below, a wait counts both the crops and the months.
@@ -82,6 +122,14 @@ the file, and turning the plan into words and shapes, are only tested.
   from its past too soon.
 - Once a plan is written, the exit code is 0 if every wanted crop is on a loop and every field has a
   place, and otherwise it's 1. That nothing is left out needlessly is only tested.
+- Each row of a schedule has a crop for every year, keeps the pairs, seasons and waits after all of
+  the field's past, and ends on one of the plan's loops, where it keeps them for ever. That's checked
+  on every run, and the check is proved to accept exactly the rows that keep the rules and can go
+  round a loop. That a field with such a row gets one is only tested.
+- The misses are exactly the years and needs for which the table has too few or too many fields,
+  each with its true count. Their order is only tested.
+- Once a schedule is written, the exit code is 0 if every field has a row and there's no miss, and
+  otherwise it's 1.
 
 ## What's only tested
 
@@ -98,9 +146,14 @@ years that begin in any month:
 - The SVG is read back from its coordinates. Each arrow leaves its card and touches the next, runs
   under none, and has a look that only its loop has. The loops' letters, the calendars, the season
   ticks and the markers are where they belong, and the wheels are apart and on the page.
+- The text of `schedule` is read back, with its detours and misses. A field gets a row just when it
+  has one. A farm of up to 3 fields and 6 crops gets the best of all its tables, and so does a larger
+  one if the search doesn't say that it's unsure. These look only as many years ahead as leaves a
+  few thousand tables to try. With up to 12 fields and 3 years, no change to one row is better.
 
 By examples: reading the farm file, the ties between rotations and between places, which years loops
-share, how much of a field's past can matter, and the messages and the other exit codes.
+share, how much of a field's past can matter, and the messages and the other exit codes. A script
+schedules farms at the limits above, within their time.
 
 Names are tested to fit their cards and markers at the widths of Helvetica and Arial, in Latin,
 Greek and Cyrillic letters. A viewer that has neither font may use a wider one. No test runs a
@@ -109,4 +162,5 @@ browser.
 The selection is a few loops, and not always the fewest, and they don't always share every year that
 they could. A plan for 40 crops takes a second or two, and one for 150 up to a minute. Showing that
 a crop fits no rotation has no limit on its time. That can be long if `--years` is large and there
-are many families whose waits only just fail to fit.
+are many families whose waits only just fail to fit. Nor has showing that a field has no row,
+though that took about a second at most on the farms that were built to make it hard.
