@@ -1,6 +1,6 @@
 // Searches for any good row for a field. A field that has one must get one, so there's no limit on
 // the effort. Instead, the search remembers its dead ends.
-import ./outlooks { Choices, Outlook }
+import ./outlooks { Choices, Outlook, is_open }
 
 type Search {
   choices: read Choices,
@@ -11,29 +11,76 @@ type Search {
   is_hopeless: Map<(Size, Size), Bool> = Map(),
 }
 
+spec fn is_way(choices: Choices, start: [List<Size>], way: [Size]) -> Bool {
+  choices.fit_together(way) and is_open(start, way)
+}
+
+// Whether nothing that the search remembers would keep it from this way.
+spec fn Search.leaves_open(self, way: [Size]) -> Bool {
+  (every outlook in @dead_ends { not is_open(outlook, way) })
+    and every left in 1..way.size + 1 { @is_hopeless.get((left, way[way.size - left])) != true }
+}
+
 // Returns a choice for each year, or none if the field has no good row.
 pub fn find(choices: Choices, start: Outlook) -> List<Size>? {
+  claim if result is none {
+    every way: List<Size> { not is_way(choices, start, way) }
+  }
+
   var search = Search { choices, start }
   search.finish(start)
 }
 
 fn Search.finish(edit self, outlook: Outlook) -> List<Size>? {
+  claim @choices == old @choices and @start == old @start
+  claim every way: List<Size> {
+    if is_way(@choices, @start, way) and (old self).leaves_open(way) {
+      @leaves_open(way) and (result is not none or not is_open(outlook, way))
+    }
+  }
+
   if outlook.is_empty() { return some([]) }
   if @dead_ends.has(outlook) { return none }
-  for choice in outlook[0] {
+  for tried, choice in outlook[0] {
+    invariant @choices == old @choices and @start == old @start
+    invariant every way: List<Size> {
+      if is_way(@choices, @start, way) and (old self).leaves_open(way) {
+        @leaves_open(way)
+          and not (is_open(outlook, way) and outlook[0][..tried].has(way[way.size - outlook.size]))
+      }
+    }
+
     key = (outlook.size, choice)
     if @is_hopeless.get(key) == true { continue }
     if @finish(@choices.with_first(choice, outlook)) is some(rest) { return [choice] + rest }
-
-    // Otherwise a dead end in the last years would be tried again after every way to fill the
-    // first.
-    if not @is_hopeless.has(key) {
-      at_best = @choices.with_first(choice, @start.last_items(outlook.size))
-      is_hopeless = @finish(at_best) is none
-      @is_hopeless[key] = is_hopeless
-    }
+    if not @is_hopeless.has(key) { @judge(choice, outlook.size) }
   }
 
   @dead_ends.add(outlook)
   none
+}
+
+// Without this, a dead end in the last years would be tried again after every way to fill the
+// first.
+fn Search.judge(edit self, choice: Size, years_left: Size) {
+  require 0 < years_left <= @start.size
+
+  claim @choices == old @choices and @start == old @start
+  claim every way: List<Size> {
+    if is_way(@choices, @start, way) and (old self).leaves_open(way) { @leaves_open(way) }
+  }
+
+  years = @start[@start.size - years_left..]
+  prove every way: List<Size> {
+    if is_open(@start, way) { is_open(years, way) }
+  }
+
+  is_hopeless = @finish(@choices.with_first(choice, years)) is none
+  prove every way: List<Size> {
+    if is_way(@choices, @start, way) and (old self).leaves_open(way) {
+      @leaves_open(way) and not (is_hopeless and way[way.size - years_left] == choice)
+    }
+  }
+
+  @is_hopeless[(years_left, choice)] = is_hopeless
 }

@@ -61,6 +61,30 @@ pub fn Choices.new(farm: Farm, loops: [Rotation], years: Size) -> Choices {
   Choices { years, all, fitting, detours }
 }
 
+pub spec fn Choices.allows(self, crop_id: Int, between: Int, choice: Int) -> Bool {
+  0 <= crop_id < @fitting.size
+    and 0 <= between < @fitting[crop_id].size
+    and 0 <= choice < @fitting[crop_id][between].size
+    and @fitting[crop_id][between][choice]
+}
+
+// Whether each two of these choices fit. All but the last have to be crops.
+pub spec fn Choices.fit_together(self, way: [Size]) -> Bool {
+  every later in 0..way.size {
+    every earlier in 0..later {
+      way[earlier] < @all.size
+        and @all[way[earlier]].crop.id == way[earlier]
+        and @allows(way[earlier], later - earlier - 1, way[later])
+    }
+  }
+}
+
+// Whether the way's last choices are all still open in these years.
+pub spec fn is_open(years: [List<Size>], way: [Size]) -> Bool {
+  years.size <= way.size
+    and every year in 0..years.size { years[year].has(way[way.size - years.size + year]) }
+}
+
 pub fn Choices.crop(self, choice: Size) -> read Crop { @all[choice].crop }
 
 pub fn Choices.may_follow(self, crop_id: Size, choice: Size) -> Bool {
@@ -89,11 +113,29 @@ fn Choices.suits_past(self, choice: Size, past: [Crop], years_ahead: Int) -> Boo
   true
 }
 
+spec fn Choices.can_follow(self, crop_id: Size, years: [List<Size>], way: [Size]) -> Bool {
+  @fit_together(way)
+    and is_open(years, way)
+    and every year in 0..years.size { @allows(crop_id, year, way[way.size - years.size + year]) }
+}
+
 // Returns what's left of some years, if the field has this crop in the year before them. A choice
 // that nothing can follow is left out too, so a dead end usually shows as an empty first year.
 pub fn Choices.after(self, crop_id: Size, years: [List<Size>]) -> Outlook {
+  claim result.size == years.size
+  claim every way: List<Size> {
+    if @can_follow(crop_id, years, way) { is_open(result, way) }
+  }
+
   var outlook = List.filled(years.size, List<Size>())
   for year in reverse 0..years.size {
+    invariant outlook.size == years.size
+    invariant every way: List<Size> {
+      if @can_follow(crop_id, years, way) {
+        every done in year..years.size { outlook[done].has(way[way.size - years.size + done]) }
+      }
+    }
+
     fits = @fitting[crop_id][year]
     open = years[year].filter(choice => {
       fits[choice]
@@ -108,5 +150,12 @@ pub fn Choices.after(self, crop_id: Size, years: [List<Size>]) -> Outlook {
 
 // Returns the outlook once a choice is made for the first of these years.
 pub fn Choices.with_first(self, choice: Size, years: [List<Size>]) -> Outlook {
+  claim result.size == years.size - 1
+  claim every way: List<Size> {
+    if @fit_together(way) and is_open(years, way) and way[way.size - years.size] == choice {
+      is_open(result, way)
+    }
+  }
+
   @after(@crop(choice).id, years[1..])
 }
