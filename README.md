@@ -125,7 +125,8 @@ Reading the file, and turning those into words and shapes, are only tested.
 - Each row of a schedule has a crop for every year, keeps the pairs, seasons and waits after all of
   the field's past, and ends on one of the plan's loops, where it keeps them for ever. That's checked
   on every run, and the check is proved to accept exactly the rows that keep the rules and can go
-  round a loop. That a field with such a row gets one is only tested.
+  round a loop.
+- A field is only left without a row if it has no such row.
 - The misses are exactly the years and needs for which the table has too few or too many fields,
   each with its true count. Their order is only tested.
 - Once a schedule is written, the exit code is 0 if every field has a row and there's no miss, and

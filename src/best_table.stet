@@ -38,8 +38,14 @@ type Search {
 }
 
 pub fn find(farm: Farm, choices: Choices, effort: Int = usual_effort) -> Found {
+  claim result.rows.size == farm.fields.size and every index, field in farm.fields {
+    if result.rows[index] is none { choices.none_suit(field) }
+  }
+
   var fields = List<Size>(), starts = List<Start>(), first_rows = List<List<Size>>()
   for index, field in farm.fields {
+    invariant every done in 0..index { fields.has(done) or choices.none_suit(farm.fields[done]) }
+
     start = choices.start(field)
     first_rows.push(first_row.find(choices, start.outlook) else continue)
     starts.push(start)

@@ -15,6 +15,13 @@ pub data Farm {
   fields: List<Field>,
 }
 
+// Whether this is one of the farm's crops, under its own id.
+pub fn Farm.declares(self, crop: Crop) -> Bool { crop.id < @crops.size and @crops[crop.id] == crop }
+
+pub spec fn Farm.declares_all(self, crops: [Crop]) -> Bool {
+  every crop in crops { @declares(crop) }
+}
+
 // A pair is usable if the grower listed it, and the first crop is out of the ground in time.
 pub fn Farm.may_follow(self, earlier: Crop, later: Crop) -> Bool {
   claim result

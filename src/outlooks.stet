@@ -1,16 +1,19 @@
 // What a field could still grow in each year of its row. The searches for rows all work on these.
-import ./crops { Crop }
+part outlook_claims
+
+import ./crops { Crop, is_too_soon }
 import ./farms { Farm, Field }
 import ./rotations { Rotation }
-import ./rows
+import ./rows { ends_on, is_good_row }
 
 // One way to fill a year. In the last year it's a position on a loop, so it also commits the field
 // to the lap in `onward`.
 data Choice { crop: Crop, onward: List<Crop> }
 
-// Whether `earlier` keeps out neither the choice, `years_apart` years later, nor what that leads
-// to.
+// Whether `earlier` keeps out neither the choice, `years_apart` years later, nor its lap.
 fn Choice.can_come_after(self, earlier: Crop, years_apart: Int) -> Bool {
+  claim result == @has_waited(earlier, years_apart)
+
   for index, later in @onward {
     if earlier.keeps_out(later, years_apart + 1 + index) { return false }
   }
@@ -36,6 +39,7 @@ pub data Start { crop_id: Size, outlook: Outlook }
 pub type Choices {
   pub readonly years: Size,
   all: List<Choice>,  // Each crop's number is its id. The loops' positions come after.
+
   // By the earlier crop, the years in between and the later choice.
   fitting: List<List<List<Bool>>>,
   detours: List<List<Bool>>,  // By the earlier crop and the next choice.
@@ -44,10 +48,13 @@ pub type Choices {
 pub fn Choices.new(farm: Farm, loops: [Rotation], years: Size) -> Choices {
   require years > 0
 
+  claim result.years == years and result.are_for(farm, loops)
+
   var all = farm.crops.map(crop => Choice { crop, onward: [] })
   for rotation in loops {
     for position, crop in rotation.crops {
-      onward = rotation.crops[position + 1..] + rotation.crops[..position + 1]
+      length = rotation.crops.size
+      onward = List.filled_by(length, index => rotation.crops[(position + 1 + index) % length])
       all.push(Choice { crop, onward })
     }
   }
@@ -61,30 +68,6 @@ pub fn Choices.new(farm: Farm, loops: [Rotation], years: Size) -> Choices {
   Choices { years, all, fitting, detours }
 }
 
-pub spec fn Choices.allows(self, crop_id: Int, between: Int, choice: Int) -> Bool {
-  0 <= crop_id < @fitting.size
-    and 0 <= between < @fitting[crop_id].size
-    and 0 <= choice < @fitting[crop_id][between].size
-    and @fitting[crop_id][between][choice]
-}
-
-// Whether each two of these choices fit. All but the last have to be crops.
-pub spec fn Choices.fit_together(self, way: [Size]) -> Bool {
-  every later in 0..way.size {
-    every earlier in 0..later {
-      way[earlier] < @all.size
-        and @all[way[earlier]].crop.id == way[earlier]
-        and @allows(way[earlier], later - earlier - 1, way[later])
-    }
-  }
-}
-
-// Whether the way's last choices are all still open in these years.
-pub spec fn is_open(years: [List<Size>], way: [Size]) -> Bool {
-  years.size <= way.size
-    and every year in 0..years.size { years[year].has(way[way.size - years.size + year]) }
-}
-
 pub fn Choices.crop(self, choice: Size) -> read Crop { @all[choice].crop }
 
 pub fn Choices.may_follow(self, crop_id: Size, choice: Size) -> Bool {
@@ -94,15 +77,29 @@ pub fn Choices.may_follow(self, crop_id: Size, choice: Size) -> Bool {
 pub fn Choices.is_detour(self, crop_id: Size, choice: Size) -> Bool { @detours[crop_id][choice] }
 
 pub fn Choices.start(self, field: Field) -> Start {
-  crop_count = @fitting.size
-  outlook = List.filled_by(@years, year => {
-    List<Size>.filled_by(@all.size, number => number).filter(number => {
-      is_on_loop = number >= crop_count
-      is_on_loop == (year + 1 == @years) and @suits_past(number, field.past, year + 1)
-    })
-  })
+  claim every way: List<Size> {
+    if @suit(field, way) { @fit_together(way) and is_open(result.outlook, way) }
+  }
 
-  Start { crop_id: field.present.id, outlook: @after(field.present.id, outlook) }
+  years = List.filled_by(@years, year => @left_by(field.past, year))
+  Start { crop_id: field.present.id, outlook: @after(field.present.id, years) }
+}
+
+// Returns the choices for one year of the row that a field's past doesn't keep out.
+fn Choices.left_by(self, past: [Crop], year: Size) -> List<Size> {
+  claim every number in 0..@all.size {
+    if @is_left_by(past, year, number) { result.has(number) }
+  }
+
+  var open = List<Size>()
+  for number in 0..@all.size {
+    is_on_loop = number >= @fitting.size
+    if is_on_loop == (year + 1 == @years) and @suits_past(number, past, year + 1) {
+      open.push(number)
+    }
+  }
+
+  open
 }
 
 fn Choices.suits_past(self, choice: Size, past: [Crop], years_ahead: Int) -> Bool {
@@ -111,12 +108,6 @@ fn Choices.suits_past(self, choice: Size, past: [Crop], years_ahead: Int) -> Boo
   }
 
   true
-}
-
-spec fn Choices.can_follow(self, crop_id: Size, years: [List<Size>], way: [Size]) -> Bool {
-  @fit_together(way)
-    and is_open(years, way)
-    and every year in 0..years.size { @allows(crop_id, year, way[way.size - years.size + year]) }
 }
 
 // Returns what's left of some years, if the field has this crop in the year before them. A choice

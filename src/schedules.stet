@@ -20,11 +20,37 @@ pub type Schedule {
   claim @rows.size == @plan.farm.fields.size and every index, found in @rows {
     if found is some(row) { is_right_row(@plan, @years, @plan.farm.fields[index], row) }
   }
+  claim @rows.size == @plan.farm.fields.size and every index, found in @rows {
+    if found is none { has_no_row(@plan, @years, @plan.farm.fields[index]) }
+  }
 
 spec fn is_right_row(plan: Plan, years: Int, field: Field, row: [Crop]) -> Bool {
   opaque
 
   row.size == years and is_good_row(plan.farm, plan.rotations, field, row)
+}
+
+spec fn has_no_row(plan: Plan, years: Int, field: Field) -> Bool {
+  opaque
+
+  every row: List<Crop> {
+    not (plan.farm.declares_all(row) and is_right_row(plan, years, field, row))
+  }
+}
+
+proof fn no_way_means_no_row(plan: Plan, choices: Choices, field: Field) {
+  require choices.are_for(plan.farm, plan.rotations), choices.years > 0
+  require plan.farm.declares(field.present), choices.none_suit(field)
+
+  claim has_no_row(plan, choices.years, field)
+
+  prove every row: List<Crop> {
+    if plan.farm.declares_all(row) and is_right_row(plan, choices.years, field, row) {
+      not choices.none_suit(field)
+    }
+  } by {
+    outlooks.good_row_suits(choices, plan.farm, plan.rotations, field, row)
+  }
 }
 
 fn checked_row(plan: Plan, years: Size, field: Field, crop_ids: [Size]) -> List<Crop> {
@@ -40,8 +66,18 @@ fn checked_row(plan: Plan, years: Size, field: Field, crop_ids: [Size]) -> List<
 
 pub fn Schedule.new(plan: Plan, years: Size, effort: Int = best_table.usual_effort) -> Schedule {
   require years > 0
+  require every field in plan.farm.fields { plan.farm.declares(field.present) }
 
-  found = best_table.find(plan.farm, Choices(plan.farm, plan.rotations, years), effort)
+  claim result.plan == plan and result.years == years
+
+  choices = Choices(plan.farm, plan.rotations, years)
+  found = best_table.find(plan.farm, choices, effort)
+  prove every index, field in plan.farm.fields {
+    if found.rows[index] is none { has_no_row(plan, years, field) }
+  } by {
+    no_way_means_no_row(plan, choices, field)
+  }
+
   checked = List.filled_by(plan.farm.fields.size, index => {
     found.rows[index].map(ids => checked_row(plan, years, plan.farm.fields[index], ids))
   })
