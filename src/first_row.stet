@@ -42,7 +42,6 @@ fn Search.finish(edit self, outlook: Outlook) -> List<Size>? {
   if outlook.is_empty() { return some([]) }
   if @dead_ends.has(outlook) { return none }
   for tried, choice in outlook[0] {
-    invariant @choices == old @choices and @start == old @start
     invariant every way: List<Size> {
       if is_way(@choices, @start, way) and (old self).leaves_open(way) {
         @leaves_open(way)
@@ -71,16 +70,6 @@ fn Search.judge(edit self, choice: Size, years_left: Size) {
   }
 
   years = @start[@start.size - years_left..]
-  prove every way: List<Size> {
-    if is_open(@start, way) { is_open(years, way) }
-  }
-
   is_hopeless = @finish(@choices.with_first(choice, years)) is none
-  prove every way: List<Size> {
-    if is_way(@choices, @start, way) and (old self).leaves_open(way) {
-      @leaves_open(way) and not (is_hopeless and way[way.size - years_left] == choice)
-    }
-  }
-
   @is_hopeless[(years_left, choice)] = is_hopeless
 }

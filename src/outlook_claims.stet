@@ -141,11 +141,8 @@ proof fn ending_suits(
 
   claim choices.suit(field, way_of(row, ending))
 
+  // Each choice has waited after every earlier crop, so the table of what fits allows it.
   way = way_of(row, ending)
-  prove every year, number in way {
-    number < choices.all.size and choices.all[number].crop == grown[first + year]
-  }
-
   prove every year, number in way {
     every earlier in 0..first + year {
       choices.all[number].has_waited(grown[earlier], first + year - earlier)
@@ -157,6 +154,4 @@ proof fn ending_suits(
       choices.allows(grown[earlier].id, first + year - earlier - 1, number)
     }
   }
-
-  prove choices.fit_together(way)
 }

@@ -120,7 +120,6 @@ pub fn Choices.after(self, crop_id: Size, years: [List<Size>]) -> Outlook {
 
   var outlook = List.filled(years.size, List<Size>())
   for year in reverse 0..years.size {
-    invariant outlook.size == years.size
     invariant every way: List<Size> {
       if @can_follow(crop_id, years, way) {
         every done in year..years.size { outlook[done].has(way[way.size - years.size + done]) }

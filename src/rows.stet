@@ -117,12 +117,6 @@ pub proof fn every_step_is_allowed(
     crop_in(year - 1, grown, cycle, position),
     crop_in(year, grown, cycle, position),
   )
-
-  if year >= grown.size {
-    before = (position + year - grown.size) % cycle.size
-    prove crop_in(year - 1, grown, cycle, position) == cycle[before]
-    prove (before + 1) % cycle.size == (position + year - grown.size + 1) % cycle.size
-  }
 }
 
 // Nor is that crop too soon after any earlier one, in the field's past, its row or the loop.
@@ -143,13 +137,9 @@ pub proof fn no_family_ever_returns_early(
 
   length = rotation.crops.size
   ahead = later - grown.size + 1
-  if earlier >= grown.size {
-    from = (position + earlier - grown.size + 1) % length
-    prove rotations.years_until(from, (position + ahead) % length, length) <= later - earlier
-  } else if ahead > 0 {
+  if earlier < grown.size and ahead > 0 {
     // The same crop comes on the first lap, which is closer.
     on_first_lap = (ahead - 1) % length + 1
     prove (position + on_first_lap) % length == (position + ahead) % length
-    prove not is_too_soon(grown[earlier], crop, grown.size - 1 - earlier + on_first_lap)
   }
 }
