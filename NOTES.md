@@ -37,7 +37,7 @@ There are none.
 - `-o` refuses to overwrite the farm file.
 - A row ends on a loop if its last crop is one of that loop's years, and the field could carry on round from that year. Being able to step onto a loop the year after isn't enough.
 - A row's first step, from the crop that the field has now, can be a detour too. A loop's step from its last year to its first isn't one.
-- A `need` line has one name. Its numbers are plain digits, and there may be spaces round the dash. A number that doesn't fit in 63 bits is bad input.
+- A `need` line has one name. Its numbers are plain digits, and there may be spaces round the dash. A number over 9,223,372,036,854,775,807 is bad input.
 - A need may ask for more fields than there are, or name a family that has no crops. It's then missed every year.
 - `schedule` doesn't repeat what `plan` says about crops and fields that are on no loop, and they don't change its exit code. Nor does being unsure that the table is the best.
 - Only `schedule` takes `--ahead`.

@@ -165,3 +165,19 @@ test "if the search doesn't say that it's unsure, no table is better" (seed: u32
     if outcome.is_sure { expect case.cost(outcome.loops, outcome.table) == lowest }
   }
 }
+
+// The tests above would pass with little to do if the fields seldom had a choice.
+test "the made-up cases often have a choice of rows, and sometimes a search that's unsure" {
+  var with_choices = 0, with_a_stuck_field = 0, unsure = 0, sure = 0
+  for seed in 0..100 {
+    small = made_up_case(model.made_up(u32(seed)), u32(seed), 3, 5).shortened().outcome(0)
+    if small.options.count(options => options.size > 1) > 1 { with_choices += 1 }
+    if not small.loops.is_empty() and small.table.join("").has('-') { with_a_stuck_field += 1 }
+
+    larger = made_up_case(model.made_up_large(u32(seed)), u32(seed), 5, 3).shortened()
+    if larger.outcome(0).is_sure { continue }
+    if larger.outcome(30_000).is_sure { sure += 1 } else { unsure += 1 }
+  }
+
+  expect with_choices >= 20 and with_a_stuck_field >= 8 and unsure >= 15 and sure >= 40
+}
