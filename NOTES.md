@@ -1,7 +1,8 @@
 # Notes
 
 ## Open questions about the spec
-There are none.
+- What should happen to a booking that no good row can have, such as one that breaks a wait, or a crop that's on no loop in the table's last year? The ticket says that `schedule` puts the crop there, but rules 8 and 9 outrank that. For now the booking is left out and named, the field still gets a row, and the exit code is 1.
+- Which should give way, if a field's bookings can't all be kept together? For now it keeps as many as it can, and the needs and then the detours decide which. An earlier year has no priority.
 
 ## Rules that must always hold
 1. No family is sown in a field until its full wait has passed since it was cleared there. A wait of N years asks for N crops of other families in between, and 12 × N months from clearing to sowing. No rotation breaks that, however many times I go round it, and nothing that keeps it is refused as too soon.
@@ -11,9 +12,11 @@ There are none.
 5. Every crop that I want is on a loop, unless no rotation of that length can hold it, and then I'm told.
 6. A field's marker is on the crop that it has now, and what it's told to grow next is safe after what it really grew.
 7. Moving every season and the year's beginning by the same number of months changes no rotation, junction or advice.
-8. Every row of a schedule keeps my pairs, seasons and waits, after all the past that I listed, and ends where the field can stay on a loop for ever. No need outranks that.
+8. Every row of a schedule keeps my pairs, seasons and waits, after all the past that I listed, and ends where the field can stay on a loop for ever. No need or booking outranks that.
 9. A field that has such a row gets one.
 10. The misses are exactly where the table differs from my needs.
+11. Every booking is either in the table or named on standard error.
+12. A farm with no bookings gets the same table as it did before there were bookings.
 
 ## Other rules
 - A field grows one crop a year, and the crops listed for it are in consecutive years. A fallow year or a cover crop is listed as a crop.
@@ -41,4 +44,7 @@ There are none.
 - A need may ask for more fields than there are, or name a family that has no crops. It's then missed every year.
 - `schedule` doesn't repeat what `plan` says about crops and fields that are on no loop, and they don't change its exit code. Nor does being unsure that the table is the best.
 - Only `schedule` takes `--ahead`.
-- The search for a better table has a fixed effort, and the search for a field's first row has no limit.
+- The search for a better table has a fixed effort. The searches for a field's first row, and for the most bookings that it can keep, have no limit.
+- A booking's year is spelled exactly as in the heading, so `1`, `+01` and `+ 1` are bad input. So is the same booking twice.
+- A booking doesn't make its crop wanted, and changes none of the loops.
+- Bookings that the table doesn't show are named by field, and then in the file's order. That includes those of a field with no row.
