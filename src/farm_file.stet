@@ -1,5 +1,6 @@
 // Reads a farm file. README.md describes its lines.
 import unicode
+import ./bookings { Booking, most_years_ahead }
 import ./crops { Crop, Family }
 import ./farms { Farm, Field }
 import ./needs { FieldCount, Need }
@@ -14,6 +15,7 @@ table Keyword | example: Str {
   want        | "want: Kale, Peas"
   need        | "need Brassicas: 1-3"
   field       | "field North: Peas, Kale"
+  book        | "book North: Kale, +1"
 }
 
 // Every line has the form `KEYWORD SUBJECT: ITEM, ITEM`.
@@ -34,7 +36,7 @@ fn parse_line(number: Int, text: Str) -> Line {
   first_word = head.words().first() else ""
   keyword = Keyword.from_name(first_word.lower_ascii()) else fail Mistake {
     line_number: number,
-    message: "a line has to begin with year, family, crop, after, want, need, field or #",
+    message: "a line has to begin with year, family, crop, after, want, need, field, book or #",
   }
 
   subject = unicode.trim(head.trim_prefix(first_word))
@@ -138,13 +140,14 @@ fn Reader.read_after(edit self, line: Line) {
   }
 }
 
+fn Reader.named_crop(self, line: Line, name: Str) -> Crop {
+  id = @crop_names.find(name) else fail line.mistake("there's no crop named \"{name}\"")
+  @farm.crops[id]
+}
+
 fn Reader.named_crops(self, line: Line) -> List<Crop> {
   var named = List<Crop>()
-  for name in line.items {
-    id = @crop_names.find(name) else fail line.mistake("there's no crop named \"{name}\"")
-    named.push(@farm.crops[id])
-  }
-
+  for name in line.items { named.push(@named_crop(line, name)) }
   named
 }
 
@@ -186,6 +189,21 @@ fn Reader.read_field(edit self, line: Line) {
   @farm.fields.push(Field { name: line.subject, past, present })
 }
 
+fn Reader.read_book(edit self, line: Line) {
+  [name, label] = line.items else fail line.malformed()
+  id = @field_names.find(line.subject)
+    else fail line.mistake("there's no field named \"{line.subject}\"")
+  crop = @named_crop(line, name)
+  year = bookings.parse_year(label)
+    else fail line.mistake("\"{label}\" isn't a year from +1 to +{most_years_ahead}")
+  edit field = @farm.fields[id]
+  if field.bookings.any(booking => booking.year == year) {
+    fail line.mistake("there's already a booking for \"{line.subject}\" in {label}")
+  }
+
+  field.bookings.push(Booking { crop, year })
+}
+
 pub fn parse(text: Str) -> Farm {
   var lines = List<Line>()
   for index, untrimmed in text.trim_prefix("\u{feff}").lines() {
@@ -205,6 +223,7 @@ pub fn parse(text: Str) -> Farm {
       :want => reader.read_want(line)
       :need => reader.read_need(line)
       :field => reader.read_field(line)
+      :book => reader.read_book(line)
     }
   }
 

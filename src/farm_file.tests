@@ -63,7 +63,7 @@ fn complaint(line: Str) -> Text {
 
 test "a mistake is reported with its line" {
   expect complaint(each("plant Kale: now", ": Kale", "Kale"))
-    == "a line has to begin with year, family, crop, after, want, need, field or #"
+    == "a line has to begin with year, family, crop, after, want, need, field, book or #"
   expect complaint("family Roots: wait -1") == "-1 isn't a possible number of years to wait"
   expect complaint("family LEGUMES: wait 1") == "there's already a family named \"LEGUMES\""
   expect complaint("crop kale: Legumes, May-Jun") == "there's already a crop named \"kale\""
@@ -143,6 +143,30 @@ test "a bad need is reported with its line" {
     line_number: 2,
     message: "there's already a need for \"legumes\"",
   }
+}
+
+test "each field has its own bookings, in the file's order" {
+  lines = "book Top Meadow: Peas, +1\nfield Top Meadow: Kale\nBook bed #3 : garlic , +1"
+  farm = parse("BOOK BED #3: kale, +10\n{sample}\n{lines}")
+  expect farm.fields.map(field => field.bookings.map(each => "{each.crop.name} {each.year}"))
+    == [["Kale 9", "Garlic 0"], ["Peas 0"]]
+}
+
+test "a bad booking is reported with its line" {
+  expect complaint("book Top: Kale, +1") == "there's no field named \"Top\""
+  name = each("Beet", "Legumes")
+  expect complaint("book Bed #3: {name}, +1") == "there's no crop named \"{name}\""
+  expect parse(
+    "book Bed #3: Kale, +2\nbook bed #3: {each("Kale", "Peas")}, +2\n{sample}"
+  ) fails Mistake { line_number: 2, message: "there's already a booking for \"bed #3\" in +2" }
+}
+
+test "a booking has one crop and one year, from +1 to +10" {
+  year = each("+0", "+11", "1", "-1", "+01", "+ 1", "++1", "+1.0", "+", "+99999999999999999999")
+  expect complaint("book Bed #3: Kale, {year}") == "\"{year}\" isn't a year from +1 to +10"
+  items = each("", "Kale", "Kale,", "+1", "Kale +1", "Kale, +1, +2", "Kale, Peas, +1")
+  expect complaint(each("book Bed #3: {items}", "book: Kale, +1"))
+    == "expected a line like \"book North: Kale, +1\""
 }
 
 test "a damaged file is read or refused" (position: u16, new_byte: u8?) {

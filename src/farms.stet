@@ -1,9 +1,10 @@
 // Everything that the grower has said about her farm.
+import ./bookings { Booking }
 import ./crops { Crop, Family, Month }
 import ./needs { Need }
 
 // `past` has the crops of the years just before this one, with the oldest first.
-pub data Field { name: Text, past: List<Crop>, present: Crop }
+pub data Field { name: Text, past: List<Crop>, present: Crop, bookings: List<Booking> = [] }
 
 pub data Farm {
   year_begins: Month = 0,

@@ -2,6 +2,7 @@
 import cli
 import io
 import system
+import ./bookings { most_years_ahead }
 import ./farm_file
 import ./farms { Farm }
 import ./listing
@@ -29,8 +30,6 @@ data Horizon {
 }
 
 Horizon is cli.Cli { ahead as "--ahead N" }
-
-const most_years_ahead = 10
 
 type YearsAhead = Int where 1 <= it <= most_years_ahead
 

@@ -559,3 +559,36 @@ test "schedule says when it's unsure of its table, and only then" with scenarios
   unsure = result_of("schedule farm", potato_farm + steps + fields + "need Kale: 2-2")
   expect unsure.stderr == "rotations: the search stopped unsure that this table is the best\n"
 }
+
+test "list, plan and draw ignore bookings" with scenarios {
+  farm = potato_farm + "field North: Carrots, Peas\n"
+  booked = farm + "book North: Kale, +1\n"
+  for command in ["list farm", "plan farm", "draw farm"] {
+    expect result_of(command, booked + "book North: Kale, +2") == result_of(command, farm)
+  }
+
+  expect result_of("plan farm", booked) == CommandResult {
+    stdout: """
+      Loops
+        A  4 years  Peas > Cabbage > Potatoes > Carrots
+      Fields
+        North  now Peas  next Cabbage (A)
+
+      """,
+  }
+}
+
+test "every command refuses a bad booking" with scenarios {
+  farm = potato_farm + "field North: Carrots, Peas\nbook North: Kale, +1\n"
+  for command in ["list farm", "plan farm", "draw farm", "schedule farm"] {
+    expect result_of(command, farm + "book north: Cabbage, +1") == CommandResult {
+      exit_code: 2,
+      stderr: "rotations: farm:17: there's already a booking for \"north\" in +1\n",
+    }
+
+    expect result_of(command, farm + "book North: Peas, +11") == CommandResult {
+      exit_code: 2,
+      stderr: "rotations: farm:17: \"+11\" isn't a year from +1 to +10\n",
+    }
+  }
+}

@@ -1,5 +1,6 @@
 // The table of what each field grows in each of the next years, and where it misses the needs.
 import ./best_table
+import ./bookings { year_label }
 import ./crops { Crop }
 import ./farms { Field }
 import ./needs { FieldCount, Need }
@@ -157,8 +158,6 @@ fn Schedule.cells(self, field: Field, found: Row) -> List<Text> {
     "{row[year].name}{star}"
   })
 }
-
-fn year_label(year: Size) -> Text { "+{year + 1}" }
 
 pub fn Schedule.report(self) -> Text {
   var lines: List<List<Text>> = [
