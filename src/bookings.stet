@@ -6,6 +6,8 @@ pub const most_years_ahead = 10
 // A year is counted from 0, which is next year.
 pub data Booking { crop: Crop, year: Size }
 
+pub fn Booking.is_in(self, row: [Crop]) -> Bool { @year < row.size and row[@year].id == @crop.id }
+
 pub fn year_label(year: Size) -> Text { "+{year + 1}" }
 
 // Reads a year that's written just as in a schedule's heading.

@@ -94,7 +94,8 @@ fn write_plan(plan: Plan, text: Str, out: Path?) -> u8 {
   if gaps.is_empty() { 0 } else { 1 }
 }
 
-// Returns the exit code, which is 1 if there's a miss or a field without a row.
+// Returns the exit code, which is 1 if there's a miss, a field without a row, or a booking that's
+// left out of one of the table's years.
 fn write_schedule(schedule: Schedule, out: Path?) -> u8 {
   claim if succeeds {
     result == if schedule.leaves_nothing_out() { 0 } else { 1 }

@@ -592,3 +592,42 @@ test "every command refuses a bad booking" with scenarios {
     }
   }
 }
+
+test "a booking that's later than the table is named, and changes nothing else" with scenarios {
+  farm = potato_farm + "need Potatoes: 0-1\nfield North: Carrots, Peas\n"
+  for year in ["+3", "+5", "+10"] {
+    expect result_of("schedule farm --ahead 2", farm + "book North: Potatoes, {year}")
+      == CommandResult {
+        stdout: "Schedule\n  Field  Now   +1       +2\n  North  Peas  Cabbage  Potatoes\n",
+        stderr: "rotations: Potatoes is booked for North in {year}, which is later than the table\n",
+      }
+  }
+}
+
+test "a booking that would break a rule is named, and the field still gets a row" with scenarios {
+  farm = potato_farm + "need Potatoes: 0-1\nfield North: Cabbage, Peas\n"
+
+  // Kale hasn't waited, carrots mayn't follow peas, and peas can't be reached in two years.
+  for (crop, year) in [("Kale", "+1"), ("Carrots", "+1"), ("Peas", "+2")] {
+    expect result_of("schedule farm --ahead 2", farm + "book North: {crop}, {year}")
+      == CommandResult {
+        exit_code: 1,
+        stdout: "Schedule\n  Field  Now   +1        +2\n  North  Peas  Potatoes  Carrots\n",
+        stderr: "rotations: {crop} is booked for North in {year}, but the table doesn't have it\n",
+      }
+  }
+}
+
+test "the bookings of a field with no row are all named" with scenarios {
+  lines = "need Peas: 0\nfield Stuck: Squash\nbook stuck: peas, +2\nbook stuck: oats, +1"
+  expect result_of("schedule farm --ahead 1", meadow_farm + lines) == CommandResult {
+    exit_code: 1,
+    stdout: "Schedule\n  Field  Now     +1\n  Stuck  Squash  -\n",
+    stderr: """
+      rotations: no row of 1 year ends on a loop for Stuck, which has Squash
+      rotations: Peas is booked for Stuck in +2, which is later than the table
+      rotations: Oats is booked for Stuck in +1, but the table doesn't have it
+
+      """,
+  }
+}

@@ -1,6 +1,6 @@
 // The table of what each field grows in each of the next years, and where it misses the needs.
 import ./best_table
-import ./bookings { year_label }
+import ./bookings { Booking, year_label }
 import ./crops { Crop }
 import ./farms { Field }
 import ./needs { FieldCount, Need }
@@ -122,14 +122,40 @@ fn Schedule.misses(self) -> List<Miss> {
   misses
 }
 
+// Whether the table has this booking, in the row of the field with this index.
+fn Schedule.shows(self, index: Size, booking: Booking) -> Bool {
+  @rows[index] is some(row) and booking.is_in(row)
+}
+
 pub spec fn Schedule.leaves_nothing_out(self) -> Bool {
-  not @rows.has(none) and every miss: Miss { not @is_miss(miss) }
+  not @rows.has(none)
+    and (every miss: Miss { not @is_miss(miss) })
+    and every index, field in @plan.farm.fields {
+      every booking in field.bookings {
+        booking.year >= @years
+          or (@rows[index] is some(row) and row.get(booking.year)?.id == booking.crop.id)
+      }
+    }
 }
 
 pub fn Schedule.is_complete(self) -> Bool {
   claim result == @leaves_nothing_out()
 
+  for index, field in @plan.farm.fields {
+    if field.bookings.any(booking => booking.year < @years and not @shows(index, booking)) {
+      return false
+    }
+  }
+
   not @rows.has(none) and @misses().is_empty()
+}
+
+// Names a booking that the table doesn't show.
+fn Schedule.left_out(self, index: Size, booking: Booking) -> Text {
+  field = @plan.farm.fields[index]
+  named = "{booking.crop.name} is booked for {field.name} in {year_label(booking.year)}"
+  if booking.year >= @years { return "{named}, which is later than the table" }
+  "{named}, but the table doesn't have it"
 }
 
 // Returns what the grower should know besides the table.
@@ -140,6 +166,10 @@ pub fn Schedule.warnings(self) -> List<Text> {
       warnings.push(
         "no row of {years_text(@years)} ends on a loop for {field.name}{plans.history_text(field)}"
       )
+    }
+
+    for booking in field.bookings {
+      if not @shows(index, booking) { warnings.push(@left_out(index, booking)) }
     }
   }
 
