@@ -1,9 +1,10 @@
-// Searches for the rows that together miss the needs least, and then have the fewest detours.
+// Searches for the rows that keep the most bookings, then together miss the needs least, and then
+// have the fewest detours.
 import random
 import ./best_row { Prices }
+import ./booked_rows
 import ./exact_table
 import ./farms { Farm }
-import ./first_row
 import ./outlooks { Choices, Start }
 import ./tallies { Tally, miss_price }
 
@@ -46,9 +47,9 @@ pub fn find(farm: Farm, choices: Choices, effort: Int = usual_effort) -> Found {
   for index, field in farm.fields {
     invariant every done in 0..index { fields.has(done) or choices.none_suit(farm.fields[done]) }
 
-    start = choices.start(field)
-    first_rows.push(first_row.find(choices, start.outlook) else continue)
-    starts.push(start)
+    booked = booked_rows.find(choices, field) else continue
+    first_rows.push(booked.row)
+    starts.push(booked.start)
     fields.push(index)
   }
 

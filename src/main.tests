@@ -631,3 +631,75 @@ test "the bookings of a field with no row are all named" with scenarios {
       """,
   }
 }
+
+test "a booking comes before detours, and the other fields are arranged round it" with scenarios {
+  lines = """
+    need Brassicas: 0-1
+    need Potatoes: 0-1
+    field North: Carrots, Peas
+    field South: Carrots, Peas
+    book North: Kale, +1
+    """
+  expect result_of("schedule farm --ahead 2", potato_farm + lines) == CommandResult {
+    stdout: """
+      Schedule
+        Field  Now   +1         +2
+        North  Peas  Kale*      Potatoes*
+        South  Peas  Potatoes*  Carrots
+
+      """,
+  }
+}
+
+test "the years before a booking lead up to it" with scenarios {
+  lines = "need Potatoes: 0-1\nfield North: Carrots, Peas\nbook North: Peas, +3"
+  expect result_of("schedule farm", potato_farm + lines) == CommandResult {
+    stdout: """
+      Schedule
+        Field  Now   +1         +2       +3    +4       +5
+        North  Peas  Potatoes*  Carrots  Peas  Cabbage  Potatoes
+
+      """,
+  }
+}
+
+test "a booking comes before a need" with scenarios {
+  lines = """
+    need Cabbage: 1
+    need Potatoes: 0-1
+    field Top Meadow: Carrots, Peas
+    field South: Potatoes, Carrots
+    book Top Meadow: Potatoes, +1
+    """
+  expect result_of("schedule farm --ahead 2", potato_farm + lines) == CommandResult {
+    exit_code: 1,
+    stdout: """
+      Schedule
+        Field       Now      +1         +2
+        Top Meadow  Peas     Potatoes*  Carrots
+        South       Carrots  Peas       Cabbage
+      Misses
+        +1  Cabbage  has 0, needs 1
+
+      """,
+  }
+}
+
+test "a field may have several bookings, even in the table's last year" with scenarios {
+  lines = """
+    need Potatoes: 0-2
+    field North: Carrots, Peas
+    field South: Potatoes, Carrots
+    book NORTH: kale, +1
+    """
+  expect result_of("schedule farm", "BOOK north: POTATOES, +5\n" + potato_farm + lines)
+    == CommandResult {
+      stdout: """
+        Schedule
+          Field  Now      +1     +2         +3        +4       +5
+          North  Peas     Kale*  Potatoes*  Carrots   Peas     Potatoes*
+          South  Carrots  Peas   Cabbage    Potatoes  Carrots  Peas
+
+        """,
+    }
+}

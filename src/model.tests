@@ -194,6 +194,44 @@ pub fn field_lines(histories: [Text]) -> Text {
   lines
 }
 
+// A field's bookings are written like "..A.B", with a dot for each year that has none.
+pub fn book_lines(field: Int, booked: Str) -> Text {
+  var lines = ""
+  for year, letter in booked.bytes {
+    if letter != '.' { lines.add("book {field}: {Char(letter)}, +{year + 1}\n") }
+  }
+
+  lines
+}
+
+// Makes up a field's bookings, for a year more than the table has. Random crops seldom fit, so many
+// are taken from these rows.
+pub fn Model.bookings(self, rows: [Text], years: Int, edit rng: random.Rng) -> Text {
+  var booked = ""
+  percent = rng.below(101)
+  for year in 0..=years {
+    if rng.below(100) >= percent {
+      booked.add(".")
+    } else if year < years and not rows.is_empty() and rng.below(4) > 0 {
+      booked.add(rows[rng.below(rows.size)][year..][..1])
+    } else {
+      booked.add(@letters[rng.below(@letters.size)..][..1])
+    }
+  }
+
+  booked
+}
+
+pub fn bookings_kept(booked: Str, row: Str) -> Int {
+  List.filled_by(min(booked.size, row.size), year => year).count(year => booked[year] == row[year])
+}
+
+// Returns the rows that no other beats on the bookings.
+pub fn keeping_most(booked: Str, rows: [Text]) -> List<Text> {
+  most = rows.map(row => bookings_kept(booked, row)).max()
+  rows.filter(row => bookings_kept(booked, row) == most)
+}
+
 // Whether a field with this history could carry on round the rotation.
 pub fn Model.can_continue(self, history: Str, rotation: Str) -> Bool {
   for start, letter in rotation.bytes {

@@ -1,6 +1,7 @@
 // What a field could still grow in each year of its row. The searches for rows all work on these.
 part outlook_claims
 
+import ./bookings { Booking }
 import ./crops { Crop, is_too_soon }
 import ./farms { Farm, Field }
 import ./rotations { Rotation }
@@ -148,4 +149,25 @@ pub fn Choices.with_first(self, choice: Size, years: [List<Size>]) -> Outlook {
   }
 
   @after(@crop(choice).id, years[1..])
+}
+
+// Returns what's left of a field's start, if its row has to have this booking. The other years lose
+// the choices that clash with it, so that a search doesn't find that out again on every path.
+pub fn Choices.with_booking(self, start: Start, booking: Booking) -> Start {
+  require booking.year < start.outlook.size
+
+  booked = start.outlook[booking.year].filter(choice => @crop(choice).id == booking.crop.id)
+  years = List.filled_by(start.outlook.size, year => {
+    start.outlook[year].filter(choice => {
+      if year < booking.year {
+        booked.any(later => @fitting[choice][booking.year - year - 1][later])
+      } else if year > booking.year {
+        @fitting[booking.crop.id][year - booking.year - 1][choice]
+      } else {
+        booked.has(choice)
+      }
+    })
+  })
+
+  Start { ..start, outlook: @after(start.crop_id, years) }
 }
