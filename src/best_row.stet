@@ -36,7 +36,11 @@ type Search {
 pub fn find(choices: Choices, start: Start, prices: Prices, known: [Size], limit: Int) -> Found {
   found = Found { row: copy known, price: prices.of_row(choices, start, known), effort: 0 }
   var search = Search { choices, prices, limit, found }
-  search.explore(start.crop_id, start.outlook, 0)
+  for outlook in start.outlooks {
+    search.explore(start.crop_id, outlook, 0)
+    if search.found.effort >= limit { break }
+  }
+
   search.found
 }
 

@@ -1,6 +1,6 @@
 import random
+import ./booked_rows
 import ./choosing
-import ./first_row
 import ./model
 import ./samples { spelling }
 
@@ -20,8 +20,8 @@ test "no row of the model's is cheaper than the one that's found" (seed: u32) {
   }
 
   for index, history in histories {
-    start = choices.start(farm.fields[index])
-    known = first_row.find(choices, start.outlook) else continue
+    booked_rows.Found { start, row: known, .. } =
+      booked_rows.find(choices, farm.fields[index]) else continue
     priced = made_up.rows(history, words, years).map(row => {
       var price = 3 * model.detours(history, row, words)
       for year, letter in row.bytes { price += prices.crops[year][Int(letter) - 'A'] }

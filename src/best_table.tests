@@ -9,9 +9,13 @@ fn two_field_farm(needs: Str) -> Farm {
 // Starts a search of one year from a table such as "AC", which has a crop for each field.
 fn with_search(farm: Farm, table: Str, scene: fn(edit Search)) {
   choices = Choices(farm, spell_rotations(farm, "NA NB SA SC"), 1)
-  starts = farm.fields.map(field => choices.start(field))
+  starts = farm.fields.map(field => Start {
+    crop_id: field.present.id,
+    outlooks: [choices.outlook_for(field)],
+  })
+
   rows = List.filled_by(starts.size, field => {
-    starts[field].outlook[0]
+    starts[field].outlooks[0][0]
       .filter(choice => choices.crop(choice).name == table[field..][..1])[..1]
       .map(choice => choice)
   })

@@ -3,32 +3,40 @@
 import ./bookings { Booking }
 import ./farms { Field }
 import ./first_row
-import ./outlooks { Choices, Start }
+import ./outlooks { Choices, Outlook, Start }
 
 // Every row from `start` keeps this many bookings, and `row` is one of them.
 pub data Found { kept: Int, start: Start, row: List<Size> }
 
+type Search { choices: read Choices, field: read Field, best: Found }
+
 // Returns none if the field has no good row, even without its bookings.
 pub fn find(choices: Choices, field: Field) -> Found? {
-  start = choices.start(field)
-  unbooked = Found { kept: 0, start, row: try first_row.find(choices, start.outlook) }
-  var best = copy unbooked
-  explore(choices, unbooked, field.bookings.filter(each => each.year < choices.years), edit best)
-  best
+  outlook = choices.outlook_for(field)
+  row = try first_row.find(choices, outlook)
+  best = Found { kept: 0, start: Start { crop_id: field.present.id, outlooks: [] }, row }
+  var search = Search { choices, field, best }
+  search.explore(0, outlook, row, field.bookings.filter(booking => booking.year < choices.years))
+  search.best
 }
 
-// Tries to keep, and then to leave out, each of the bookings that are still undecided.
-fn explore(choices: Choices, so_far: Found, undecided: [Booking], edit best: Found) {
-  if so_far.kept + undecided.size <= best.kept { return }
+// Tries to keep, and then to leave out, each of the bookings that are still undecided. The outlook
+// has this row, and keeps so many of the others.
+fn Search.explore(edit self, kept: Int, outlook: Outlook, row: [Size], undecided: [Booking]) {
+  if kept + undecided.size < @best.kept { return }
   if undecided.is_empty() {
-    best = copy so_far
+    if kept > @best.kept {
+      @best = Found { kept, start: Start { ..@best.start, outlooks: [] }, row: copy row }
+    }
+
+    @best.start.outlooks.push(copy outlook)
     return
   }
 
-  start = choices.with_booking(so_far.start, undecided[0])
-  if first_row.find(choices, start.outlook) is some(row) {
-    explore(choices, Found { kept: so_far.kept + 1, start, row }, undecided[1..], edit best)
+  narrowed = @choices.with_booking(@field, outlook, undecided[0])
+  if first_row.find(@choices, narrowed) is some(booked_row) {
+    @explore(kept + 1, narrowed, booked_row, undecided[1..])
   }
 
-  explore(choices, so_far, undecided[1..], edit best)
+  @explore(kept, outlook, row, undecided[1..])
 }

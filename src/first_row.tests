@@ -6,7 +6,7 @@ import ./samples { any_order, lettered_farm, spell_rotations, spelling }
 // Returns the crops of the first field's row.
 fn row_for(farm: Farm, loops: Str, years: Size) -> Text? {
   choices = Choices(farm, spell_rotations(farm, loops), years)
-  row = try find(choices, choices.start(farm.fields[0]).outlook)
+  row = try find(choices, choices.outlook_for(farm.fields[0]))
   spelling(row.map(choice => choices.crop(choice)))
 }
 

@@ -703,3 +703,19 @@ test "a field may have several bookings, even in the table's last year" with sce
         """,
     }
 }
+
+test "of two bookings that clash, the one that suits the needs is kept" with scenarios {
+  farm =
+    potato_farm + "field North: Carrots, Peas\nbook North: Cabbage, +1\nbook North: Carrots, +2\n"
+  expect result_of("schedule farm --ahead 2", farm + "need Carrots: 0-0") == CommandResult {
+    exit_code: 1,
+    stdout: "Schedule\n  Field  Now   +1       +2\n  North  Peas  Cabbage  Potatoes\n",
+    stderr: "rotations: Carrots is booked for North in +2, but the table doesn't have it\n",
+  }
+
+  expect result_of("schedule farm --ahead 2", farm + "need Cabbage: 0-0") == CommandResult {
+    exit_code: 1,
+    stdout: "Schedule\n  Field  Now   +1         +2\n  North  Peas  Potatoes*  Carrots\n",
+    stderr: "rotations: Cabbage is booked for North in +1, but the table doesn't have it\n",
+  }
+}

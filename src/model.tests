@@ -208,11 +208,11 @@ pub fn book_lines(field: Int, booked: Str) -> Text {
 // are taken from these rows.
 pub fn Model.bookings(self, rows: [Text], years: Int, edit rng: random.Rng) -> Text {
   var booked = ""
-  percent = rng.below(101)
+  quarters_free = rng.below(4)
   for year in 0..=years {
-    if rng.below(100) >= percent {
+    if rng.below(4) < quarters_free {
       booked.add(".")
-    } else if year < years and not rows.is_empty() and rng.below(4) > 0 {
+    } else if year < years and not rows.is_empty() and rng.below(6) > 0 {
       booked.add(rows[rng.below(rows.size)][year..][..1])
     } else {
       booked.add(@letters[rng.below(@letters.size)..][..1])

@@ -33,8 +33,9 @@ pub type Outlook = List<List<Size>>
 // unit is about as much work as looking at one pair of choices.
 pub fn effort_of_a_step(outlook: Outlook) -> Int { 100 + outlook.sum(open => 100 + 10 * open.size) }
 
-// A field before any of its row is decided, with the id of the crop that it has now.
-pub data Start { crop_id: Size, outlook: Outlook }
+// A field before any of its row is decided, with the id of the crop that it has now. Its row may
+// come from any of the outlooks. There's just one, unless some of its bookings clash.
+pub data Start { crop_id: Size, outlooks: List<Outlook> }
 
 // Every rule for a row is about two of its years, so a row is good if each two of its choices fit.
 pub type Choices {
@@ -77,13 +78,14 @@ pub fn Choices.may_follow(self, crop_id: Size, choice: Size) -> Bool {
 
 pub fn Choices.is_detour(self, crop_id: Size, choice: Size) -> Bool { @detours[crop_id][choice] }
 
-pub fn Choices.start(self, field: Field) -> Start {
+// Returns the outlook for all of a field's good rows, whatever it has booked.
+pub fn Choices.outlook_for(self, field: Field) -> Outlook {
   claim every way: List<Size> {
-    if @suit(field, way) { @fit_together(way) and is_open(result.outlook, way) }
+    if @suit(field, way) { @fit_together(way) and is_open(result, way) }
   }
 
   years = List.filled_by(@years, year => @left_by(field.past, year))
-  Start { crop_id: field.present.id, outlook: @after(field.present.id, years) }
+  @after(field.present.id, years)
 }
 
 // Returns the choices for one year of the row that a field's past doesn't keep out.
@@ -151,14 +153,14 @@ pub fn Choices.with_first(self, choice: Size, years: [List<Size>]) -> Outlook {
   @after(@crop(choice).id, years[1..])
 }
 
-// Returns what's left of a field's start, if its row has to have this booking. The other years lose
-// the choices that clash with it, so that a search doesn't find that out again on every path.
-pub fn Choices.with_booking(self, start: Start, booking: Booking) -> Start {
-  require booking.year < start.outlook.size
+// Returns what's left of a field's outlook, if its row has to have this booking. The other years
+// lose the choices that clash with it, so that a search doesn't find that out again on every path.
+pub fn Choices.with_booking(self, field: Field, outlook: Outlook, booking: Booking) -> Outlook {
+  require booking.year < outlook.size
 
-  booked = start.outlook[booking.year].filter(choice => @crop(choice).id == booking.crop.id)
-  years = List.filled_by(start.outlook.size, year => {
-    start.outlook[year].filter(choice => {
+  booked = outlook[booking.year].filter(choice => @crop(choice).id == booking.crop.id)
+  years = List.filled_by(outlook.size, year => {
+    outlook[year].filter(choice => {
       if year < booking.year {
         booked.any(later => @fitting[choice][booking.year - year - 1][later])
       } else if year > booking.year {
@@ -169,5 +171,5 @@ pub fn Choices.with_booking(self, start: Start, booking: Booking) -> Start {
     })
   })
 
-  Start { ..start, outlook: @after(start.crop_id, years) }
+  @after(field.present.id, years)
 }

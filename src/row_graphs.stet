@@ -1,6 +1,6 @@
-// All of one field's good rows, as the paths through a graph. Two beginnings lead to the same node
-// if they end with the same crop and can go on in the same ways, so there are far fewer nodes than
-// rows.
+// All the rows from a field's start, as the paths through a graph. Two beginnings lead to the same
+// node if they end with the same crop and can go on in the same ways, so there are far fewer nodes
+// than rows.
 import ./outlooks { Choices, Outlook, Start }
 
 // `next` has positions in the next layer.
@@ -19,28 +19,33 @@ pub fn RowGraph.of(choices: Choices, start: Start, edit effort_left: Int) -> Row
     effort_left,
   }
 
-  _ = builder.add(start.crop_id, start.outlook)
+  _ = builder.add(start.crop_id, start.outlooks)
   effort_left = builder.effort_left
   if effort_left < 0 { return none }
   RowGraph { layers: builder.layers.map(layer => layer.keys()) }
 }
 
-// Returns the node's position in its layer, or none at a dead end.
-fn Builder.add(edit self, crop_id: Size, outlook: Outlook) -> Size? {
-  @effort_left -= outlooks.effort_of_a_step(outlook)
+// Returns the node's position in its layer, or none at a dead end. The row may go on by any of
+// these outlooks, which are for the same years.
+fn Builder.add(edit self, crop_id: Size, ways_on: [Outlook]) -> Size? {
+  @effort_left -= ways_on.sum(outlook => outlooks.effort_of_a_step(outlook))
   if @effort_left < 0 { return none }
 
+  years_left = ways_on[0].size
   var next = List<Size>()
-  if not outlook.is_empty() {
-    for choice in outlook[0] {
-      rest = @choices.with_first(choice, outlook)
+  if years_left > 0 {
+    for choice in Set.of(ways_on.flat_map(outlook => copy outlook[0])) {
+      rest = ways_on.filter_map(outlook => {
+        if outlook[0].has(choice) { some(@choices.with_first(choice, outlook)) } else { none }
+      })
+
       if @add(@choices.crop(choice).id, rest) is some(position) { next.push_unique(position) }
     }
 
     if next.is_empty() { return none }
   }
 
-  edit layer = @layers[@choices.years - outlook.size]
+  edit layer = @layers[@choices.years - years_left]
   new_position = layer.size
   layer.get_or_insert(Node { crop_id, next: next.sorted() }, new_position)
 }

@@ -12,6 +12,7 @@ type Case {
   needs: List<ModelNeed>,
   need_lines: Text,
   years: Size,
+  bookings: List<Text>,  // For each field, as `model.book_lines` takes them.
 }
 
 fn made_up_case(take made_up: Model, seed: u32, most_fields: Int, most_years: Int) -> Case {
@@ -36,7 +37,37 @@ fn made_up_case(take made_up: Model, seed: u32, most_fields: Int, most_years: In
   // A field with a long random past seldom has a row.
   histories =
     made_up.histories(seed, fields).map(history => "{history.last_bytes(1 + history.size % 3)}")
-  Case { made_up, histories, needs, need_lines, years: 1 + rng.below(most_years) }
+  years = 1 + rng.below(most_years)
+  Case { made_up, histories, needs, need_lines, years, bookings: List.filled(fields, "") }
+}
+
+fn Case.booked(self, seed: u32) -> Case {
+  var rng = random.new(seed), bookings = List<Text>()
+  loops = @outcome(0).loops
+  for history in @histories {
+    bookings.push(@made_up.bookings(@made_up.rows(history, loops, @years), @years, edit rng))
+  }
+
+  Case { ..self, bookings }
+}
+
+// A test that calls this runs both with bookings and without.
+fn Case.maybe_booked(self, seed: u32) -> Case {
+  if each(false, true) { @booked(seed) } else { self }
+}
+
+// Returns how each booking that the table doesn't show has to be named, and its year.
+fn Case.left_out(self, table: [Text]) -> List<(Text, Int)> {
+  var left_out = List<(Text, Int)>()
+  for index, booked in @bookings {
+    for year, letter in booked.bytes {
+      if letter != '.' and table[index].get(year) != letter {
+        left_out.push(("{Char(letter)} is booked for {index} in +{year + 1}", year))
+      }
+    }
+  }
+
+  left_out
 }
 
 fn ModelNeed.label(self) -> Text {
@@ -90,12 +121,13 @@ fn Case.words(self, loops: [Text], table: [Text]) -> Text {
   if misses.is_empty() { words } else { "{words} Misses{misses}" }
 }
 
-// `options` has the rows that the model allows each field.
+// `options` has the rows that the model allows each field, and that keep the most of its bookings.
 type Outcome { loops: List<Text>, options: List<List<Text>>, table: List<Text>, is_sure: Bool }
 
 // Makes the schedule, and expects all that holds for a farm of any size.
 fn Case.outcome(self, effort: Int) -> Outcome {
-  farm = @made_up.farm(model.field_lines(@histories) + @need_lines)
+  book_lines = List.filled_by(@bookings.size, index => model.book_lines(index, @bookings[index]))
+  farm = @made_up.farm(model.field_lines(@histories) + @need_lines + book_lines.join(""))
   plan = Plan(farm, 5)
   schedule = Schedule(plan, @years, effort)
   loops = plan.rotations.map(rotation => spelling(rotation.crops))
@@ -104,11 +136,17 @@ fn Case.outcome(self, effort: Int) -> Outcome {
     .map(line => line.words().list()[2..].join("").replace("*", ""))
 
   expect schedule.report().words().list().join(" ") == @words(loops, table)
-  expect schedule.is_complete() == (@cost(loops, table).0 == 0 and not table.join("").has('-'))
+  left_out = @left_out(table)
+  expect schedule.warnings().filter(line => line.contains("book")).map(line => "{line.cut(',').0}")
+    == left_out.map(((words, _)) => words)
+  expect schedule.is_complete()
+    == (@cost(loops, table).0 == 0
+      and not table.join("").has('-')
+      and left_out.all(((_, year)) => year >= @years))
 
   var options = List<List<Text>>()
   for index, history in @histories {
-    good_rows = @made_up.rows(history, loops, @years)
+    good_rows = model.keeping_most(@bookings[index], @made_up.rows(history, loops, @years))
     expect schedule.warnings().any(line => line.contains("for {index},")) == good_rows.is_empty()
     options.push(if good_rows.is_empty() { ["-".repeat(@years)] } else { good_rows })
     expect options[index].has(table[index])
@@ -119,7 +157,7 @@ fn Case.outcome(self, effort: Int) -> Outcome {
 }
 
 test "no change to one row makes a medium farm's table better, even with no effort" (seed: u32) {
-  case = made_up_case(model.made_up_large(seed), seed, 12, 3)
+  case = made_up_case(model.made_up_large(seed), seed, 12, 3).maybe_booked(seed)
   outcome = case.outcome(0)
   cost = case.cost(outcome.loops, outcome.table)
   for index, options in outcome.options {
@@ -132,7 +170,7 @@ test "no change to one row makes a medium farm's table better, even with no effo
 }
 
 test "a large farm's table keeps every rule, however little effort it gets" (seed: u32) {
-  _ = made_up_case(model.made_up(seed), seed, 30, 3).outcome(each(0, 100_000))
+  _ = made_up_case(model.made_up(seed), seed, 30, 3).maybe_booked(seed).outcome(each(0, 100_000))
 }
 
 // Returns the lowest cost of any table that begins with these rows.
@@ -151,14 +189,14 @@ fn Case.shortened(self) -> Case {
 }
 
 test "a small farm gets the very best table, even with no effort" (seed: u32) {
-  case = made_up_case(model.made_up(seed), seed, 3, 5).shortened()
+  case = made_up_case(model.made_up(seed), seed, 3, 5).maybe_booked(seed).shortened()
   outcome = case.outcome(0)
   expect outcome.is_sure
   expect case.cost(outcome.loops, outcome.table) == case.lowest_cost(outcome)
 }
 
 test "if the search doesn't say that it's unsure, no table is better" (seed: u32) {
-  case = made_up_case(model.made_up_large(seed), seed, 5, 3).shortened()
+  case = made_up_case(model.made_up_large(seed), seed, 5, 3).maybe_booked(seed).shortened()
   lowest = case.lowest_cost(case.outcome(0))
   for effort in [0, 30_000, 1_000_000] {
     outcome = case.outcome(effort)
@@ -180,4 +218,29 @@ test "the made-up cases often have a choice of rows, and sometimes a search that
   }
 
   expect with_choices >= 20 and with_a_stuck_field >= 8 and unsure >= 15 and sure >= 40
+}
+
+test "the made-up bookings are often kept, and sometimes clash so that either could be" {
+  var all_kept = 0, some_left_out = 0, with_a_choice = 0
+  for seed in 0..200 {
+    case = made_up_case(model.made_up(u32(seed)), u32(seed), 3, 5).booked(u32(seed)).shortened()
+    outcome = case.outcome(0)
+    for index, row in outcome.table {
+      booked = case.bookings[index][..case.years]
+      kept = model.bookings_kept(booked, row)
+      if kept == 0 { continue }
+      if kept + booked.count(".") == case.years { all_kept += 1 } else { some_left_out += 1 }
+
+      // Another row keeps as many, and has a booking that this one hasn't.
+      has_choice = outcome.options[index].any(other => {
+        List
+          .filled_by(case.years, year => year)
+          .any(year => other[year] == booked[year] and row[year] != booked[year])
+      })
+
+      if has_choice { with_a_choice += 1 }
+    }
+  }
+
+  expect all_kept >= 100 and some_left_out >= 20 and with_a_choice >= 10
 }
