@@ -41,6 +41,15 @@ mv table first-table
 schedule 10 1 medium.farm
 cmp table first-table
 
+# With no bookings, that's the table that the program gave before it had any. So is the large one.
+test "$(cksum < table)" = "2592979753 1000"
+
+# Each field books a needed crop for every year, but its wait lets it keep just one, whichever suits.
+for field in $(seq 12); do seq -f "book $field: C21.1, +%g" 5; done >> medium.farm
+schedule 10 1 medium.farm
+test "$(sed -n '3,14p' table | grep -o 'C2[123]\.1' | wc -l)" -eq 36
+test "$(grep -c 'C21.1 is booked' warnings)" -eq 48
+
 make_farm 25 1 4 12 > medium.farm
 schedule 10 1 medium.farm
 test "$(grep -c 'has 0, needs 1' table)" -eq 65
@@ -48,6 +57,16 @@ test "$(grep -c 'has 0, needs 1' table)" -eq 65
 # A large farm, as far ahead as is allowed. An exit code of 0 says that every need is met.
 make_farm 12 4 3 200 > large.farm
 schedule 60 0 large.farm --ahead 10
+test "$(cksum < table)" = "236214123 17142"
+
+# Each field books five crops, each for two years running. It can keep either year of each.
+for field in $(seq 200); do
+  for year in $(seq 10); do
+    echo "book $field: C$(((field + (year + 1) / 2) % 12 + 1)).2, +$year"
+  done
+done >> large.farm
+schedule 60 1 large.farm --ahead 10
+test "$(grep -c 'is booked' warnings)" -eq 1000
 
 # The only way to the loop opens after eight years, and there are just seven families to fill them.
 make_farm 7 8 30 0 > closed.farm
@@ -63,3 +82,12 @@ field Stuck: Gate, C1.1
 END
 schedule 60 1 closed.farm --ahead 10
 grep -q Stuck warnings
+
+# With another way to the loop the field has a row, but still can't keep a booking of the gate.
+cat >> closed.farm <<END
+after F1: Grass
+book Stuck: Gate, +9
+book Stuck: Grass, +10
+END
+schedule 60 1 closed.farm --ahead 10
+test "$(cat warnings)" = "rotations: Gate is booked for Stuck in +9, but the table doesn't have it"
