@@ -12,6 +12,8 @@ type Search { choices: read Choices, field: read Field, best: Found }
 
 // Returns none if the field has no good row, even without its bookings.
 pub fn find(choices: Choices, field: Field) -> Found? {
+  claim if result is none { choices.none_suit(field) }
+
   outlook = choices.outlook_for(field)
   row = try first_row.find(choices, outlook)
   best = Found { kept: 0, start: Start { crop_id: field.present.id, outlooks: [] }, row }

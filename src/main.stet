@@ -101,6 +101,10 @@ fn write_schedule(schedule: Schedule, out: Path?) -> u8 {
     result == if schedule.leaves_nothing_out() { 0 } else { 1 }
   }
 
+  claim if succeeds {
+    every warning in schedule.warnings() { say(warning) called }
+  }
+
   io.save_or_print(out, add => add(schedule.report())) catch e { fail Failure.write_failed("{e}") }
   for warning in schedule.warnings() { say(warning) }
   if schedule.is_complete() { 0 } else { 1 }

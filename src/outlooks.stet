@@ -80,6 +80,7 @@ pub fn Choices.is_detour(self, crop_id: Size, choice: Size) -> Bool { @detours[c
 
 // Returns the outlook for all of a field's good rows, whatever it has booked.
 pub fn Choices.outlook_for(self, field: Field) -> Outlook {
+  claim result.size == @years
   claim every way: List<Size> {
     if @suit(field, way) { @fit_together(way) and is_open(result, way) }
   }

@@ -122,8 +122,16 @@ fn Schedule.misses(self) -> List<Miss> {
   misses
 }
 
+spec fn has_booking(found: Row, booking: Booking) -> Bool {
+  found is some(row) and booking.year < row.size and row[booking.year].id == booking.crop.id
+}
+
 // Whether the table has this booking, in the row of the field with this index.
 fn Schedule.shows(self, index: Size, booking: Booking) -> Bool {
+  require index < @rows.size
+
+  claim result == has_booking(@rows[index], booking)
+
   @rows[index] is some(row) and booking.is_in(row)
 }
 
@@ -132,8 +140,7 @@ pub spec fn Schedule.leaves_nothing_out(self) -> Bool {
     and (every miss: Miss { not @is_miss(miss) })
     and every index, field in @plan.farm.fields {
       every booking in field.bookings {
-        booking.year >= @years
-          or (@rows[index] is some(row) and row.get(booking.year)?.id == booking.crop.id)
+        booking.year >= @years or has_booking(@rows[index], booking)
       }
     }
 }
@@ -160,6 +167,12 @@ fn Schedule.left_out(self, index: Size, booking: Booking) -> Text {
 
 // Returns what the grower should know besides the table.
 pub fn Schedule.warnings(self) -> List<Text> {
+  claim every index, field in @plan.farm.fields {
+    every booking in field.bookings {
+      has_booking(@rows[index], booking) or result.has(@left_out(index, booking))
+    }
+  }
+
   var warnings = List<Text>()
   for index, field in @plan.farm.fields {
     if @rows[index] is none {
