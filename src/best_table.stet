@@ -8,8 +8,9 @@ import ./farms { Farm }
 import ./outlooks { Choices, Start }
 import ./tallies { Tally, miss_price }
 
-// `rows` has the ids of each field's crops, or none if it has no good row.
-pub data Found { rows: List<List<Size>?>, is_known_best: Bool }
+// `rows` has the ids of each field's crops, or none if it has no good row. `most_kept` is how many
+// bookings each of them has to keep.
+pub data Found { rows: List<List<Size>?>, most_kept: List<Int>, is_known_best: Bool }
 
 // Using this up takes a second or two.
 pub const usual_effort = 500_000_000
@@ -43,11 +44,17 @@ pub fn find(farm: Farm, choices: Choices, effort: Int = usual_effort) -> Found {
     if result.rows[index] is none { choices.none_suit(field) }
   }
 
+  claim result.most_kept.size == farm.fields.size
+    and every index, field in farm.fields { choices.keep_at_most(field, result.most_kept[index]) }
+
   var fields = List<Size>(), starts = List<Start>(), first_rows = List<List<Size>>()
+  var most_kept = List.filled(farm.fields.size, 0)
   for index, field in farm.fields {
     invariant every done in 0..index { fields.has(done) or choices.none_suit(farm.fields[done]) }
+    invariant every done in 0..index { choices.keep_at_most(farm.fields[done], most_kept[done]) }
 
     booked = booked_rows.find(choices, field) else continue
+    most_kept[index] = booked.kept
     first_rows.push(booked.row)
     starts.push(booked.start)
     fields.push(index)
@@ -56,7 +63,7 @@ pub fn find(farm: Farm, choices: Choices, effort: Int = usual_effort) -> Found {
   (best_rows, is_known_best) = improve(farm, choices, starts, first_rows, effort)
   var rows = List<List<Size>?>.filled(farm.fields.size, none)
   for index, field in fields { rows[field] = best_rows[index] }
-  Found { rows, is_known_best }
+  Found { rows, most_kept, is_known_best }
 }
 
 // Returns the best rows that it finds, and whether it knows that none are better.

@@ -3,7 +3,7 @@
 import ./bookings { Booking }
 import ./farms { Field }
 import ./first_row
-import ./outlooks { Choices, Outlook, Start }
+import ./outlooks { Choices, Outlook, Start, is_open }
 
 // Every row from `start` keeps this many bookings, and `row` is one of them.
 pub data Found { kept: Int, start: Start, row: List<Size> }
@@ -13,6 +13,7 @@ type Search { choices: read Choices, field: read Field, best: Found }
 // Returns none if the field has no good row, even without its bookings.
 pub fn find(choices: Choices, field: Field) -> Found? {
   claim if result is none { choices.none_suit(field) }
+  claim if result is some(found) { choices.keep_at_most(field, found.kept) }
 
   outlook = choices.outlook_for(field)
   row = try first_row.find(choices, outlook)
@@ -25,6 +26,15 @@ pub fn find(choices: Choices, field: Field) -> Found? {
 // Tries to keep, and then to leave out, each of the bookings that are still undecided. The outlook
 // has this row, and keeps so many of the others.
 fn Search.explore(edit self, kept: Int, outlook: Outlook, row: [Size], undecided: [Booking]) {
+  require outlook.size == @choices.years
+
+  claim @choices == old @choices and @field == old @field and @best.kept >= old @best.kept
+  claim every way: List<Size> {
+    if @choices.suit(@field, way) and is_open(outlook, way) {
+      kept + @choices.count_kept(way, undecided) <= @best.kept
+    }
+  }
+
   if kept + undecided.size < @best.kept { return }
   if undecided.is_empty() {
     if kept > @best.kept {

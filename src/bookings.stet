@@ -8,6 +8,11 @@ pub data Booking { crop: Crop, year: Size }
 
 pub fn Booking.is_in(self, row: [Crop]) -> Bool { @year < row.size and row[@year].id == @crop.id }
 
+// How many of these bookings a row has.
+pub spec fn count_in(booked: [Booking], row: [Crop]) -> Int {
+  booked.count(booking => booking.year < row.size and row[booking.year].id == booking.crop.id)
+}
+
 pub fn year_label(year: Size) -> Text { "+{year + 1}" }
 
 // Reads a year that's written just as in a schedule's heading.

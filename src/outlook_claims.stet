@@ -71,6 +71,22 @@ pub spec fn Choices.none_suit(self, field: Field) -> Bool {
   every way: List<Size> { not @suit(field, way) }
 }
 
+pub spec fn Choices.keep(self, way: [Size], booking: Booking) -> Bool {
+  booking.year < way.size
+    and way[booking.year] < @all.size
+    and @all[way[booking.year]].crop.id == booking.crop.id
+}
+
+pub spec fn Choices.count_kept(self, way: [Size], booked: [Booking]) -> Int {
+  booked.count(booking => @keep(way, booking))
+}
+
+pub spec fn Choices.keep_at_most(self, field: Field, most: Int) -> Bool {
+  every way: List<Size> {
+    if @suit(field, way) { @count_kept(way, field.bookings) <= most }
+  }
+}
+
 spec fn Choices.is_left_by(self, past: [Crop], year: Int, number: Int) -> Bool {
   0 <= number < @all.size
     and (number >= @fitting.size) == (year + 1 == @years)
@@ -98,7 +114,10 @@ pub proof fn good_row_suits(
   require farm.declares(field.present), farm.declares_all(row)
   require is_good_row(farm, loops, field, row)
 
-  claim any way: List<Size> { choices.suit(field, way) }
+  claim any way: List<Size> {
+    choices.suit(field, way)
+      and choices.count_kept(way, field.bookings) == bookings.count_in(field.bookings, row)
+  }
 
   grown = field.past + [field.present] + row
   prove every rotation in loops {
@@ -107,6 +126,8 @@ pub proof fn good_row_suits(
         if ends_on(grown, rotation.crops, position)
             and choices.all[number].is_at(rotation.crops, position) {
           choices.suit(field, way_of(row, number))
+            and choices.count_kept(way_of(row, number), field.bookings)
+              == bookings.count_in(field.bookings, row)
         }
       }
     }
@@ -140,6 +161,8 @@ proof fn ending_suits(
   require choices.all[ending].is_at(cycle, position)
 
   claim choices.suit(field, way_of(row, ending))
+  claim choices.count_kept(way_of(row, ending), field.bookings)
+    == bookings.count_in(field.bookings, row)
 
   // Each choice has waited after every earlier crop, so the table of what fits allows it.
   way = way_of(row, ending)

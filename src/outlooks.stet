@@ -157,7 +157,12 @@ pub fn Choices.with_first(self, choice: Size, years: [List<Size>]) -> Outlook {
 // Returns what's left of a field's outlook, if its row has to have this booking. The other years
 // lose the choices that clash with it, so that a search doesn't find that out again on every path.
 pub fn Choices.with_booking(self, field: Field, outlook: Outlook, booking: Booking) -> Outlook {
-  require booking.year < outlook.size
+  require booking.year < outlook.size == @years
+
+  claim result.size == @years
+  claim every way: List<Size> {
+    if @suit(field, way) and is_open(outlook, way) and @keep(way, booking) { is_open(result, way) }
+  }
 
   booked = outlook[booking.year].filter(choice => @crop(choice).id == booking.crop.id)
   years = List.filled_by(outlook.size, year => {

@@ -24,6 +24,16 @@ pub type Schedule {
   claim @rows.size == @plan.farm.fields.size and every index, found in @rows {
     if found is none { has_no_row(@plan, @years, @plan.farm.fields[index]) }
   }
+  claim @rows.size == @plan.farm.fields.size and every index, found in @rows {
+    if found is some(row) {
+      no_row_keeps_more(
+        @plan,
+        @years,
+        @plan.farm.fields[index],
+        bookings.count_in(@plan.farm.fields[index].bookings, row),
+      )
+    }
+  }
 
 spec fn is_right_row(plan: Plan, years: Int, field: Field, row: [Crop]) -> Bool {
   opaque
@@ -36,6 +46,16 @@ spec fn has_no_row(plan: Plan, years: Int, field: Field) -> Bool {
 
   every row: List<Crop> {
     not (plan.farm.declares_all(row) and is_right_row(plan, years, field, row))
+  }
+}
+
+spec fn no_row_keeps_more(plan: Plan, years: Int, field: Field, kept: Int) -> Bool {
+  opaque
+
+  every row: List<Crop> {
+    if plan.farm.declares_all(row) and is_right_row(plan, years, field, row) {
+      bookings.count_in(field.bookings, row) <= kept
+    }
   }
 }
 
@@ -54,12 +74,32 @@ proof fn no_way_means_no_row(plan: Plan, choices: Choices, field: Field) {
   }
 }
 
-fn checked_row(plan: Plan, years: Size, field: Field, crop_ids: [Size]) -> List<Crop> {
+proof fn no_better_way_means_no_better_row(plan: Plan, choices: Choices, field: Field, most: Int) {
+  require choices.are_for(plan.farm, plan.rotations), choices.years > 0
+  require plan.farm.declares(field.present), choices.keep_at_most(field, most)
+
+  claim no_row_keeps_more(plan, choices.years, field, most)
+
+  prove every row: List<Crop> {
+    if plan.farm.declares_all(row) and is_right_row(plan, choices.years, field, row) {
+      bookings.count_in(field.bookings, row) <= most
+    }
+  } by {
+    outlooks.good_row_suits(choices, plan.farm, plan.rotations, field, row)
+  }
+}
+
+fn checked_row(plan: Plan, years: Size, field: Field, crop_ids: [Size], kept: Int) -> List<Crop> {
   claim is_right_row(plan, years, field, result)
+  claim bookings.count_in(field.bookings, result) == kept
 
   row = crop_ids.map(id => copy plan.farm.crops[id])
   if row.size != years or not rows.is_good(plan.farm, plan.rotations, field, row) {
     panic("the search gave a field a row that breaks a rule")
+  }
+
+  if field.bookings.count(booking => booking.is_in(row)) != kept {
+    panic("the search gave a field a row with the wrong number of its bookings")
   }
 
   row
@@ -79,8 +119,16 @@ pub fn Schedule.new(plan: Plan, years: Size, effort: Int = best_table.usual_effo
     no_way_means_no_row(plan, choices, field)
   }
 
+  prove every index, field in plan.farm.fields {
+    no_row_keeps_more(plan, years, field, found.most_kept[index])
+  } by {
+    no_better_way_means_no_better_row(plan, choices, field, found.most_kept[index])
+  }
+
   checked = List.filled_by(plan.farm.fields.size, index => {
-    found.rows[index].map(ids => checked_row(plan, years, plan.farm.fields[index], ids))
+    found.rows[index].map(
+      ids => checked_row(plan, years, plan.farm.fields[index], ids, found.most_kept[index])
+    )
   })
 
   Schedule { plan, years, rows: checked, is_known_best: found.is_known_best }
