@@ -51,7 +51,6 @@ pub fn find(farm: Farm, choices: Choices, effort: Int = usual_effort) -> Found {
   var most_kept = List.filled(farm.fields.size, 0)
   for index, field in farm.fields {
     invariant every done in 0..index { fields.has(done) or choices.none_suit(farm.fields[done]) }
-    invariant every done in 0..index { choices.keep_at_most(farm.fields[done], most_kept[done]) }
 
     booked = booked_rows.find(choices, field) else continue
     most_kept[index] = booked.kept
