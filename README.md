@@ -21,8 +21,8 @@ schedules the fields, so that each year has the crops you need.
 result.
 
 The exit code is 1 if a wanted crop or a field fits no rotation, though the rest is still planned
-and drawn. For `schedule`, it's 1 if a need is missed or a field has no row. It's 2 for bad input,
-and 3 if the output couldn't be written.
+and drawn. For `schedule`, it's 1 if a need is missed, a field has no row, or a booking for one of
+the table's years is left out. It's 2 for bad input, and 3 if the output couldn't be written.
 
 ## The farm file
 
@@ -56,6 +56,9 @@ and 3 if the output couldn't be written.
     # What a field has grown, oldest first, ending with this year's crop.
     field North: Cabbage, Carrots, Peas
 
+    # A crop that's settled for one field in one year, from +1 to +10. Only schedule uses these.
+    book North: Cabbage, +1
+
 A field grows one crop in each of the farm's years. A crop belongs to the year that holds most of
 its months, or to the year of sowing if they tie. So a southern farm, whose summer runs over New
 Year, might say `year begins: Jul`. Seasons are still written with their real months, and each
@@ -68,6 +71,10 @@ onions may be sown the next March, but not in February.
 
 Give each field one year more than your longest wait, counting this year, since the program only
 knows of those you list. If that wait is 4, list five crops: this year's and the four before it.
+
+A booking's year counts from this one, so `+1` is next year. When you add a year to your fields,
+lower each booking's year by one, and remove those that were `+1`. A field may have several
+bookings, but only one for each year.
 
 ## The schedule
 
@@ -86,9 +93,17 @@ step that none of `plan`'s loops has. Every row keeps your pairs, seasons and wa
 loop that the field could then stay on for ever. A field with no such row gets `-`, counts for no
 need, and is named on standard error.
 
-A field counts for its crop's need and for its family's. The better table has fewer fields too few
-or too many, over all needs and years, and then fewer detours. The same input always gives the same
-table. How good it is depends on the farm's size:
+A booked crop goes in its field and year, and looks and counts like any other. It comes before needs
+and detours, but not before the rules for a row. So a booking is left out if no such row can have
+it, as when it breaks a wait, or is for the table's last year and on no loop. If a field's bookings
+clash with each other, it keeps as many as it can. Any booking that the table doesn't show is named
+on standard error. One that's later than `--ahead` plays no part in the table or the exit code, so
+the row may not lead to it.
+
+A field counts for its crop's need and for its family's. Among the tables that keep the most
+bookings, the better one has fewer fields too few or too many, over all needs and years, and then
+fewer detours. The same input always gives the same table. How good it is depends on the farm's
+size:
 
 | Fields | Crops | Years | The table |
 |-|-|-|-|
@@ -127,10 +142,15 @@ Reading the file, and turning those into words and shapes, are only tested.
   on every run, and the check is proved to accept exactly the rows that keep the rules and can go
   round a loop.
 - A field is only left without a row if it has no such row.
+- No such row has more of a field's bookings than the one that it gets, so it gets them all if that's
+  possible. The most that it can keep is proved, and that its row has so many is checked on every
+  run.
+- Once a schedule is written, each booking is either in it, or has had its warning sent to standard
+  error. The warning's words, and that a booking in the table gets none, are only tested.
 - The misses are exactly the years and needs for which the table has too few or too many fields,
   each with its true count. Their order is only tested.
-- Once a schedule is written, the exit code is 0 if every field has a row and there's no miss, and
-  otherwise it's 1.
+- Once a schedule is written, the exit code is 0 if every field has a row, there's no miss and
+  every booking for the table's years is in it, and otherwise it's 1.
 
 ## What's only tested
 
@@ -151,10 +171,12 @@ years that begin in any month:
   has one. A farm of up to 3 fields and 6 crops gets the best of all its tables, and so does a larger
   one if the search doesn't say that it's unsure. These look only as many years ahead as leaves a
   few thousand tables to try. With up to 12 fields and 3 years, no change to one row is better.
+  Each farm is tried with bookings and without.
 
 By examples: reading the farm file, the ties between rotations and between places, which years loops
 share, how much of a field's past can matter, and the messages and the other exit codes. A script
-schedules farms at the limits above, within their time.
+schedules farms at the limits above, within their time, and checks that two with no bookings get the
+tables that they got before there were any.
 
 Names are tested to fit their cards and markers at the widths of Helvetica and Arial, in Latin,
 Greek and Cyrillic letters. A viewer that has neither font may use a wider one. No test runs a
@@ -164,4 +186,5 @@ The selection is a few loops, and not always the fewest, and they don't always s
 they could. A plan for 40 crops takes a second or two, and one for 150 up to a minute. Showing that
 a crop fits no rotation has no limit on its time. That can be long if `--years` is large and there
 are many families whose waits only just fail to fit. Nor has showing that a field has no row,
-though that took about a second at most on the farms that were built to make it hard.
+or none with a booking, though that took about a second at most on the farms that were built to make
+it hard.
