@@ -142,9 +142,9 @@ Reading the file, and turning those into words and shapes, are only tested.
   on every run, and the check is proved to accept exactly the rows that keep the rules and can go
   round a loop.
 - A field is only left without a row if it has no such row.
-- No such row has more of a field's bookings than the one that it gets, so it gets them all if that's
-  possible. The most that it can keep is proved, and that its row has so many is checked on every
-  run.
+- No such row has more of a field's bookings than the one that it gets, so it gets them all if
+  that's possible. That no row beats the search's count is proved, and that the field's row reaches
+  it is checked on every run.
 - Once a schedule is written, each booking is either in it, or has had its warning sent to standard
   error. The warning's words, and that a booking in the table gets none, are only tested.
 - The misses are exactly the years and needs for which the table has too few or too many fields,
