@@ -117,40 +117,53 @@ fields, even when the table is the best.
 
 ## What's proved
 
-These hold for the farm as it was read, and for the plan or the schedule that a command is given.
-Reading the file, and turning those into words and shapes, are only tested.
+The proofs cover what the program works out. Reading the farm file and the options is only tested,
+and so is printing or drawing the answer, including the words of each warning.
+
+They also only know what the file says. A crop that you leave out of a field's past isn't waited
+for. A season is at most 12 months, so `Apr-Apr` is one month, and not thirteen.
+
+Rotations:
 
 - No rotation brings a family back before its wait is over, across the join or on any later lap.
   Here and below, a wait counts both the crops and the months.
-- Each step of a rotation, including the last to the first, and each arrow of a plan, is a pair that
-  the grower listed and whose seasons don't overlap. A season is counted in the farm's year that
-  holds most of it.
-- A month that's turned into the farm's own, counted from when its year begins, turns back
-  unchanged. It's the same farm month if it and the year's beginning are moved alike.
-- A rotation has one possible start, so none is another begun in a different year.
-- Each rotation that's selected is a loop in the plan, with its own crops in order. Each step of a
-  loop is an arrow, and there are no other arrows.
-- No route through joined loops brings a family back too soon, however often it switches. That's
-  checked at run time, at each join, and the check is proved to accept exactly the safe ones.
-- If a field has a place, it's on its present crop. The years for which it's held follow the arrows
-  of the loop that's named for it. If it keeps to those, no route from there brings back a family
-  from its past too soon.
-- Once a plan is written, the exit code is 0 if every wanted crop is on a loop and every field has a
-  place, and otherwise it's 1. That nothing is left out needlessly is only tested.
-- Each row of a schedule has a crop for every year, keeps the pairs, seasons and waits after all of
-  the field's past, and ends on one of the plan's loops, where it keeps them for ever. That's checked
-  on every run, and the check is proved to accept exactly the rows that keep the rules and can go
-  round a loop.
-- A field is only left without a row if it has no such row.
-- No such row has more of a field's bookings than the one that it gets, so it gets them all if
-  that's possible. That no row beats the search's count is proved, and that the field's row reaches
-  it is checked on every run.
-- Once a schedule is written, each booking is either in it, or has had its warning sent to standard
-  error. The warning's words, and that a booking in the table gets none, are only tested.
+- Each step of a rotation, including the last to the first, is a pair that you listed and whose
+  seasons don't overlap. A season is counted in the farm's year that holds most of it.
+- No rotation is another one begun in a different year. That `list` prints each just once, and
+  misses none, is only tested.
+- A season keeps its real months, whenever your year begins. Moving it and the year's beginning
+  alike leaves it at the same point in your year. That the plan then stays the same is only tested.
+
+The plan, for `plan` and `draw`:
+
+- Each selected rotation is a loop, with its own crops in order. The arrows are exactly the loops'
+  steps, so each is a pair that you allowed.
+- No route along the arrows brings a family back too soon, however often it switches loops. That's
+  checked on every run, before loops are joined, and the check is proved to pass just the safe
+  joins.
+- If a field has a marker, it's on the crop that it has now. No route from there brings back a
+  family from its past too soon, so long as it first keeps to its loop for any years that it's told
+  to.
+- Once the plan is written, the exit code is 0 if every wanted crop is on a loop and every field has
+  a marker, and otherwise it's 1. That none is left out needlessly is only tested.
+
+The schedule:
+
+- Every row is a good row. That means it has a crop for each year, keeps your pairs, seasons and
+  waits after the field's past, and ends on one of the plan's loops, where it can stay for ever.
+  That's checked on every run, and the check is proved to pass just the good rows. If it failed, the
+  program would stop without a table.
+- A field that has a good row gets one.
+- A field's row has as many of its bookings as any good row could, so it has them all if that's
+  possible. The program works out a number that no good row can beat, which is proved, and checks on
+  every run that the row has that many.
+- Once the table is written, each booking is either in it or gets a warning. That a booking in the
+  table gets none is only tested.
 - The misses are exactly the years and needs for which the table has too few or too many fields,
-  each with its true count. Their order is only tested.
-- Once a schedule is written, the exit code is 0 if every field has a row, there's no miss and
-  every booking for the table's years is in it, and otherwise it's 1.
+  each with its true count. How few misses and detours the table has, and where the `*`s go, are
+  only tested.
+- Once the table is written, the exit code is 0 if every field has a row, there's no miss and every
+  booking for the table's years is in it, and otherwise it's 1.
 
 ## What's only tested
 
