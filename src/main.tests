@@ -719,3 +719,41 @@ test "of two bookings that clash, the one that suits the needs is kept" with sce
     stderr: "rotations: Cabbage is booked for North in +1, but the table doesn't have it\n",
   }
 }
+
+test "a season from April to April is refused, and not read as one month" with scenarios {
+  farm = """
+    family Brassicas: wait 1
+    family Legumes: wait 1
+    crop Broccoli: Brassicas, Apr-Apr
+    crop Peas: Legumes, Mar-Jul
+    after Broccoli: Peas
+    after Peas: Broccoli
+    field North: Broccoli
+    """
+  expect result_of("plan farm", farm) == CommandResult {
+    exit_code: 2,
+    stderr: "rotations: farm:3: \"Apr-Apr\" names one month twice, but a season is at most 12 months, and a single month is written alone, like Apr\n",
+  }
+}
+
+test "a season of one month is written alone, and shown so" with scenarios {
+  farm = """
+    family Brassicas: wait 1
+    family Alliums: wait 1
+    family Legumes: wait 1
+    crop Radish: Brassicas, Apr
+    crop Leeks: Alliums, Jun-May
+    crop Beans: Legumes, May-Sep
+    after Radish: Leeks, Beans
+    after Leeks: Radish, Beans
+    after Beans: Radish
+    """
+  expect result_of("list farm --years 3", farm) == CommandResult {
+    stdout: "Radish > Beans\nRadish > Leeks > Beans\n",
+    stderr: """
+      rotations: Radish (Apr) can't follow Leeks (Jun-May), as their seasons overlap
+      rotations: 2 rotations of up to 3 years
+
+      """,
+  }
+}
