@@ -78,6 +78,26 @@ test "a mistake is reported with its line" {
   expect complaint("field \u{1b}[2J: Kale") == "there's a control character in this line"
 }
 
+// Two names can't tell a season of 14 months from one of two, so README.md gives the limit.
+test "a season of up to 12 months is read at its real length, and one of 13 is refused" {
+  (sown, length) = (each(0..12), each(1..=13))
+  first = crops.month_names[sown]
+  last = crops.month_names[(sown + length - 1) % 12]
+  written = if length == 1 {
+    each("{first}", "{first[..3].upper_ascii()}")
+  } else {
+    each("{first[..3]}-{last[..3]}", "{first} - {last[..3].lower_ascii()}")
+  }
+
+  text = "year begins: {each("Jan", "Jul")}\nfamily F: wait 0\ncrop A: F, {written}"
+  if length == 13 {
+    expect parse(text) fails Mistake { line_number: 3, .. }
+  } else {
+    (begins, ends) = parse(text).crops[0].season.span()
+    expect ends - begins + 1 == length
+  }
+}
+
 test "a malformed line gets an example" {
   expect complaint(each("family Roots", "family: wait 1", "family Roots: 3", "family R: wait 1.5"))
     == "expected a line like \"family Brassicas: wait 3\""
