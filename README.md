@@ -34,7 +34,7 @@ the table's years is left out. It's 2 for bad input, and 3 if the output couldn'
     family Brassicas: wait 2
     family Roots: wait 2
 
-    # A crop has a family, and a season from sowing to clearing.
+    # A crop has a family, and a season from sowing to clearing. A single month is written alone.
     crop Peas: Legumes, Mar-Jul
     crop Kale: Brassicas, Jun-Dec
     crop Cabbage: Brassicas, Apr-Oct
@@ -58,6 +58,10 @@ the table's years is left out. It's 2 for bad input, and 3 if the output couldn'
 
     # A crop that's settled for one field in one year, from +1 to +10. Only schedule uses these.
     book North: Cabbage, +1
+
+A season is at most 12 months. So `Apr-Mar` is the longest that begins in April, and `Apr-May` is two
+months, not fourteen. A single month is written alone, as in `crop Radish: Brassicas, Apr`, and
+`Apr-Apr` is bad input.
 
 A field grows one crop in each of the farm's years. A crop belongs to the year that holds most of
 its months, or to the year of sowing if they tie. So a southern farm, whose summer runs over New
@@ -121,7 +125,7 @@ The proofs cover what the program works out. Reading the farm file and the optio
 and so is printing or drawing the answer, including the words of each warning.
 
 They also only know what the file says. A crop that you leave out of a field's past isn't waited
-for. A season is at most 12 months, so `Apr-Apr` is one month, and not thirteen.
+for, and a season of more than 12 months can't be written.
 
 Rotations:
 

@@ -43,19 +43,26 @@ pub proof fn moving_changes_no_farm_month(month: Month, year_begins: Month, move
     == farm_month(month, year_begins)
 }
 
-// Reads a season such as "Mar-Sep" or "October - July".
+// "Apr-Apr" could mean one month or thirteen, so it isn't a season.
+pub fn names_one_month_twice(text: Str) -> Bool {
+  (sown, some(cleared)) = text.cut('-') else return false
+  parse_month(sown) is some(month) and parse_month(cleared) == month
+}
+
+// Reads a season such as "Mar-Sep", "October - July" or "Apr".
 pub fn parse_season(text: Str, year_begins: Month) -> Season? {
+  if names_one_month_twice(text) { return none }
   (sown, cleared) = text.cut('-')
   Season {
     sown: farm_month(try parse_month(sown), year_begins),
-    cleared: farm_month(try parse_month(try cleared), year_begins),
+    cleared: farm_month(try parse_month(cleared else sown), year_begins),
   }
 }
 
 pub fn Season.label(self, year_begins: Month) -> Text {
   sown = month_names[calendar_month(@sown, year_begins)]
   cleared = month_names[calendar_month(@cleared, year_begins)]
-  "{sown[..3]}-{cleared[..3]}"
+  if @sown == @cleared { sown[..3] } else { "{sown[..3]}-{cleared[..3]}" }
 }
 
 // Returns the season's first and last month, counted from the beginning of the crop's own year.

@@ -2,10 +2,13 @@ fn season(text: Str, year_begins: Month = 0) -> Season {
   parse_season(text, year_begins) else panic("not a season")
 }
 
-test "a season is two months, by short or full names" {
+test "a season is one month or two different ones, by short or full names" {
   expect parse_season("Mar-Sep", 0) == Season { sown: 2, cleared: 8 }
   expect parse_season("october - JULY", 0) == Season { sown: 9, cleared: 6 }
-  expect parse_season(each("", "Mar", "Mar-", "Ma-Sep", "3-9", "Mar-Sep-Oct", "Mär-Sep"), 0) is none
+  expect parse_season("march", 0) == Season { sown: 2, cleared: 2 }
+  expect parse_season(each("Mar-Mar", "march - MAR"), 0) is none
+  expect parse_season(each("", "-Mar", "Mar-", "Ma-Sep", "3-9", "Mar-Sep-Oct", "Mär-Sep"), 0)
+    is none
 }
 
 test "a season's label reads back" (original: Season, year_begins: Month) {
@@ -14,7 +17,7 @@ test "a season's label reads back" (original: Season, year_begins: Month) {
 
 test "a crop belongs to the year that holds most of its season" {
   expect season("Jan-Dec").span() == (0, 11)
-  expect season("May-May").span() == (4, 4)
+  expect season("May").span() == (4, 4)
   expect season("Oct-Jul").span() == (-3, 6)
   expect season("Apr-Feb").span() == (3, 13)
   expect season("Oct-Mar").span() == (9, 14)  // A tie goes to the year of sowing.

@@ -106,6 +106,12 @@ fn Reader.read_crop(edit self, line: Line) {
   [family_name, months] = line.items else fail line.malformed()
   family = @family_names.find(family_name)
     else fail line.mistake("there's no family named \"{family_name}\"")
+  if crops.names_one_month_twice(months) {
+    fail line.mistake(
+      "\"{months}\" names one month twice, but a season is at most 12 months, and a single month is written alone, like Apr"
+    )
+  }
+
   season = crops.parse_season(months, @farm.year_begins)
     else fail line.mistake("\"{months}\" isn't a season like Mar-Sep")
   id = @crop_names.declare(line)

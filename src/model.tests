@@ -106,7 +106,7 @@ fn Model.season_of(self, letter: u8) -> (Int, Int) { @seasons[Int(letter) - 'A']
 
 pub fn Model.season_label(self, letter: u8) -> Text {
   (sown, cleared) = @season_of(letter)
-  "{months[sown]}-{months[cleared]}"
+  if sown == cleared { "{months[sown]}" } else { "{months[sown]}-{months[cleared]}" }
 }
 
 // Returns each month in which the crop is in the ground, counted from the beginning of its own
