@@ -757,3 +757,23 @@ test "a season of one month is written alone, and shown so" with scenarios {
       """,
   }
 }
+
+// Returns what's said of these fields, on a farm where each needs so many crops.
+fn short_pasts(crops_needed: Int, names: Str) -> Text {
+  "rotations: a field needs {crops_needed} crops listed, counting this year's, but these have fewer: {names}\n"
+}
+
+test "a field whose past is too short is named, and still gets its advice" with scenarios {
+  fields = "field North: Potatoes, Carrots, Peas\nfield Newland: Peas, Cabbage"
+  expect result_of("plan farm", potato_farm + fields) == CommandResult {
+    stdout: """
+      Loops
+        A  4 years  Peas > Cabbage > Potatoes > Carrots
+      Fields
+        North    now Peas     next Cabbage (A)
+        Newland  now Cabbage  next Potatoes (A)
+
+      """,
+    stderr: short_pasts(3, "Newland"),
+  }
+}
