@@ -1,4 +1,5 @@
 // These tests run the real main on a simulated machine.
+import random
 import server/scenarios { CommandResult, read_file, run_command, start_command, write_file }
 
 const small_farm = """
@@ -776,4 +777,28 @@ test "a field whose past is too short is named, and still gets its advice" with 
       """,
     stderr: short_pasts(3, "Newland"),
   }
+}
+
+test "all the short pasts are named in one line, however many there are" (seed: u32)
+    with scenarios {
+  var rng = random.new(seed), farm = "family Unused: wait 9\nwant: c0\nafter c0: c0\n", longest = 0
+  for family in 0..=rng.below(3) {
+    wait = if family == 0 { 0 } else { rng.below(6) }
+    farm.add("family f{family}: wait {wait}\ncrop c{family}: f{family}, May-Sep\n")
+    longest = max(longest, wait)
+  }
+
+  var short = List<Text>()
+  for number in 0..=rng.below(1 + rng.below(100)) {
+    name = "The far end of meadow {number}"
+    listed = List.filled(1 + rng.below(7), "c0")
+    farm.add("field {name}: {listed.join(", ")}\n")
+    if listed.size <= longest { short.push(name) }
+  }
+
+  result = result_of("{each("plan", "draw", "schedule")} farm", farm)
+  expect result.exit_code == 0
+  expect result.stderr
+    == if short.is_empty() { "" } else { short_pasts(longest + 1, short.join(", ")) }
+  expect result_of("list farm", farm).stderr == "rotations: 1 rotation of up to 8 years\n"
 }
