@@ -17,6 +17,7 @@
 10. The misses are exactly where the table differs from my needs.
 11. Every booking is either in the table or named on standard error.
 12. A farm with no bookings gets the same table as it did before there were bookings.
+13. Every field whose past is too short is named.
 
 ## Other rules
 - A field grows one crop a year, and the crops listed for it are in consecutive years. A fallow year or a cover crop is listed as a crop.
@@ -34,6 +35,7 @@
 - If a field's crop is drawn more than once, its marker goes on the year that best matches its past, among those that are safe for it.
 - If a crop is drawn more than once, `plan` says which one a junction or a field is at, as in "after Clover (on A, C)". A crew on any other loop mustn't switch there. For a loop that has the crop twice it gives the year, as in "after Clover (on A, year 3 of B)". Years count from 1, in the order in which the loop is listed.
 - Each loop's line has its own look, which the panel shows beside its letter. The first eight are solid, and the colors then repeat with dashes and dots.
+- Fields whose pasts are too short are named in the file's order, before the search begins. A family counts for that even if none of its crops is wanted.
 - A field's past may break the rules. Only what it grows from next year on has to keep them.
 - Each card's calendar begins with the first month of the farm's year. Its ticks are always before March, June, September and December, and a point means that the crop stands over the turn of the farm's year.
 - Lines can be in any order, and names in any case. A name can't have a comma or a colon. If a crop and a family have the same name, it means the crop. A `#` only starts a comment at the start of a line.

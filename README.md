@@ -73,8 +73,10 @@ crops of other families, and at least 12 × N months from the month in which the
 to the month in which the later is sown. With a wait of 1, after leeks that are cleared in March,
 onions may be sown the next March, but not in February.
 
-Give each field one year more than your longest wait, counting this year, since the program only
-knows of those you list. If that wait is 4, list five crops: this year's and the four before it.
+The program only waits for the crops that you list. So give each field one crop more than the longest
+wait of any family that has a crop. If that wait is 4, list five: this year's and the four before
+it. `plan`, `draw` and `schedule` name all the fields that list fewer, in one line on standard error.
+Their advice may be unsafe, but the output and the exit code don't change.
 
 A booking's year counts from this one, so `+1` is next year. When you add a year to your fields,
 lower each booking's year by one, and remove those that were `+1`. A field may have several
@@ -137,6 +139,13 @@ Rotations:
   misses none, is only tested.
 - A season keeps its real months, whenever your year begins. Moving it and the year's beginning
   alike leaves it at the same point in your year. That the plan then stays the same is only tested.
+
+A field's past:
+
+- Before anything is planned or scheduled, there's a warning if any field's past is too short. The
+  list of names that's made for it has just those fields.
+- If a field isn't on that list, none of your crops that it grew before its listed past can make
+  a crop too soon, from next year on.
 
 The plan, for `plan` and `draw`:
 

@@ -38,10 +38,11 @@ need Potatoes: 1
 need Carrots: 1
 need Brassicas: 0-2
 
-# What each field has grown, oldest first. The last crop is this year's.
-field Top Meadow: Clover, Potatoes
-field Long Acre: Garlic, Peas, Cabbage
-field Pond Field: Squash, Clover
-field Barn Side: Tomatoes, Garlic, Peas
-field Orchard End: Leeks, Peas, Kale, Squash
+# What each field has grown, oldest first. The last crop is this year's. The longest wait is 4, so
+# each lists five.
+field Top Meadow: Peas, Cabbage, Squash, Clover, Potatoes
+field Long Acre: Clover, Potatoes, Garlic, Peas, Cabbage
+field Pond Field: Leeks, Peas, Cabbage, Squash, Clover
+field Barn Side: Squash, Clover, Tomatoes, Garlic, Peas
+field Orchard End: Potatoes, Leeks, Peas, Kale, Squash
 field Low Ground: Carrots, Clover, Potatoes, Garlic, Peas

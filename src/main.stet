@@ -6,6 +6,7 @@ import ./bookings { most_years_ahead }
 import ./farm_file
 import ./farms { Farm }
 import ./listing
+import ./pasts
 import ./picture
 import ./plans { Plan, years_text }
 import ./schedules { Schedule }
@@ -68,6 +69,12 @@ fn note_season_clashes(farm: Farm) {
   }
 }
 
+fn note_short_pasts(farm: Farm) {
+  claim if pasts.warning(farm) is some(warning) { say(warning) called }
+
+  if pasts.warning(farm) is some(warning) { say(warning) }
+}
+
 fn write_list(farm: Farm, max_years: Years, out: Path?) {
   var count = 0
   io.save_or_print(out, add => {
@@ -113,6 +120,7 @@ fn write_schedule(schedule: Schedule, out: Path?) -> u8 {
 fn run(options: Options) -> u8 {
   claim if succeeds and options.command is :plan(_) | :draw(_) { write_plan returned result }
   claim if succeeds and options.command is :schedule(_, _) { write_schedule returned result }
+  claim before Plan.new(planned, _) { note_short_pasts(planned) called }
 
   file = match options.command {
     :list(named) | :plan(named) | :draw(named) | :schedule(named, _) => named
@@ -121,6 +129,7 @@ fn run(options: Options) -> u8 {
   out = options.out?.path()
   farm = read_farm(file, out)
   note_season_clashes(farm)
+  if options.command is not :list(_) { note_short_pasts(farm) }
   match options.command {
     :list(_) => {
       write_list(farm, options.years, out)

@@ -21,6 +21,11 @@ fn with_farm(extra_lines: Str, scene: fn()) {
   scenarios.run(main, autostart: false, files: [("farm", small_farm + extra_lines)], scene)
 }
 
+// Returns what's said of these fields, on a farm where each needs so many crops.
+fn short_pasts(crops_needed: Int, names: Str) -> Text {
+  "rotations: a field needs {crops_needed} crops listed, counting this year's, but these have fewer: {names}\n"
+}
+
 const short_rotations = "Peas > Kale > Carrots\nPeas > Cabbage > Carrots\n"
 
 test "list prints the rotations up to a length, and counts them" with scenarios {
@@ -53,7 +58,8 @@ test "plan gives the loops, their junctions and each field's next crop" with sce
           West   now Kale  next Carrots (A)
 
         """,
-      stderr: "rotations: no rotation of up to 3 years suits South, which has Peas after Kale\n",
+      stderr: short_pasts(3, "North, South, West")
+        + "rotations: no rotation of up to 3 years suits South, which has Peas after Kale\n",
     }
   })
 }
@@ -63,7 +69,7 @@ test "a field that isn't free to switch is told which loop to keep to" with scen
     "family Alliums: wait 2\ncrop Leeks: Alliums, May-Dec\nafter Peas: Leeks\nafter Leeks: Carrots"
   with_farm("{leeks}\nfield South: Kale, Peas", () => {
     result = run_command("plan farm -y 3")
-    expect result.exit_code == 0 and result.stderr == ""
+    expect result.exit_code == 0 and result.stderr == short_pasts(3, "South")
     expect result.stdout.lines().last()
       == "  South  now Peas  next Leeks, keeping to loop C for 1 year"
   })
@@ -367,7 +373,8 @@ test "schedule leads a field back to a loop, and names one that can't get there"
         Stuck  Squash   -        -        -
 
       """,
-    stderr: "rotations: no row of 3 years ends on a loop for Stuck, which has Squash after Peas\n",
+    stderr: short_pasts(3, "Home, New, Stuck")
+      + "rotations: no row of 3 years ends on a loop for Stuck, which has Squash after Peas\n",
   }
 }
 
@@ -387,6 +394,7 @@ test "a need is missed before a row is left off the loops" with scenarios {
         +2  Roots   has 2, needs 0-1
 
       """,
+    stderr: short_pasts(3, "North"),
   }
 }
 
@@ -460,6 +468,7 @@ test "a field takes a detour to meet a need" with scenarios {
         South   Carrots  Peas      Cabbage   Potatoes  Carrots
 
       """,
+    stderr: short_pasts(3, "North"),
   }
 }
 
@@ -484,6 +493,7 @@ test "a field counts for its crop's need and its family's" with scenarios {
         +2  Kale  has 0, needs 1
 
       """,
+    stderr: short_pasts(3, "South, East"),
   }
 }
 
@@ -504,6 +514,7 @@ test "the needs are met in all five years, with the fewest detours" with scenari
         South   Carrots  Peas      Cabbage   Potatoes  Carrots    Peas
 
       """,
+    stderr: short_pasts(3, "North, Middle, South"),
   }
 }
 
@@ -548,17 +559,19 @@ test "a need may be as large as a number can be" with scenarios {
     "schedule farm",
     potato_farm + "need Kale: {most}\nneed Roots: {most}-{most}\nfield North: Peas",
   )
-  expect result.exit_code == 1 and result.stderr == ""
+  expect result.exit_code == 1 and result.stderr == short_pasts(3, "North")
   expect result.stdout.contains("  +1  Kale   has 1, needs {most}\n")
 }
 
 test "schedule says when it's unsure of its table, and only then" with scenarios {
   steps = "after Legumes, Brassicas, Roots, Nightshades: Legumes, Brassicas, Roots, Nightshades\n"
   fields = List.filled_by(12, number => "field {number}: Peas\n").join("")
-  expect result_of("schedule farm", potato_farm + steps + fields + "need Peas: 0").stderr == ""
+  short = short_pasts(3, List.filled_by(12, number => "{number}").join(", "))
+  expect result_of("schedule farm", potato_farm + steps + fields + "need Peas: 0").stderr == short
 
   unsure = result_of("schedule farm", potato_farm + steps + fields + "need Kale: 2-2")
-  expect unsure.stderr == "rotations: the search stopped unsure that this table is the best\n"
+  expect unsure.stderr
+    == short + "rotations: the search stopped unsure that this table is the best\n"
 }
 
 test "list, plan and draw ignore bookings" with scenarios {
@@ -576,6 +589,7 @@ test "list, plan and draw ignore bookings" with scenarios {
         North  now Peas  next Cabbage (A)
 
       """,
+    stderr: short_pasts(3, "North"),
   }
 }
 
@@ -600,7 +614,8 @@ test "a booking that's later than the table is named, and changes nothing else" 
     expect result_of("schedule farm --ahead 2", farm + "book North: Potatoes, {year}")
       == CommandResult {
         stdout: "Schedule\n  Field  Now   +1       +2\n  North  Peas  Cabbage  Potatoes\n",
-        stderr: "rotations: Potatoes is booked for North in {year}, which is later than the table\n",
+        stderr: short_pasts(3, "North")
+          + "rotations: Potatoes is booked for North in {year}, which is later than the table\n",
       }
   }
 }
@@ -614,7 +629,8 @@ test "a booking that would break a rule is named, and the field still gets a row
       == CommandResult {
         exit_code: 1,
         stdout: "Schedule\n  Field  Now   +1        +2\n  North  Peas  Potatoes  Carrots\n",
-        stderr: "rotations: {crop} is booked for North in {year}, but the table doesn't have it\n",
+        stderr: short_pasts(3, "North")
+          + "rotations: {crop} is booked for North in {year}, but the table doesn't have it\n",
       }
   }
 }
@@ -624,7 +640,7 @@ test "the bookings of a field with no row are all named" with scenarios {
   expect result_of("schedule farm --ahead 1", meadow_farm + lines) == CommandResult {
     exit_code: 1,
     stdout: "Schedule\n  Field  Now     +1\n  Stuck  Squash  -\n",
-    stderr: """
+    stderr: short_pasts(3, "Stuck") + """
       rotations: no row of 1 year ends on a loop for Stuck, which has Squash
       rotations: Peas is booked for Stuck in +2, which is later than the table
       rotations: Oats is booked for Stuck in +1, but the table doesn't have it
@@ -649,6 +665,7 @@ test "a booking comes before detours, and the other fields are arranged round it
         South  Peas  Potatoes*  Carrots
 
       """,
+    stderr: short_pasts(3, "North, South"),
   }
 }
 
@@ -661,6 +678,7 @@ test "the years before a booking lead up to it" with scenarios {
         North  Peas  Potatoes*  Carrots  Peas  Cabbage  Potatoes
 
       """,
+    stderr: short_pasts(3, "North"),
   }
 }
 
@@ -683,6 +701,7 @@ test "a booking comes before a need" with scenarios {
         +1  Cabbage  has 0, needs 1
 
       """,
+    stderr: short_pasts(3, "Top Meadow, South"),
   }
 }
 
@@ -702,6 +721,7 @@ test "a field may have several bookings, even in the table's last year" with sce
           South  Carrots  Peas   Cabbage    Potatoes  Carrots  Peas
 
         """,
+      stderr: short_pasts(3, "North, South"),
     }
 }
 
@@ -711,13 +731,15 @@ test "of two bookings that clash, the one that suits the needs is kept" with sce
   expect result_of("schedule farm --ahead 2", farm + "need Carrots: 0-0") == CommandResult {
     exit_code: 1,
     stdout: "Schedule\n  Field  Now   +1       +2\n  North  Peas  Cabbage  Potatoes\n",
-    stderr: "rotations: Carrots is booked for North in +2, but the table doesn't have it\n",
+    stderr: short_pasts(3, "North")
+      + "rotations: Carrots is booked for North in +2, but the table doesn't have it\n",
   }
 
   expect result_of("schedule farm --ahead 2", farm + "need Cabbage: 0-0") == CommandResult {
     exit_code: 1,
     stdout: "Schedule\n  Field  Now   +1         +2\n  North  Peas  Potatoes*  Carrots\n",
-    stderr: "rotations: Cabbage is booked for North in +1, but the table doesn't have it\n",
+    stderr: short_pasts(3, "North")
+      + "rotations: Cabbage is booked for North in +1, but the table doesn't have it\n",
   }
 }
 
@@ -757,11 +779,6 @@ test "a season of one month is written alone, and shown so" with scenarios {
 
       """,
   }
-}
-
-// Returns what's said of these fields, on a farm where each needs so many crops.
-fn short_pasts(crops_needed: Int, names: Str) -> Text {
-  "rotations: a field needs {crops_needed} crops listed, counting this year's, but these have fewer: {names}\n"
 }
 
 test "a field whose past is too short is named, and still gets its advice" with scenarios {

@@ -11,7 +11,8 @@ Clover > Sweet corn > Potatoes > Garlic > Carrots
 Clover > Sweet corn > Potatoes > Leeks > Carrots
 END
 
-"$PROGRAM" plan "$farm" > plan
+"$PROGRAM" plan "$farm" > plan 2> warnings
+test ! -s warnings
 diff - plan <<END
 Loops
   A  7 years  Clover > Tomatoes > Garlic > Carrots > Peas > Kale > Squash

@@ -23,12 +23,17 @@ schedule() {
   test "$status" -eq "$expected"
 }
 
+# Prints what's said of these fields, on a farm where each needs so many crops.
+short_pasts() {
+  echo "rotations: a field needs $1 crops listed, counting this year's, but these have fewer: $2"
+}
+
 # Three fields can each grow a different one of the six crops every year, and the search is sure.
 for wait in 0 1 2 3 4; do
   make_farm 6 1 "$wait" 3 > small.farm
   schedule 10 1 small.farm
   test "$(grep -c 'has 0, needs 1' table)" -eq 15
-  test ! -s warnings
+  test "$(cat warnings)" = "$(if [ "$wait" -gt 0 ]; then short_pasts $((wait + 1)) '1, 2, 3'; fi)"
 done
 
 # The ticket's 10 seconds are on top of the plan's, but these plans are quick. Each field can only
@@ -58,6 +63,7 @@ test "$(grep -c 'has 0, needs 1' table)" -eq 65
 make_farm 12 4 3 200 > large.farm
 schedule 60 0 large.farm --ahead 10
 test "$(cksum < table)" = "236214123 17142"
+test "$(head -n 1 warnings)" = "$(short_pasts 4 "$(seq -s ', ' 200)")"
 
 # Each field books five crops, each for two years running. It can keep either year of each.
 for field in $(seq 200); do
@@ -81,7 +87,7 @@ want: Grass
 field Stuck: Gate, C1.1
 END
 schedule 60 1 closed.farm --ahead 10
-grep -q Stuck warnings
+grep -q 'ends on a loop for Stuck' warnings
 
 # With another way to the loop the field has a row, but still can't keep a booking of the gate.
 cat >> closed.farm <<END
@@ -90,4 +96,7 @@ book Stuck: Gate, +9
 book Stuck: Grass, +10
 END
 schedule 60 1 closed.farm --ahead 10
-test "$(cat warnings)" = "rotations: Gate is booked for Stuck in +9, but the table doesn't have it"
+diff - warnings <<END
+$(short_pasts 31 Stuck)
+rotations: Gate is booked for Stuck in +9, but the table doesn't have it
+END
