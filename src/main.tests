@@ -819,3 +819,27 @@ test "all the short pasts are named in one line, however many there are" (seed: 
     == if short.is_empty() { "" } else { short_pasts(longest + 1, short.join(", ")) }
   expect result_of("list farm", farm).stderr == "rotations: 1 rotation of up to 8 years\n"
 }
+
+test "the table runs to a booking that's later than +5, unless --ahead says otherwise"
+    with scenarios {
+  farm =
+    potato_farm + "need Potatoes: 0-1\nfield North: Potatoes, Carrots, Peas\nbook North: Peas, +6"
+  expect result_of("schedule farm", farm) == CommandResult {
+    stdout: """
+      Schedule
+        Field  Now   +1         +2       +3    +4         +5       +6
+        North  Peas  Potatoes*  Carrots  Peas  Potatoes*  Carrots  Peas
+
+      """,
+  }
+
+  expect result_of("schedule farm --ahead 5", farm) == CommandResult {
+    stdout: """
+      Schedule
+        Field  Now   +1       +2        +3       +4    +5
+        North  Peas  Cabbage  Potatoes  Carrots  Peas  Cabbage
+
+      """,
+    stderr: "rotations: Peas is booked for North in +6, which is later than the table\n",
+  }
+}
