@@ -843,3 +843,19 @@ test "the table runs to a booking that's later than +5, unless --ahead says othe
     stderr: "rotations: Peas is booked for North in +6, which is later than the table\n",
   }
 }
+
+test "without --ahead, the table has every booking's year, and at least five" (seed: u32)
+    with scenarios {
+  var rng = random.new(seed), farm = copy potato_farm, latest = 0
+  for field in 0..=rng.below(3) {
+    farm.add("field {field}: Potatoes, Carrots, Peas\n")
+    for year in rng.sample(List.filled_by(10, index => index + 1), rng.below(3)) {
+      farm.add("book {field}: {["Peas", "Kale", "Carrots"][rng.below(3)]}, +{year}\n")
+      latest = max(latest, year)
+    }
+  }
+
+  result = result_of("schedule farm", farm)
+  expect not result.stderr.contains("later than the table")
+  expect result == result_of("schedule farm --ahead {max(latest, 5)}", farm)
+}
