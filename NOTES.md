@@ -45,7 +45,7 @@
 - A `need` line has one name. Its numbers are plain digits, and there may be spaces round the dash. A number over 9,223,372,036,854,775,807 is bad input.
 - A need may ask for more fields than there are, or name a family that has no crops. It's then missed every year.
 - `schedule` doesn't repeat what `plan` says about crops and fields that are on no loop, and they don't change its exit code. Nor does being unsure that the table is the best.
-- Only `schedule` takes `--ahead`.
+- Only `schedule` takes `--ahead`. Without it, the table runs to the latest booking even if that can't be kept.
 - The search for a better table has a fixed effort. The searches for a field's first row, and for the most bookings that it can keep, have no limit.
 - A booking's year is spelled exactly as in the heading, so `1`, `+01` and `+ 1` are bad input. So is the same booking twice.
 - A booking doesn't make its crop wanted, and changes none of the loops.

@@ -92,7 +92,8 @@ bookings, but only one for each year.
       +2  Brassicas  has 0, needs 1
       +2  Carrots    has 2, needs 0-1
 
-`--ahead` is how many years to schedule. It's 5 by default, and from 1 to 10.
+`--ahead` is how many years to schedule, from 1 to 10. Without it, the table runs to +5 or to your
+latest booking, whichever is later.
 
 A row may use any crop and pair that you allowed, wanted or not. A `*` marks a detour, which is a
 step that none of `plan`'s loops has. Every row keeps your pairs, seasons and waits, and ends on a
@@ -170,6 +171,7 @@ The schedule:
 - A field's row has as many of its bookings as any good row could, so it has them all if that's
   possible. The program works out a number that no good row can beat, which is proved, and checks on
   every run that the row has that many.
+- Without `--ahead`, no booking is later than the table.
 - Once the table is written, each booking is either in it or gets a warning. That a booking in the
   table gets none is only tested.
 - The misses are exactly the years and needs for which the table has too few or too many fields,

@@ -27,7 +27,7 @@ const most_years = 100
 type Years = Int where 1 <= it <= most_years
 
 data Horizon {
-  ahead: YearsAhead = 5,  // how many years to schedule
+  ahead: YearsAhead?,  // how many years to schedule, or else 5 or up to the latest booking
 }
 
 Horizon is cli.Cli { ahead as "--ahead N" }
@@ -121,6 +121,13 @@ fn run(options: Options) -> u8 {
   claim if succeeds and options.command is :plan(_) | :draw(_) { write_plan returned result }
   claim if succeeds and options.command is :schedule(_, _) { write_schedule returned result }
   claim before Plan.new(planned, _) { note_short_pasts(planned) called }
+  claim before Schedule.new(plan, years, _) {
+    if options.command is :schedule(_, horizon) and horizon.ahead is none {
+      every field in plan.farm.fields {
+        every booking in field.bookings { booking.year < years }
+      }
+    }
+  }
 
   file = match options.command {
     :list(named) | :plan(named) | :draw(named) | :schedule(named, _) => named
@@ -146,7 +153,7 @@ fn run(options: Options) -> u8 {
     :schedule(_, horizon) => {
       if farm.fields.is_empty() { fail Failure.bad_input("{file.text()}: there are no fields") }
       plan = Plan(farm, options.years)
-      write_schedule(Schedule(plan, horizon.ahead), out)
+      write_schedule(Schedule(plan, horizon.ahead else farm.years_to_schedule()), out)
     }
   }
 }
