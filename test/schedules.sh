@@ -74,6 +74,32 @@ done >> large.farm
 schedule 60 1 large.farm --ahead 10
 test "$(grep -c 'is booked' warnings)" -eq 1000
 
+# Prints four fields for each year of a loop, each with a lap as its past.
+fields_round() {
+  for _ in "$@"; do
+    oldest=$1
+    shift
+    set -- "$@" "$oldest"
+    for _ in 1 2 3 4; do
+      count=$((count + 1))
+      echo "field F$count: $(echo "$@" | sed 's/ /, /g')"
+    done
+  done
+}
+
+# The example's loops, with 52 fields that meet every need by just staying on them.
+grep -v '^need\|^field' "$(dirname "$0")/../examples/market-garden.farm" > even.farm
+for need in Clover:8 Tomatoes:4 Garlic:4 Carrots:4 Peas:8 Kale:4 Squash:8 Potatoes:4 Leeks:4 Cabbage:4; do
+  echo "need $need-${need#*:}"
+done >> even.farm
+count=0
+fields_round Clover Tomatoes Garlic Carrots Peas Kale Squash >> even.farm
+fields_round Clover Potatoes Leeks Peas Cabbage Squash >> even.farm
+schedule 60 0 even.farm --ahead 10
+test "$(grep -c '^  F[0-9]' table)" -eq 52
+test "$(grep -c '[*]' table)" -eq 0
+test ! -s warnings
+
 # The only way to the loop opens after eight years, and there are just seven families to fill them.
 make_farm 7 8 30 0 > closed.farm
 cat >> closed.farm <<END
