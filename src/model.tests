@@ -256,6 +256,24 @@ pub fn Model.rows(self, history: Str, loops: [Text], years: Int) -> List<Text> {
   rows.filter(row => loops.any(word => @can_continue(history + row, word)))
 }
 
+// Returns the row of a field that carries on round one loop, or none if no year of one is safe.
+pub fn Model.carried_on(self, history: Str, loops: [Text], years: Int) -> Text? {
+  // For each ending of the history, longest first, this tries every year of every loop in order.
+  for left_off in 0..history.size {
+    for word in loops {
+      for year in 0..word.size {
+        behind = word.repeat(history.size) + word[..year + 1]
+        ahead = word.repeat(max(years, 5) + 1)[year + 1..]
+        if behind.ends_with(history[left_off..]) and @can_grow(history, ahead) {
+          return ahead[..years]
+        }
+      }
+    }
+  }
+
+  none
+}
+
 pub fn is_detour(pair: Str, loops: [Text]) -> Bool {
   not loops.any(word => word.repeat(2).contains(pair))
 }

@@ -121,6 +121,14 @@ fn Case.words(self, loops: [Text], table: [Text]) -> Text {
   if misses.is_empty() { words } else { "{words} Misses{misses}" }
 }
 
+// Returns the table in which each field carries on round a loop, if there is one and it has all the
+// bookings for its years.
+fn Case.carried_on(self, loops: [Text]) -> List<Text>? {
+  table = @histories.filter_map(history => @made_up.carried_on(history, loops, @years))
+  if table.size < @histories.size { return none }
+  if @left_out(table).all(((_, year)) => year >= @years) { table } else { none }
+}
+
 // `options` has the rows that the model allows each field, and that keep the most of its bookings.
 type Outcome { loops: List<Text>, options: List<List<Text>>, table: List<Text>, is_sure: Bool }
 
@@ -152,6 +160,8 @@ fn Case.outcome(self, effort: Int) -> Outcome {
     expect options[index].has(table[index])
   }
 
+  if @carried_on(loops) is some(carried) { expect @cost(loops, table) <= @cost(loops, carried) }
+
   is_sure = not schedule.warnings().any(line => line.contains("unsure"))
   Outcome { loops, options, table, is_sure }
 }
@@ -171,6 +181,47 @@ test "no change to one row makes a medium farm's table better, even with no effo
 
 test "a large farm's table keeps every rule, however little effort it gets" (seed: u32) {
   _ = made_up_case(model.made_up(seed), seed, 30, 3).maybe_booked(seed).outcome(each(0, 100_000))
+}
+
+// Makes up a farm whose fields have been on its loops for a few years. Carrying on round them meets
+// nearly every need, with no field to spare, and a few of its cells are booked.
+fn case_on_loops(seed: u32) -> Case? {
+  var rng = random.new(seed), histories = List<Text>(), bookings = List<Text>()
+  made_up = model.made_up_large(seed)
+  loops = Plan(made_up.farm(), 5).rotations.map(rotation => spelling(rotation.crops))
+  years = 1 + rng.below(3)
+  var rows = List<Text>()
+  for _ in 0..=rng.below(30) {
+    word = try rng.choice(loops)
+    laps = word.repeat(7)[..6 + rng.below(word.size)]
+    history = made_up.letters[rng.below(made_up.letters.size)..][..rng.below(2)]
+      + laps.last_bytes(1 + rng.below(6))
+    row = made_up.carried_on(history, loops, years) else continue
+    bookings.push(
+      row.char_list().map(crop => if rng.below(12) == 0 { "{crop}" } else { "." }).join("")
+    )
+    histories.push(history)
+    rows.push(row)
+  }
+
+  if histories.is_empty() { return none }
+  needs = made_up.letters.char_list().map(letter => {
+    counts = List.filled_by(years, year => rows.count(row => Char(row[year]) == letter)).sorted()
+    most = counts[years - 1]
+    fewest = if rng.below(20) == 0 { most } else { counts[0] }
+    ModelNeed { name: "{letter}", letters: "{letter}", fewest, most }
+  })
+
+  need_lines = needs.map(need => "need {need.name}: {need.label()}\n").join("")
+  Case { made_up, histories, needs, need_lines, years, bookings }
+}
+
+test "no table is worse than carrying on round the loops, however little effort it gets" (
+  seed: u32,
+) {
+  case = case_on_loops(seed) else return
+  outcome = case.outcome(each(0, 100_000))
+  expect case.carried_on(outcome.loops) is not none
 }
 
 // Returns the lowest cost of any table that begins with these rows.
