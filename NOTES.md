@@ -16,8 +16,9 @@
 9. A field that has such a row gets one.
 10. The misses are exactly where the table differs from my needs.
 11. Every booking is either in the table or named on standard error.
-12. A farm with no bookings gets the same table as it did before there were bookings.
+12. My table is never worse than carrying on round the loops, as README.md defines that, if every field can and that has all my bookings for its years.
 13. Every field whose past is too short is named.
+14. Over the same years, a new version only changes a farm's table for a better one.
 
 ## Other rules
 - A field grows one crop a year, and the crops listed for it are in consecutive years. A fallow year or a cover crop is listed as a crop.

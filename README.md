@@ -118,6 +118,11 @@ size:
 | up to 12 | up to 25 | up to 5 | can't be made better by changing one field's row, and takes at most 10 seconds more than `plan` (usually one or two) |
 | more | more | more | is the best that a fixed effort finds |
 
+At any size, the table is at least as good as the one in which each field just carries on round one
+loop, so long as every field can, and that has all your bookings for its years. A field goes on from
+the loop's year that's safe for it and matches most of its past, counting back from now until they
+differ. Ties go to the earlier loop, and then the earlier year.
+
 A farm whose fields have few possible rows, like the example, gets the very best table too. If the
 search stops unsure that its table is the best, it says so on standard error. That's usual with many
 fields, even when the table is the best.
@@ -203,8 +208,8 @@ years that begin in any month:
 
 By examples: reading the farm file, the ties between rotations and between places, which years loops
 share, how much of a field's past can matter, and the messages and the other exit codes. A script
-schedules farms at the limits above, within their time, and checks that two with no bookings get the
-tables that they got before there were any.
+schedules farms at the limits above, within their time, and checks that two of them keep their tables
+from one version to the next.
 
 Names are tested to fit their cards and markers at the widths of Helvetica and Arial, in Latin,
 Greek and Cyrillic letters. A viewer that has neither font may use a wider one. No test runs a

@@ -3,9 +3,11 @@
 import random
 import ./best_row { Prices }
 import ./booked_rows
+import ./carrying_on
 import ./exact_table
-import ./farms { Farm }
+import ./farms { Farm, Field }
 import ./outlooks { Choices, Start }
+import ./rotations { Rotation }
 import ./tallies { Tally, miss_price }
 
 // `rows` has the ids of each field's crops, or none if it has no good row. `most_kept` is how many
@@ -33,13 +35,13 @@ type Search {
   farm: read Farm,
   choices: read Choices,
   starts: [Start],
-  rows: List<List<Size>>,
-  tallies: List<Tally>,  // One for each year.
+  rows: List<List<Size>>,  // Each cell is a choice, but only its crop matters.
+  tallies: List<Tally>,    // One for each year.
   detours: Int = 0,
   effort: Int = 0,  // How much has been used.
 }
 
-pub fn find(farm: Farm, choices: Choices, effort: Int = usual_effort) -> Found {
+pub fn find(farm: Farm, loops: [Rotation], choices: Choices, effort: Int = usual_effort) -> Found {
   claim result.rows.size == farm.fields.size and every index, field in farm.fields {
     if result.rows[index] is none { choices.none_suit(field) }
   }
@@ -48,21 +50,30 @@ pub fn find(farm: Farm, choices: Choices, effort: Int = usual_effort) -> Found {
     and every index, field in farm.fields { choices.keep_at_most(field, result.most_kept[index]) }
 
   var fields = List<Size>(), starts = List<Start>(), first_rows = List<List<Size>>()
-  var most_kept = List.filled(farm.fields.size, 0)
+  var most_kept = List.filled(farm.fields.size, 0), carried_on = List<List<Size>?>()
   for index, field in farm.fields {
     invariant every done in 0..index { fields.has(done) or choices.none_suit(farm.fields[done]) }
 
     booked = booked_rows.find(choices, field) else continue
     most_kept[index] = booked.kept
     first_rows.push(booked.row)
+    carried_on.push(carried_on_ids(loops, field, choices.years, booked.kept))
     starts.push(booked.start)
     fields.push(index)
   }
 
-  (best_rows, is_known_best) = improve(farm, choices, starts, first_rows, effort)
+  (best_rows, is_known_best) = improve(farm, choices, starts, first_rows, carried_on, effort)
   var rows = List<List<Size>?>.filled(farm.fields.size, none)
   for index, field in fields { rows[field] = best_rows[index] }
   Found { rows, most_kept, is_known_best }
+}
+
+// Returns the ids of the crops that the field has if it carries on round a loop, or none if it
+// can't, or would keep fewer bookings than this.
+fn carried_on_ids(loops: [Rotation], field: Field, years: Size, kept: Int) -> List<Size>? {
+  row = try carrying_on.row(loops, field, years)
+  if field.bookings.count(booking => booking.is_in(row)) < kept { return none }
+  row.map(crop => crop.id)
 }
 
 // Returns the best rows that it finds, and whether it knows that none are better.
@@ -71,6 +82,7 @@ fn improve(
   choices: Choices,
   starts: [Start],
   take rows: List<List<Size>>,
+  carried_on: [List<Size>?],
   effort: Int,
 ) -> (List<List<Size>>, Bool) {
   exact_effort = if is_small(farm, choices.years) { Int.max_value() } else { effort }
@@ -85,6 +97,16 @@ fn improve(
   search.shake(effort / 2, 8)
   search.shake(effort / 2, 0)
   search.settle(settling_effort)
+
+  // With many fields, changing a few rows at a time may never get to where they all keep to the
+  // loops. A field that can't carry on keeps the row that it has.
+  on_loops = List.filled_by(starts.size, field => carried_on[field] else search.rows[field])
+  rival = Search(farm, choices, starts, on_loops)
+  if rival.cost() < search.cost() {
+    search = rival
+    search.settle(settling_effort)
+  }
+
   (search.crop_ids(), search.is_plainly_best(effort / 10))
 }
 

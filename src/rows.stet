@@ -49,7 +49,7 @@ fn breaks_no_rule(farm: Farm, grown: [Crop], first: Int) -> Bool {
   true
 }
 
-fn can_go_round(grown: [Crop], cycle: [Crop], position: Size) -> Bool {
+pub fn can_go_round(grown: [Crop], cycle: [Crop], position: Size) -> Bool {
   require grown.size > 0, position < cycle.size
 
   claim result == ends_on(grown, cycle, position)

@@ -112,7 +112,7 @@ pub fn Schedule.new(plan: Plan, years: Size, effort: Int = best_table.usual_effo
   claim result.plan == plan and result.years == years
 
   choices = Choices(plan.farm, plan.rotations, years)
-  found = best_table.find(plan.farm, choices, effort)
+  found = best_table.find(plan.farm, plan.rotations, choices, effort)
   prove every index, field in plan.farm.fields {
     if found.rows[index] is none { has_no_row(plan, years, field) }
   } by {

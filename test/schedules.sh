@@ -46,7 +46,7 @@ mv table first-table
 schedule 10 1 medium.farm
 cmp table first-table
 
-# With no bookings, that's the table that the program gave before it had any. So is the large one.
+# A new version may only change this table, or the large one, for a better one.
 test "$(cksum < table)" = "2592979753 1000"
 
 # Each field books a needed crop for every year, but its wait lets it keep just one, whichever suits.
