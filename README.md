@@ -176,6 +176,10 @@ The schedule:
 - A field's row has as many of its bookings as any good row could, so it has them all if that's
   possible. The program works out a number that no good row can beat, which is proved, and checks on
   every run that the row has that many.
+- The table is never worse than carrying on round the loops, as above. That's checked on every run,
+  and if it failed, the program would stop without a table. The year that each field goes on from
+  is proved to be the right one. Laying out the rows from there, seeing that they have your
+  bookings, and adding up each table's misses and detours are only tested.
 - Without `--ahead`, no booking is later than the table.
 - Once the table is written, each booking is either in it or gets a warning. That a booking in the
   table gets none is only tested.
@@ -204,7 +208,8 @@ years that begin in any month:
   has one. A farm of up to 3 fields and 6 crops gets the best of all its tables, and so does a larger
   one if the search doesn't say that it's unsure. These look only as many years ahead as leaves a
   few thousand tables to try. With up to 12 fields and 3 years, no change to one row is better.
-  Each farm is tried with bookings and without.
+  Each farm is tried with bookings and without. No table is worse than carrying on round the loops,
+  on these farms or on ones of up to 30 fields that have been keeping to them.
 
 By examples: reading the farm file, the ties between rotations and between places, which years loops
 share, how much of a field's past can matter, and the messages and the other exit codes. A script

@@ -1,6 +1,7 @@
 // The table of what each field grows in each of the next years, and where it misses the needs.
 import ./best_table
 import ./bookings { Booking, year_label }
+import ./carrying_on
 import ./crops { Crop }
 import ./farms { Field }
 import ./needs { FieldCount, Need }
@@ -105,11 +106,49 @@ fn checked_row(plan: Plan, years: Size, field: Field, crop_ids: [Size], kept: In
   row
 }
 
+// Returns the table in which each field carries on round one loop, or none if a field can't, or
+// would leave out a booking for one of these years.
+fn carried_on_table(plan: Plan, years: Size) -> List<Row>? {
+  var table = List<Row>()
+  for field in plan.farm.fields {
+    row = try carrying_on.row(plan.rotations, field, years)
+    if field.bookings.any(booking => booking.year < years and not booking.is_in(row)) {
+      return none
+    }
+
+    table.push(row)
+  }
+
+  table
+}
+
+// Returns how many fields too few or too many a table has, over all needs and years, and then its
+// detours. A single need may be as large as an Int.
+fn cost_of(plan: Plan, years: Size, table: [Row]) -> (i128, Int) {
+  var misses: i128 = 0, detours = 0
+  for year in 0..years {
+    for need in plan.farm.needs { misses += need.missed_by(fields_for(table, year, need)) }
+    for index, field in plan.farm.fields {
+      if table[index] is some(row) and is_detour(plan, field, row, year) { detours += 1 }
+    }
+  }
+
+  (misses, detours)
+}
+
+fn is_detour(plan: Plan, field: Field, row: [Crop], year: Size) -> Bool {
+  before = if year == 0 { field.present } else { row[year - 1] }
+  rows.is_detour(plan.rotations, before, row[year])
+}
+
 pub fn Schedule.new(plan: Plan, years: Size, effort: Int = best_table.usual_effort) -> Schedule {
   require years > 0
   require every field in plan.farm.fields { plan.farm.declares(field.present) }
 
   claim result.plan == plan and result.years == years
+  claim if carried_on_table(plan, years) is some(other) {
+    cost_of(plan, years, result.rows) <= cost_of(plan, years, other)
+  }
 
   choices = Choices(plan.farm, plan.rotations, years)
   found = best_table.find(plan.farm, plan.rotations, choices, effort)
@@ -131,6 +170,11 @@ pub fn Schedule.new(plan: Plan, years: Size, effort: Int = best_table.usual_effo
     )
   })
 
+  if carried_on_table(plan, years) is some(other)
+      and cost_of(plan, years, checked) > cost_of(plan, years, other) {
+    panic("the search gave a table that's worse than carrying on round the loops")
+  }
+
   Schedule { plan, years, rows: checked, is_known_best: found.is_known_best }
 }
 
@@ -148,12 +192,10 @@ spec fn Schedule.is_miss(self, miss: Miss) -> Bool {
     and (miss.has < miss.need.fewest or (miss.need.most is some(most) and miss.has > most))
 }
 
-fn Schedule.fields_for(self, year: Size, need: Need) -> FieldCount {
-  require year < @years
+fn fields_for(table: [Row], year: Size, need: Need) -> FieldCount {
+  claim result == table.count(row => counts_for(row, year, need))
 
-  claim result == @rows.count(row => counts_for(row, year, need))
-
-  @rows.count(found => found is some(row) and year < row.size and need.crop_ids.has(row[year].id))
+  table.count(found => found is some(row) and year < row.size and need.crop_ids.has(row[year].id))
 }
 
 fn Schedule.misses(self) -> List<Miss> {
@@ -162,7 +204,7 @@ fn Schedule.misses(self) -> List<Miss> {
   var misses = List<Miss>()
   for year in 0..@years {
     for need in @plan.farm.needs {
-      has = @fields_for(year, need)
+      has = fields_for(@rows, year, need)
       if need.missed_by(has) > 0 { misses.push(Miss { year, need, has }) }
     }
   }
@@ -244,8 +286,7 @@ pub fn Schedule.warnings(self) -> List<Text> {
 fn Schedule.cells(self, field: Field, found: Row) -> List<Text> {
   row = found else return List<Text>.filled(@years, "-")
   List.filled_by(row.size, year => {
-    before = if year == 0 { field.present } else { row[year - 1] }
-    star = if rows.is_detour(@plan.rotations, before, row[year]) { "*" } else { "" }
+    star = if is_detour(@plan, field, row, year) { "*" } else { "" }
     "{row[year].name}{star}"
   })
 }
