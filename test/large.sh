@@ -37,3 +37,52 @@ status=0
 test "$status" -eq 1
 test ! -s plan
 "$PROGRAM" draw "$(dirname "$0")/../examples/market-garden.farm" --years 100 -o long.svg
+
+# Lettuce may only come between two brassicas, whose wait is three years.
+cat > lettuce.farm <<END
+family Brassicas: wait 3
+family Legumes: wait 2
+family Nightshades: wait 3
+family Alliums: wait 3
+family Roots: wait 2
+family Cucurbits: wait 2
+family Grasses: wait 1
+family Salads: wait 1
+crop Cabbage: Brassicas, Apr-Oct
+crop Kale: Brassicas, Jun-Dec
+crop Sprouts: Brassicas, Apr-Dec
+crop Cauliflower: Brassicas, May-Nov
+crop Broccoli: Brassicas, Apr-Sep
+crop Turnips: Brassicas, Jul-Nov
+crop Swede: Brassicas, May-Dec
+crop Kohlrabi: Brassicas, Apr-Aug
+crop Peas: Legumes, Mar-Jul
+crop Potatoes: Nightshades, Apr-Sep
+crop Onions: Alliums, Mar-Aug
+crop Carrots: Roots, Apr-Oct
+crop Squash: Cucurbits, May-Oct
+crop Sweet corn: Grasses, May-Sep
+crop Lettuce: Salads, Mar-Sep
+after Brassicas, Peas, Potatoes, Onions: Peas, Potatoes, Onions, Carrots, Squash, Sweet corn
+after Carrots, Squash, Sweet corn: Peas, Potatoes, Onions, Carrots, Squash, Sweet corn
+after Peas, Lettuce: Brassicas
+after Brassicas: Lettuce
+END
+status=0
+timeout 30 "$PROGRAM" plan lettuce.farm --years 100 -o plan 2> warnings || status=$?
+test "$status" -eq 1
+test "$(cat warnings)" = "rotations: no rotation of up to 100 years has Lettuce"
+for crop in $(sed -n '/^crop Lettuce/d; s/^crop \([A-Za-z]*\).*/\1/p' lettuce.farm); do
+  grep -q "$crop" plan
+done
+
+cat >> lettuce.farm <<END
+want: Cabbage
+field Salad Bed: Sweet corn, Peas, Sweet corn, Lettuce
+END
+timeout 30 "$PROGRAM" schedule lettuce.farm --years 20 --ahead 1 > table
+diff - table <<END
+Schedule
+  Field      Now      +1
+  Salad Bed  Lettuce  Cabbage*
+END
