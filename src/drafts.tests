@@ -1,6 +1,6 @@
 import random
 import ./best_rotation { Wishes }
-import ./farms { Farm }
+import ./farms { Farm, Field }
 import ./listing
 import ./samples { lettered_farm }
 
@@ -138,4 +138,68 @@ test "two ways that each break a different wait by its months are seen to be a d
 
   expect shortest_listed(lettered_farm("A:1", lines), 17) is none
   expect shortest_listed(lettered_farm("A:1", lines + "after Chives: Lentils"), 17) == 17
+}
+
+// Makes up a farm where the only way to X is through a few years of their own on each side of it.
+// Each of those years has one or two kinds of crop, with many crops of each kind. The rest of the
+// farm is free, and has a crop whose wait makes its rotations long. Also returns, for X's year and
+// those round it, the name of one crop of each kind.
+fn farm_with_a_passage(seed: u32) -> (Farm, List<List<Text>>) {
+  var rng = random.new(seed), lines = "", passage = List<List<Text>>()
+  for family in 0..3 { lines.add("family f{family}: wait {1 + rng.below(4)}\n") }
+
+  free = "A, B, C, D, E, L"
+  var leaders = "E"
+  years_before = 1 + rng.below(3)
+  for year in 0..=years_before + 1 + rng.below(3) {
+    var kinds = List<Text>(), names = List<Text>()
+    if year == years_before {
+      kinds.push("X")
+      names.push("X")
+    } else {
+      for kind in 0..=rng.below(2) {
+        traits = "f{rng.below(3)}, {winter_seasons[rng.below(winter_seasons.size)]}"
+        of_kind = List.filled_by(6 + rng.below(4), index => "{year}.{kind}.{index}")
+        for name in of_kind { lines.add("crop {name}: {traits}\n") }
+        kinds.push(of_kind[0])
+        names.append(of_kind)
+      }
+    }
+
+    lines.add("after {leaders}: {names.join(", ")}\n")
+    leaders = names.join(", ")
+    passage.push(kinds)
+  }
+
+  lines.add("after {leaders}, {free}: {free}\n")
+  (lettered_farm("A:1 B:1 C:2 D:2 E:1 L:23 X:1", lines), passage)
+}
+
+fn named(farm: Farm, name: Str) -> Crop {
+  farm.crops.first_where(crop => crop.name == name) else panic("no such crop")
+}
+
+// Tries each of these crops in each year, and only uses the rules that are proved.
+fn can_get_through(farm: Farm, grown: [Crop], years: [List<Text>]) -> Bool {
+  years.is_empty() or years[0].any(name => {
+    next = named(farm, name)
+    for year, crop in grown {
+      if crop.keeps_out(next, grown.size - year) { return false }
+    }
+
+    farm.may_follow(grown[grown.size - 1], next)
+      and can_get_through(farm, grown + [next], years[1..])
+  })
+}
+
+// A search that filled the free years in every way before it gave up would never finish this test.
+test "a crop that the years round it rule out holds up no search, however long" (seed: u32) {
+  (farm, passage) = farm_with_a_passage(seed)
+  wishes = Wishes { missing_crops: [named(farm, "X").id], welcome_crops: [], drawn_steps: [] }
+  is_found = ["X", "L"].map(name => {
+    field = Field { name, past: [], present: named(farm, name) }
+    best_rotation.find(farm, field, wishes, 30, effort: 0) is not none
+  })
+
+  expect is_found == [can_get_through(farm, [named(farm, "E")], passage), true]
 }
