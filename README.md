@@ -221,8 +221,9 @@ Greek and Cyrillic letters. A viewer that has neither font may use a wider one. 
 browser.
 
 The selection is a few loops, and not always the fewest, and they don't always share every year that
-they could. A plan for 40 crops takes a second or two, and one for 150 up to a minute. Showing that
-a crop fits no rotation has no limit on its time. That can be long if `--years` is large and there
-are many families whose waits only just fail to fit. Nor has showing that a field has no row,
-or none with a booking, though that took about a second at most on the farms that were built to make
-it hard.
+they could. A plan for 40 crops takes a second or two, and one for 150 up to a minute. A crop that's
+ruled out by the few years before and after it is seen to be so at once, at any `--years`. That's
+tested with up to three years on each side. Otherwise, showing that a crop fits no rotation has no
+limit on its time. It can be long if `--years` is large and there are many families whose waits only
+just fail to fit. Nor has showing that a field has no row, or none with a booking, though that took
+about a second at most on the farms that were built to make it hard.

@@ -1,5 +1,5 @@
 // Searches for the most useful rotation to add to those already chosen.
-import ./drafts { Draft, Successions }
+import ./drafts { DeadEnds, Draft, Successions }
 import ./farms { Farm, Field }
 import ./rotations { Rotation, steps_are_allowed }
 
@@ -25,6 +25,7 @@ type Search {
   enough_shared_steps: Int,
   best: (Score, Rotation)? = none,
   tries_left: Int = 0,
+  dead_ends: DeadEnds = DeadEnds(),
 }
   claim if @best is some((_, rotation)) { steps_are_allowed(@farm, rotation.crops) }
 
@@ -100,7 +101,7 @@ fn Search.explore(edit self, draft: Draft) {
   if not @is_worth_trying(@promise(draft)) { return }
 
   // Until there's an answer, no limit on effort would get the search out of a dead end.
-  if @best is none and not draft.can_be_finished() { return }
+  if @best is none and not draft.can_be_finished(edit @dead_ends) { return }
   if draft.cycle() is some(cycle) {
     // This is none for a repeat of a shorter rotation, which has been tried already.
     if Rotation.from_any_start(@farm, cycle) is some(rotation) {

@@ -4,7 +4,12 @@ import ./crops { Crop, Family }
 import ./farms { Farm }
 
 // The pairs that a rotation can use, by crop id and in both directions.
-pub type Successions { followers: List<List<Size>>, leaders: List<List<Size>>, delays: List<Delay> }
+pub type Successions {
+  followers: List<List<Size>>,
+  leaders: List<List<Size>>,
+  delays: List<Delay>,
+  members: List<List<Size>>,  // The ids of each family's crops.
+}
 
 // A crop has to be a year further from some of its `relatives` than their wait alone asks, because
 // of their months. They mustn't be exactly `years_later`, which is negative if they come first.
@@ -35,7 +40,10 @@ pub fn Successions.new(farm: Farm) -> Successions {
     }
   }
 
-  Successions { followers, leaders, delays: farm.crops.flat_map(crop => delays_of(farm, crop)) }
+  var members = List.filled(farm.families.size, List<Size>())
+  for crop in farm.crops { members[crop.family.id].push(crop.id) }
+  delays = farm.crops.flat_map(crop => delays_of(farm, crop))
+  Successions { followers, leaders, delays, members }
 }
 
 pub type Draft {
@@ -110,46 +118,100 @@ fn Draft.give_to_family(edit self, year: Int, family: Family) -> Bool {
   @narrow() and @has_enough_families()
 }
 
+// Which family a year gets, or else whether it gets one of the relatives of the delay at this
+// position.
+data Question { year: Int, delay: Size? = none }
+
+type Answer = family(id: Size) | relatives(delay: Size, has_relative: Bool)
+
+// How often each question has led straight to a dead end. This only changes how long a search
+// takes, and never what it finds.
+pub type DeadEnds { counts: Map<Question, Int> }
+
+pub fn DeadEnds.new() -> DeadEnds { DeadEnds { counts: Map() } }
+
+// The second half of a draft is counted back from its end, so that what's learned about the years
+// round the first holds for drafts of every length.
+fn Question.at_any_length(self, length: Size) -> Question {
+  Question { ..self, year: if 2 * @year > length { @year - length } else { @year } }
+}
+
 // Whether there's a way to fill the other years, once one is decided. This only has to try
-// families, which are far fewer than crops, and then the two sides of each delay. After that the
-// waits are kept, and `narrow` has left just the crops that link up all the way round.
-pub fn Draft.can_be_finished(self) -> Bool { @can_give_families_to(@undecided_years()) }
+// families, which are far fewer than crops, and the two sides of each delay. After that the waits
+// are kept, and `narrow` has left just the crops that link up all the way round.
+pub fn Draft.can_be_finished(self, edit dead_ends: DeadEnds) -> Bool {
+  @can_answer(@undecided_years().map(year => Question { year }), edit dead_ends)
+}
 
-fn Draft.can_give_families_to(self, years: [Int]) -> Bool {
-  year = years.min_by(each => @choice_count(each)) else return @can_keep_delays()
-  others = years.filter(other => other != year)
-  for family in @farm.families {
-    if not @farm.crops.any(crop => crop.family.id == family.id and @allows(year, crop.id)) {
-      continue
-    }
-
+// `unasked` has a question for each year that has no family yet.
+fn Draft.can_answer(self, unasked: [Question], edit dead_ends: DeadEnds) -> Bool {
+  question = (unasked + @open_delays()).min_by(each => @leeway(each, dead_ends)) else return true
+  others = unasked.filter(other => other != question)
+  for answer in @answers(question) {
     var draft = copy self
-    if draft.give_to_family(year, family) and draft.can_give_families_to(others) { return true }
+    if not draft.apply(question.year, answer) {
+      dead_ends.counts.increment(question.at_any_length(@length()))
+    } else if draft.can_answer(others, edit dead_ends) {
+      return true
+    }
   }
 
   false
 }
 
-// Where a crop and its relatives could still be too close, this tries the relatives' year without
-// them, and then with only them.
-fn Draft.can_keep_delays(self) -> Bool {
-  for delay in @successions.delays {
+// The question with the least of this is asked first. So a year with one family goes before all
+// others, and delays go last, unless they keep failing. If a few years rule each other out, they
+// soon come to the front, and aren't tried again after every way to fill the rest.
+fn Draft.leeway(self, question: Question, dead_ends: DeadEnds) -> F64 {
+  spare = if question.delay is none {
+    @farm.families.count(family => @allows_family(question.year, family.id)) - 1
+  } else {
+    @farm.families.size
+  }
+
+  failures = dead_ends.counts.get(question.at_any_length(@length())) else 0
+  F64(spare) / F64(1 + failures)
+}
+
+fn Draft.allows_family(self, year: Int, family_id: Size) -> Bool {
+  @successions.members[family_id].any(id => @allows(year, id))
+}
+
+fn Draft.answers(self, question: Question) -> List<Answer> {
+  if question.delay is some(delay) { return [:relatives(delay, false), :relatives(delay, true)] }
+  @farm.families
+    .filter(family => @allows_family(question.year, family.id))
+    .map(family => Answer.family(family.id))
+}
+
+// Returns false at a dead end.
+fn Draft.apply(edit self, year: Int, answer: Answer) -> Bool {
+  match answer {
+    :family(id) => @give_to_family(year, @farm.families[id])
+    :relatives(delay, has_relative) => {
+      relatives = @successions.delays[delay].relatives
+      for crop in @farm.crops {
+        if relatives.has(crop.id) != has_relative { @rule_out(year, crop.id) }
+      }
+
+      @narrow()
+    }
+  }
+}
+
+// Returns a question for each place where a crop and its relatives could still be too close.
+fn Draft.open_delays(self) -> List<Question> {
+  var open = List<Question>()
+  for position, delay in @successions.delays {
     for year in 0..@length() {
       other_year = @year_of_relatives(year, delay)
       if @allows(year, delay.crop_id) and delay.relatives.any(id => @allows(other_year, id)) {
-        return [false, true].any(has_relative => {
-          var draft = copy self
-          for crop in @farm.crops {
-            if delay.relatives.has(crop.id) != has_relative { draft.rule_out(other_year, crop.id) }
-          }
-
-          draft.narrow() and draft.can_keep_delays()
-        })
+        open.push(Question { year: other_year, delay: position })
       }
     }
   }
 
-  true
+  open
 }
 
 // Rules out each crop that nothing can come before or after, or that can't keep a delay. Returns

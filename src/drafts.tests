@@ -96,10 +96,11 @@ fn can_go_round(farm: Farm, grown: [Crop], length: Int) -> Bool {
 test "a draft can be finished just if some crops fill it" (seed: u32) {
   farm = wintry_farm(seed, 1)
   successions = Successions.new(farm)
+  var dead_ends = DeadEnds()
   for length in 1..=12 {
     for crop in farm.crops {
       started = Draft.new(farm, successions, length).with_crop(0, crop)
-      expect (started is some(draft) and draft.can_be_finished())
+      expect (started is some(draft) and draft.can_be_finished(edit dead_ends))
         == can_go_round(farm, [crop], length)
     }
   }

@@ -1,15 +1,18 @@
 // Finds every rotation, without keeping them, since there can be millions.
-import ./drafts { Draft, Successions }
+import ./drafts { DeadEnds, Draft, Successions }
 import ./farms { Farm }
 import ./rotations { Rotation }
 
 // Visits the shorter rotations first, and those of one length in the order of the farm's crops.
 pub fn each_rotation<E>(farm: Farm, max_years: Int, visit: fn(Rotation) fails E) {
   successions = Successions.new(farm)
+  var dead_ends = DeadEnds()
   for length in 1..=max_years {
     var draft = Draft.new(farm, successions, length)
     for first in farm.crops {
-      if draft.with_crop(0, first) is some(started) { each_completion(farm, started, 1, visit) }
+      if draft.with_crop(0, first) is some(started) {
+        each_completion(farm, started, 1, edit dead_ends, visit)
+      }
 
       // A rotation starts at its lowest crop, so all those with this one have now been found.
       for year in 0..length { draft.rule_out(year, first.id) }
@@ -17,15 +20,23 @@ pub fn each_rotation<E>(farm: Farm, max_years: Int, visit: fn(Rotation) fails E)
   }
 }
 
-fn each_completion<E>(farm: Farm, draft: Draft, year: Int, visit: fn(Rotation) fails E) {
+fn each_completion<E>(
+  farm: Farm,
+  draft: Draft,
+  year: Int,
+  edit dead_ends: DeadEnds,
+  visit: fn(Rotation) fails E,
+) {
   if draft.cycle() is some(cycle) {
     // A cycle that has its lowest crop twice is reached from both. Only one start is the standard.
     if Rotation.of(farm, cycle) is some(rotation) { visit(rotation) }
     return
   }
 
-  if not draft.can_be_finished() { return }
+  if not draft.can_be_finished(edit dead_ends) { return }
   for crop in farm.crops {
-    if draft.with_crop(year, crop) is some(next) { each_completion(farm, next, year + 1, visit) }
+    if draft.with_crop(year, crop) is some(next) {
+      each_completion(farm, next, year + 1, edit dead_ends, visit)
+    }
   }
 }
