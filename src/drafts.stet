@@ -49,8 +49,9 @@ pub fn Successions.new(farm: Farm) -> Successions {
 pub type Draft {
   farm: read Farm,
   successions: read Successions,
-  possible: List<Bool>,               // A row for each year, with a cell for each crop.
+  possible: List<Bool>,  // A row for each year, with a cell for each crop.
   pub readonly settled: List<Size?>,  // The id of each year's crop, once it's decided.
+  has_changed: List<Bool>,  // Whether each year has lost a crop since `narrow` last looked at it.
 }
 
 pub fn Draft.new(farm: Farm, successions: Successions, length: Size) -> Draft {
@@ -59,13 +60,18 @@ pub fn Draft.new(farm: Farm, successions: Successions, length: Size) -> Draft {
     for crop in farm.crops { possible.push(crop.family.wait < length) }
   }
 
-  Draft { farm, successions, possible, settled: List<Size?>.filled(length, none) }
+  settled = List<Size?>.filled(length, none)
+  Draft { farm, successions, possible, settled, has_changed: List.filled(length, true) }
 }
 
 pub fn Draft.length(self) -> Size { @settled.size }
 
 pub fn Draft.allows(self, year: Int, crop_id: Size) -> Bool {
   @possible[year * @farm.crops.size + crop_id]
+}
+
+fn Draft.allows_any(self, year: Int, crop_ids: [Size]) -> Bool {
+  crop_ids.any(id => @allows(year, id))
 }
 
 pub fn Draft.allows_somewhere(self, crop_id: Size) -> Bool {
@@ -77,6 +83,7 @@ pub fn Draft.allows_somewhere(self, crop_id: Size) -> Bool {
 }
 
 pub fn Draft.rule_out(edit self, year: Int, crop_id: Size) {
+  if @allows(year, crop_id) { @has_changed[year] = true }
   @possible[year * @farm.crops.size + crop_id] = false
 }
 
@@ -164,7 +171,7 @@ fn Draft.can_answer(self, unasked: [Question], edit dead_ends: DeadEnds) -> Bool
 // soon come to the front, and aren't tried again after every way to fill the rest.
 fn Draft.leeway(self, question: Question, dead_ends: DeadEnds) -> F64 {
   spare = if question.delay is none {
-    @farm.families.count(family => @allows_family(question.year, family.id)) - 1
+    @successions.members.count(ids => @allows_any(question.year, ids)) - 1
   } else {
     @farm.families.size
   }
@@ -173,14 +180,10 @@ fn Draft.leeway(self, question: Question, dead_ends: DeadEnds) -> F64 {
   F64(spare) / F64(1 + failures)
 }
 
-fn Draft.allows_family(self, year: Int, family_id: Size) -> Bool {
-  @successions.members[family_id].any(id => @allows(year, id))
-}
-
 fn Draft.answers(self, question: Question) -> List<Answer> {
   if question.delay is some(delay) { return [:relatives(delay, false), :relatives(delay, true)] }
   @farm.families
-    .filter(family => @allows_family(question.year, family.id))
+    .filter(family => @allows_any(question.year, @successions.members[family.id]))
     .map(family => Answer.family(family.id))
 }
 
@@ -205,7 +208,7 @@ fn Draft.open_delays(self) -> List<Question> {
   for position, delay in @successions.delays {
     for year in 0..@length() {
       other_year = @year_of_relatives(year, delay)
-      if @allows(year, delay.crop_id) and delay.relatives.any(id => @allows(other_year, id)) {
+      if @allows(year, delay.crop_id) and @allows_any(other_year, delay.relatives) {
         open.push(Question { year: other_year, delay: position })
       }
     }
@@ -217,33 +220,31 @@ fn Draft.open_delays(self) -> List<Question> {
 // Rules out each crop that nothing can come before or after, or that can't keep a delay. Returns
 // false if a year has none left.
 fn Draft.narrow(edit self) -> Bool {
-  loop {
-    var has_changed = false
-    for year in 0..@length() {
-      before = (year - 1).floor_mod(@length())
-      after = (year + 1) % @length()
-      for crop in @farm.crops {
-        if not @allows(year, crop.id) { continue }
-        is_connected = @successions.leaders[crop.id].any(id => @allows(before, id))
-          and @successions.followers[crop.id].any(id => @allows(after, id))
-        if not is_connected {
-          @rule_out(year, crop.id)
-          has_changed = true
-        }
+  while @has_changed.find(true) is some(year) {
+    @has_changed[year] = false
+    if @choice_count(year) == 0 { return false }
+
+    before = (year - 1).floor_mod(@length())
+    after = (year + 1) % @length()
+    for crop in @farm.crops {
+      if @allows(before, crop.id) and not @allows_any(year, @successions.followers[crop.id]) {
+        @rule_out(before, crop.id)
       }
 
-      for delay in @successions.delays {
-        if @allows(year, delay.crop_id) and @leaves_only_relatives(year, delay) {
-          @rule_out(year, delay.crop_id)
-          has_changed = true
-        }
+      if @allows(after, crop.id) and not @allows_any(year, @successions.leaders[crop.id]) {
+        @rule_out(after, crop.id)
       }
-
-      if @choice_count(year) == 0 { return false }
     }
 
-    if not has_changed { return true }
+    for delay in @successions.delays {
+      own_year = (year - delay.years_later).floor_mod(@length())
+      if @allows(own_year, delay.crop_id) and @leaves_only_relatives(own_year, delay) {
+        @rule_out(own_year, delay.crop_id)
+      }
+    }
   }
+
+  true
 }
 
 fn Draft.year_of_relatives(self, year: Int, delay: Delay) -> Int {
