@@ -1,8 +1,7 @@
 # Notes
 
 ## Open questions about the spec
-- What should happen to a booking that no good row can have, such as one that breaks a wait, or a crop that's on no loop in the table's last year? The ticket says that `schedule` puts the crop there, but rules 8 and 9 outrank that. For now the booking is left out and named, the field still gets a row, and the exit code is 1.
-- Which should give way, if a field's bookings can't all be kept together? For now it keeps as many as it can, and the needs and then the detours decide which. An earlier year has no priority.
+None.
 
 ## Rules that must always hold
 1. No family is sown in a field until its full wait has passed since it was cleared there. A wait of N years asks for N crops of other families in between, and 12 × N months from clearing to sowing. No rotation breaks that, however many times I go round it, and nothing that keeps it is refused as too soon.
@@ -21,7 +20,7 @@
 14. Over the same years, a new version only changes a farm's table for a better one.
 
 ## Other rules
-- A field grows one crop a year, and the crops listed for it are in consecutive years. A fallow year or a cover crop is listed as a crop.
+- The crops listed for a field are in consecutive years. A whole year of fallow or of a cover crop is listed as a crop.
 - The farm's year begins in January, or in the month that its one `year begins` line gives. A crop belongs to the farm's year that holds most of its months, or to the year of sowing if they tie. Overlaps and waits both go by that.
 - Seasons limit what may follow what. If a crop would still be in the ground after the month in which the next is sown, that pair isn't used, and the command says so.
 - A wait of 0 lets a family follow itself.
@@ -50,4 +49,5 @@
 - The search for a better table has a fixed effort. The searches for a field's first row, and for the most bookings that it can keep, have no limit.
 - A booking's year is spelled exactly as in the heading, so `1`, `+01` and `+ 1` are bad input. So is the same booking twice.
 - A booking doesn't make its crop wanted, and changes none of the loops.
+- If a field's bookings clash, an earlier year has no priority.
 - Bookings that the table doesn't show are named by field, and then in the file's order. That includes those of a field with no row.

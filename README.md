@@ -49,7 +49,7 @@ the table's years is left out. It's 2 for bad input, and 3 if the output couldn'
     want: Kale, Cabbage
 
     # How many fields a crop or a family needs each year: at least so many, or the fewest and the
-    # most. Only schedule uses these. Without a need line, each wanted crop needs 1.
+    # most. Only schedule uses these. If the file has no need line, each wanted crop needs 1.
     need Carrots: 1
     need Brassicas: 1-3
 
@@ -73,10 +73,16 @@ crops of other families, and at least 12 × N months from the month in which the
 to the month in which the later is sown. With a wait of 1, after leeks that are cleared in March,
 onions may be sown the next March, but not in February.
 
+Each crop that you list for a field is a whole year. So leave out a cover crop that only fills a
+winter, or the waits will seem to be over too soon.
+
 The program only waits for the crops that you list. So give each field one crop more than the longest
 wait of any family that has a crop. If that wait is 4, list five: this year's and the four before
 it. `plan`, `draw` and `schedule` name all the fields that list fewer, in one line on standard error.
 Their advice may be unsafe, but the output and the exit code don't change.
+
+One `need` line ends the default need of every crop, and not just of the one that it names. So once
+you write one, a wanted crop with no need of its own may be missing from the schedule.
 
 A booking's year counts from this one, so `+1` is next year. When you add a year to your fields,
 lower each booking's year by one, and remove those that were `+1`. A field may have several
@@ -101,11 +107,16 @@ loop that the field could then stay on for ever. A field with no such row gets `
 need, and is named on standard error.
 
 A booked crop goes in its field and year, and looks and counts like any other. It comes before needs
-and detours, but not before the rules for a row. So a booking is left out if no such row can have
-it, as when it breaks a wait, or is for the table's last year and on no loop. If a field's bookings
-clash with each other, it keeps as many as it can. Any booking that the table doesn't show is named
-on standard error. One that's later than `--ahead` plays no part in the table or the exit code, so
-the row may not lead to it.
+and detours, but not before the rules for a row. Any booking that the table doesn't show is named on
+standard error.
+
+- A booking that no such row can have is left out, and the exit code is 1. It may break a wait, or
+  be for the table's last year and on no loop. A larger `--ahead` may keep one that's in the last
+  year.
+- If a field's bookings clash with each other, it keeps as many as it can. The needs and then the
+  detours decide which.
+- A booking that's later than `--ahead` plays no part in the table or the exit code, so the row may
+  not lead to it.
 
 A field counts for its crop's need and for its family's. Among the tables that keep the most
 bookings, the better one has fewer fields too few or too many, over all needs and years, and then
@@ -184,8 +195,8 @@ The schedule:
 - Once the table is written, each booking is either in it or gets a warning. That a booking in the
   table gets none is only tested.
 - The misses are exactly the years and needs for which the table has too few or too many fields,
-  each with its true count. How few misses and detours the table has, and where the `*`s go, are
-  only tested.
+  each with its true count. How near the table is to the very best, and where the `*`s go, are only
+  tested.
 - Once the table is written, the exit code is 0 if every field has a row, there's no miss and every
   booking for the table's years is in it, and otherwise it's 1.
 
@@ -221,9 +232,10 @@ Greek and Cyrillic letters. A viewer that has neither font may use a wider one. 
 browser.
 
 The selection is a few loops, and not always the fewest, and they don't always share every year that
-they could. A plan for 40 crops takes a second or two, and one for 150 up to a minute. A crop that's
-ruled out by the few years before and after it is seen to be so at once, at any `--years`. That's
-tested with up to three years on each side. Otherwise, showing that a crop fits no rotation has no
-limit on its time. It can be long if `--years` is large and there are many families whose waits only
-just fail to fit. Nor has showing that a field has no row, or none with a booking, though that took
-about a second at most on the farms that were built to make it hard.
+they could. A plan for 40 crops takes a second or two, and one for 150 up to a minute. That's at the
+default `--years`, and at 100 a plan for 50 crops takes several seconds. A crop that's ruled out by
+the few years before and after it is quickly seen to be so, at any `--years`. That's tested with up
+to three years on each side. Otherwise, showing that a crop fits no rotation has no limit on its
+time. It can be long if `--years` is large and there are many families whose waits only just fail to
+fit. Nor has showing that a field has no row, or none with a booking, though that took about a
+second at most on the farms that were built to make it hard.
