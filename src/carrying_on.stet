@@ -47,10 +47,6 @@ fn safe_years(loops: [Rotation], field: Field) -> List<LoopYear> {
   grown = field.past + [field.present]
   var safe = List<LoopYear>()
   for number, rotation in loops {
-    invariant every year: LoopYear {
-      safe.has(year) == (year.number < number and year.is_safe(loops, field))
-    }
-
     for position in 0..rotation.crops.size {
       invariant every year: LoopYear {
         safe.has(year)

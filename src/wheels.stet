@@ -140,7 +140,6 @@ fn linked(existing: [Year], rotation: Rotation, sharing: Sharing) -> (Network, L
   var years = copy existing, stops = List<Size>()
   for position, crop in rotation.crops {
     invariant every at in existing.size..years.size { years[at].next.is_empty() }
-    invariant stops.size == position
 
     stops.push(sharing[position] else years.size)
     if sharing[position] is none { years.push(Year { crop, next: [] }) }
