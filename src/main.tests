@@ -2,6 +2,18 @@
 import random
 import server/scenarios { CommandResult, read_file, run_command, start_command, write_file }
 
+// Runs a scene on a machine that has this text in the file `farm`.
+fn with_farm(farm: Str, scene: fn()) {
+  scenarios.run(main, autostart: false, files: [("farm", "{farm}")], scene)
+}
+
+// Runs one command there, for a test that doesn't look at the machine's files.
+fn result_of(command: Str, farm: Str) -> CommandResult {
+  var result = CommandResult {}
+  with_farm(farm, () => { result = run_command(command) })
+  result
+}
+
 const small_farm = """
   family Legumes: wait 1
   family Brassicas: wait 2
@@ -16,266 +28,6 @@ const small_farm = """
 
   """
 
-// Runs a test's commands on a machine that has the small farm, with these lines added, in `farm`.
-fn with_farm(extra_lines: Str, scene: fn()) {
-  scenarios.run(main, autostart: false, files: [("farm", small_farm + extra_lines)], scene)
-}
-
-// Returns what's said of these fields, on a farm where each needs so many crops.
-fn short_pasts(crops_needed: Int, names: Str) -> Text {
-  "rotations: a field needs {crops_needed} crops listed, counting this year's, but these have fewer: {names}\n"
-}
-
-const short_rotations = "Peas > Kale > Carrots\nPeas > Cabbage > Carrots\n"
-
-test "list prints the rotations up to a length, and counts them" with scenarios {
-  with_farm("", () => {
-    expect run_command("list farm --years 5") == CommandResult {
-      stdout: short_rotations,
-      stderr: "rotations: 2 rotations of up to 5 years\n",
-    }
-
-    expect run_command("list farm").stdout
-      == short_rotations + "Peas > Kale > Carrots > Peas > Cabbage > Carrots\n"
-    expect run_command("list farm -y 2")
-      == CommandResult { stderr: "rotations: 0 rotations of up to 2 years\n" }
-  })
-}
-
-test "plan gives the loops, their junctions and each field's next crop" with scenarios {
-  with_farm("field North: Peas\nfield South: Kale, Peas\nfield West: Peas, Kale", () => {
-    expect run_command("plan farm -y 3") == CommandResult {
-      exit_code: 1,
-      stdout: """
-        Loops
-          A  3 years  Peas > Kale > Carrots
-          B  3 years  Peas > Cabbage > Carrots
-        Junctions
-          after Peas  Kale (A) or Cabbage (B)
-        Fields
-          North  now Peas  next Kale (A) or Cabbage (B)
-          South  now Peas  on no loop
-          West   now Kale  next Carrots (A)
-
-        """,
-      stderr: short_pasts(3, "North, South, West")
-        + "rotations: no rotation of up to 3 years suits South, which has Peas after Kale\n",
-    }
-  })
-}
-
-test "a field that isn't free to switch is told which loop to keep to" with scenarios {
-  leeks =
-    "family Alliums: wait 2\ncrop Leeks: Alliums, May-Dec\nafter Peas: Leeks\nafter Leeks: Carrots"
-  with_farm("{leeks}\nfield South: Kale, Peas", () => {
-    result = run_command("plan farm -y 3")
-    expect result.exit_code == 0 and result.stderr == short_pasts(3, "South")
-    expect result.stdout.lines().last()
-      == "  South  now Peas  next Leeks, keeping to loop C for 1 year"
-  })
-}
-
-test "a wanted crop that no rotation has is named, and the rest is planned" with scenarios {
-  with_farm("crop Beets: Roots, Apr-Sep\nwant: Beets, Kale", () => {
-    expect run_command("plan farm") == CommandResult {
-      exit_code: 1,
-      stdout: "Loops\n  A  3 years  Peas > Kale > Carrots\n",
-      stderr: "rotations: no rotation of up to 8 years has Beets\n",
-    }
-  })
-}
-
-test "draw prints an SVG or saves it, even if the plan has a gap" with scenarios {
-  with_farm("crop Beets: Roots, Apr-Sep", () => {
-    printed = run_command("draw farm")
-    expect printed.stdout.starts_with("<svg ") and printed.stdout.ends_with("</svg>\n")
-    expect run_command("draw farm -o loops.svg") == CommandResult {
-      exit_code: 1,
-      stderr: "rotations: no rotation of up to 8 years has Beets\n",
-    }
-
-    expect read_file("loops.svg") == printed.stdout
-  })
-}
-
-test "a pair whose seasons overlap is left out, with a note" with scenarios {
-  with_farm("crop Garlic: Roots, Oct-Jul\nafter Kale: Garlic\nafter Garlic: Peas", () => {
-    result = run_command("list farm -y 3")
-    expect result.stdout == short_rotations
-    expect result.stderr.lines()[0]
-      == "rotations: Garlic (Oct-Jul) can't follow Kale (Jun-Dec), as their seasons overlap"
-  })
-}
-
-test "--out saves the result, but never over the farm file" with scenarios {
-  with_farm("", () => {
-    expect run_command("list farm -y 3 -o saved").stdout == ""
-    expect read_file("saved") == short_rotations
-    expect run_command("list farm -o ./farm")
-      == CommandResult { exit_code: 2, stderr: "rotations: --out would overwrite the farm file\n" }
-    expect read_file("farm") == small_farm
-    for command in ["list", "plan", "draw"] {
-      expect run_command("{command} farm -o nowhere/saved").exit_code == 3
-    }
-  })
-}
-
-test "bad input exits with 2, and says where it is" with scenarios {
-  with_farm("want: Beets", () => {
-    expect run_command("list farm") == CommandResult {
-      exit_code: 2,
-      stderr: "rotations: farm:11: there's no crop named \"Beets\"\n",
-    }
-
-    expect run_command("list x")
-      == CommandResult { exit_code: 2, stderr: "rotations: \"x\": no such file or folder\n" }
-
-    write_file("empty", "")
-    expect run_command("list empty")
-      == CommandResult { exit_code: 2, stderr: "rotations: empty: there are no crops\n" }
-  })
-}
-
-test "list, plan and draw refuse a bad need, and ignore a good one" with scenarios {
-  with_farm("field North: Peas\n", () => {
-    write_file("good", small_farm + "field North: Peas\nneed Kale: 7\nneed Roots: 0-0")
-    write_file("bad", small_farm + "need Kale: 1\nneed kale: 1-2")
-    for command in ["list", "plan", "draw"] {
-      expect run_command("{command} good") == run_command("{command} farm")
-      expect run_command("{command} bad") == CommandResult {
-        exit_code: 2,
-        stderr: "rotations: bad:12: there's already a need for \"kale\"\n",
-      }
-    }
-  })
-}
-
-test "--years is from 1 to 100" with scenarios {
-  with_farm("", () => {
-    expect run_command("plan farm --years 1").exit_code == 1
-    for command in ["list", "plan", "draw"] {
-      for years in ["0", "101", "100000", "99999999999999999999"] {
-        expect run_command("{command} farm --years {years}") == CommandResult {
-          exit_code: 2,
-          stderr: "rotations: --years must be 1 to 100 (see --help)\n",
-        }
-      }
-    }
-  })
-}
-
-test "a reader that goes away ends the tool with 141" with scenarios {
-  with_farm("", () => {
-    process = start_command("list farm")
-    process.close_output()
-    expect process.wait_for_exit(1m) == 141
-  })
-}
-
-// Expects a command to succeed and print this, given a farm in the file `farm`.
-fn expect_output(command: Str, farm: Str, expected: Str) {
-  scenarios.run(main, autostart: false, files: [("farm", "{farm}")], () => {
-    result = run_command(command)
-    expect result.exit_code == 0 and result.stdout == expected
-  })
-}
-
-test "a rotation isn't listed if its months bring a family back too soon" with scenarios {
-  farm = """
-    family Alliums: wait 1
-    family Legumes: wait 1
-    family Roots: wait 1
-    crop Leeks: Alliums, Jun-Mar
-    crop Peas: Legumes, Apr-Jul
-    crop Garlic: Alliums, Oct-Jul
-    crop Carrots: Roots, Apr-Sep
-    after Leeks: Peas
-    after Peas: Garlic, Carrots
-    after Garlic: Carrots
-    after Carrots: Leeks, Garlic
-    """
-  expect_output("list farm --years 5", farm, """
-    Garlic > Carrots
-    Leeks > Peas > Carrots
-    Leeks > Peas > Carrots > Garlic > Carrots
-
-    """)
-}
-
-test "a family may be sown in the month in which its wait ends, but not before" with scenarios {
-  farm = """
-    family Alliums: wait 1
-    family Legumes: wait 1
-    family Roots: wait 1
-    crop Onions: Alliums, Mar-Aug
-    crop Shallots: Alliums, Feb-Jul
-    crop Leeks: Alliums, Jun-Mar
-    crop Peas: Legumes, Apr-Jul
-    crop Carrots: Roots, Apr-Sep
-    after Onions, Shallots: Carrots
-    after Carrots: Leeks
-    after Leeks: Peas
-    after Peas: Onions, Shallots
-    """
-  expect_output("list farm --years 4", farm, "Onions > Carrots > Leeks > Peas\n")
-}
-
-test "a field's past keeps a family away by the months too" with scenarios {
-  farm = """
-    family Alliums: wait 1
-    family Legumes: wait 1
-    family Roots: wait 1
-    family Brassicas: wait 1
-    crop Peas: Legumes, Apr-Jul
-    crop Garlic: Alliums, Oct-Jul
-    crop Cabbage: Brassicas, Apr-Oct
-    crop Carrots: Roots, Apr-Sep
-    crop Leeks: Alliums, Jun-Mar
-    crop Onions: Alliums, Mar-Aug
-    after Peas: Garlic, Cabbage
-    after Garlic, Cabbage: Carrots
-    after Carrots: Peas
-    want: Garlic, Cabbage
-    field North: Leeks, Peas
-    field South: Onions, Peas
-    """
-  expect_output("plan farm --years 3", farm, """
-    Loops
-      A  3 years  Peas > Garlic > Carrots
-      B  3 years  Peas > Cabbage > Carrots
-    Junctions
-      after Peas  Garlic (A) or Cabbage (B)
-    Fields
-      North  now Peas  next Cabbage, keeping to loop B for 1 year
-      South  now Peas  next Garlic (A) or Cabbage (B)
-
-    """)
-}
-
-test "loops aren't joined if a switch would be some months too soon" with scenarios {
-  farm = """
-    family Alliums: wait 1
-    family Legumes: wait 1
-    family Roots: wait 1
-    family Brassicas: wait 1
-    crop Peas: Legumes, Apr-Jul
-    crop Garlic: Alliums, Oct-Jul
-    crop Carrots: Roots, Apr-Sep
-    crop Cabbage: Brassicas, Apr-Oct
-    crop Leeks: Alliums, Jun-Mar
-    after Peas: Garlic, Cabbage
-    after Garlic: Carrots
-    after Cabbage: Leeks
-    after Carrots, Leeks: Peas
-    """
-  expect_output("plan farm --years 3", farm, """
-    Loops
-      A  3 years  Peas > Garlic > Carrots
-      B  3 years  Peas > Cabbage > Leeks
-
-    """)
-}
-
 const southern_farm = """
   year begins: Jul
   family Nightshades: wait 2
@@ -289,47 +41,6 @@ const southern_farm = """
   after Beans: Tomatoes
 
   """
-
-test "a year that begins in July holds a southern summer" with scenarios {
-  expect_output("list farm --years 100", southern_farm, "Tomatoes > Pumpkin > Beans\n")
-}
-
-test "waits go by the farm's year" with scenarios {
-  farm = """
-    family Alliums: wait 1
-    family Legumes: wait 1
-    family Roots: wait 1
-    crop Leeks: Alliums, Dec-Sep
-    crop Peas: Legumes, Oct-Jan
-    crop Garlic: Alliums, Apr-Jan
-    crop Carrots: Roots, Oct-Mar
-    after Leeks: Peas
-    after Peas: Garlic, Carrots
-    after Garlic: Carrots
-    after Carrots: Leeks, Garlic
-    Year begins: july
-    """
-  expect_output("list farm --years 5", farm, """
-    Garlic > Carrots
-    Leeks > Peas > Carrots
-    Leeks > Peas > Carrots > Garlic > Carrots
-
-    """)
-}
-
-test "a note gives a season's real months, and a second beginning is bad input" with scenarios {
-  scenarios.run(main, autostart: false, () => {
-    write_file("farm", southern_farm + "crop Leeks: Legumes, Dec-Nov\nafter Leeks: Tomatoes")
-    expect run_command("list farm").stderr.lines()[0]
-      == "rotations: Tomatoes (Oct-Mar) can't follow Leeks (Dec-Nov), as their seasons overlap"
-
-    write_file("farm", southern_farm + "year begins: Aug\n")
-    expect run_command("list farm") == CommandResult {
-      exit_code: 2,
-      stderr: "rotations: farm:11: there's already a line that says when the year begins\n",
-    }
-  })
-}
 
 const meadow_farm = """
   family Legumes: wait 1
@@ -352,13 +63,317 @@ const meadow_farm = """
 
   """
 
-fn result_of(command: Str, farm: Str) -> CommandResult {
-  var result = CommandResult {}
-  scenarios.run(main, autostart: false, files: [("farm", "{farm}")], () => {
-    result = run_command(command)
-  })
+const potato_farm = """
+  family Legumes: wait 1
+  family Brassicas: wait 2
+  family Nightshades: wait 2
+  family Roots: wait 1
+  crop Peas: Legumes, Mar-Jul
+  crop Kale: Brassicas, Jun-Dec
+  crop Cabbage: Brassicas, Apr-Oct
+  crop Potatoes: Nightshades, Apr-Sep
+  crop Carrots: Roots, Apr-Oct
+  after Peas: Brassicas, Potatoes
+  after Brassicas: Potatoes
+  after Potatoes: Carrots
+  after Carrots: Peas
+  want: Peas, Cabbage, Potatoes, Carrots
 
-  result
+  """
+
+// Leeks are cleared so late that garlic would be too soon for North next year. It isn't for South.
+const allium_farm = """
+  family Alliums: wait 1
+  family Legumes: wait 1
+  family Roots: wait 1
+  family Brassicas: wait 1
+  crop Peas: Legumes, Apr-Jul
+  crop Garlic: Alliums, Oct-Jul
+  crop Cabbage: Brassicas, Apr-Oct
+  crop Carrots: Roots, Apr-Sep
+  crop Leeks: Alliums, Jun-Mar
+  crop Onions: Alliums, Mar-Aug
+  after Peas: Garlic, Cabbage
+  after Garlic, Cabbage: Carrots
+  after Carrots: Peas
+  want: Garlic, Cabbage
+  field North: Leeks, Peas
+  field South: Onions, Peas
+  """
+
+// Returns what's said of these fields, on a farm where each needs so many crops.
+fn short_pasts(crops_needed: Int, names: Str) -> Text {
+  "rotations: a field needs {crops_needed} crops listed, counting this year's, but these have fewer: {names}\n"
+}
+
+const short_rotations = "Peas > Kale > Carrots\nPeas > Cabbage > Carrots\n"
+
+test "list prints the rotations up to a length, and counts them" with scenarios {
+  expect result_of("list farm --years 5", small_farm) == CommandResult {
+    stdout: short_rotations,
+    stderr: "rotations: 2 rotations of up to 5 years\n",
+  }
+
+  expect result_of("list farm", small_farm).stdout
+    == short_rotations + "Peas > Kale > Carrots > Peas > Cabbage > Carrots\n"
+  expect result_of("list farm -y 2", small_farm)
+    == CommandResult { stderr: "rotations: 0 rotations of up to 2 years\n" }
+}
+
+test "plan gives the loops, their junctions and each field's next crop" with scenarios {
+  farm = small_farm + "field North: Peas\nfield South: Kale, Peas\nfield West: Peas, Kale"
+  expect result_of("plan farm -y 3", farm) == CommandResult {
+    exit_code: 1,
+    stdout: """
+      Loops
+        A  3 years  Peas > Kale > Carrots
+        B  3 years  Peas > Cabbage > Carrots
+      Junctions
+        after Peas  Kale (A) or Cabbage (B)
+      Fields
+        North  now Peas  next Kale (A) or Cabbage (B)
+        South  now Peas  on no loop
+        West   now Kale  next Carrots (A)
+
+      """,
+    stderr: short_pasts(3, "North, South, West")
+      + "rotations: no rotation of up to 3 years suits South, which has Peas after Kale\n",
+  }
+}
+
+test "a field that isn't free to switch is told which loop to keep to" with scenarios {
+  leeks =
+    "family Alliums: wait 2\ncrop Leeks: Alliums, May-Dec\nafter Peas: Leeks\nafter Leeks: Carrots"
+  farm = small_farm + "{leeks}\nfield South: Kale, Peas"
+  result = result_of("plan farm -y 3", farm)
+  expect result.exit_code == 0 and result.stderr == short_pasts(3, "South")
+  expect result.stdout.lines().last()
+    == "  South  now Peas  next Leeks, keeping to loop C for 1 year"
+}
+
+test "a wanted crop that no rotation has is named, and the rest is planned" with scenarios {
+  farm = small_farm + "crop Beets: Roots, Apr-Sep\nwant: Beets, Kale"
+  expect result_of("plan farm", farm) == CommandResult {
+    exit_code: 1,
+    stdout: "Loops\n  A  3 years  Peas > Kale > Carrots\n",
+    stderr: "rotations: no rotation of up to 8 years has Beets\n",
+  }
+}
+
+test "draw prints an SVG or saves it, even if the plan has a gap" with scenarios {
+  with_farm(small_farm + "crop Beets: Roots, Apr-Sep", () => {
+    printed = run_command("draw farm")
+    expect printed.stdout.starts_with("<svg ") and printed.stdout.ends_with("</svg>\n")
+    expect run_command("draw farm -o loops.svg") == CommandResult {
+      exit_code: 1,
+      stderr: "rotations: no rotation of up to 8 years has Beets\n",
+    }
+
+    expect read_file("loops.svg") == printed.stdout
+  })
+}
+
+test "a pair whose seasons overlap is left out, with a note" with scenarios {
+  farm = small_farm + "crop Garlic: Roots, Oct-Jul\nafter Kale: Garlic\nafter Garlic: Peas"
+  result = result_of("list farm -y 3", farm)
+  expect result.stdout == short_rotations
+  expect result.stderr.lines()[0]
+    == "rotations: Garlic (Oct-Jul) can't follow Kale (Jun-Dec), as their seasons overlap"
+}
+
+test "--out saves the result, but never over the farm file" with scenarios {
+  with_farm(small_farm, () => {
+    expect run_command("list farm -y 3 -o saved").stdout == ""
+    expect read_file("saved") == short_rotations
+    expect run_command("list farm -o ./farm")
+      == CommandResult { exit_code: 2, stderr: "rotations: --out would overwrite the farm file\n" }
+    expect read_file("farm") == small_farm
+    for command in ["list", "plan", "draw"] {
+      expect run_command("{command} farm -o nowhere/saved").exit_code == 3
+    }
+  })
+}
+
+test "bad input exits with 2, and says where it is" with scenarios {
+  with_farm(small_farm + "want: Beets", () => {
+    expect run_command("list farm") == CommandResult {
+      exit_code: 2,
+      stderr: "rotations: farm:11: there's no crop named \"Beets\"\n",
+    }
+
+    expect run_command("list x")
+      == CommandResult { exit_code: 2, stderr: "rotations: \"x\": no such file or folder\n" }
+
+    write_file("empty", "")
+    expect run_command("list empty")
+      == CommandResult { exit_code: 2, stderr: "rotations: empty: there are no crops\n" }
+  })
+}
+
+test "list, plan and draw refuse a bad need, and ignore a good one" with scenarios {
+  with_farm(small_farm + "field North: Peas\n", () => {
+    write_file("good", small_farm + "field North: Peas\nneed Kale: 7\nneed Roots: 0-0")
+    write_file("bad", small_farm + "need Kale: 1\nneed kale: 1-2")
+    for command in ["list", "plan", "draw"] {
+      expect run_command("{command} good") == run_command("{command} farm")
+      expect run_command("{command} bad") == CommandResult {
+        exit_code: 2,
+        stderr: "rotations: bad:12: there's already a need for \"kale\"\n",
+      }
+    }
+  })
+}
+
+test "--years is from 1 to 100" with scenarios {
+  expect result_of("plan farm --years 1", small_farm).exit_code == 1
+  for command in ["list", "plan", "draw"] {
+    for years in ["0", "101", "100000", "99999999999999999999"] {
+      expect result_of("{command} farm --years {years}", small_farm) == CommandResult {
+        exit_code: 2,
+        stderr: "rotations: --years must be 1 to 100 (see --help)\n",
+      }
+    }
+  }
+}
+
+test "a reader that goes away ends the tool with 141" with scenarios {
+  with_farm(small_farm, () => {
+    process = start_command("list farm")
+    process.close_output()
+    expect process.wait_for_exit(1m) == 141
+  })
+}
+
+test "a rotation isn't listed if its months bring a family back too soon" with scenarios {
+  farm = """
+    family Alliums: wait 1
+    family Legumes: wait 1
+    family Roots: wait 1
+    crop Leeks: Alliums, Jun-Mar
+    crop Peas: Legumes, Apr-Jul
+    crop Garlic: Alliums, Oct-Jul
+    crop Carrots: Roots, Apr-Sep
+    after Leeks: Peas
+    after Peas: Garlic, Carrots
+    after Garlic: Carrots
+    after Carrots: Leeks, Garlic
+    """
+  expect result_of("list farm --years 5", farm) == CommandResult {
+    stdout: """
+      Garlic > Carrots
+      Leeks > Peas > Carrots
+      Leeks > Peas > Carrots > Garlic > Carrots
+
+      """,
+    stderr: "rotations: 3 rotations of up to 5 years\n",
+  }
+}
+
+test "a family may be sown in the month in which its wait ends, but not before" with scenarios {
+  farm = """
+    family Alliums: wait 1
+    family Legumes: wait 1
+    family Roots: wait 1
+    crop Onions: Alliums, Mar-Aug
+    crop Shallots: Alliums, Feb-Jul
+    crop Leeks: Alliums, Jun-Mar
+    crop Peas: Legumes, Apr-Jul
+    crop Carrots: Roots, Apr-Sep
+    after Onions, Shallots: Carrots
+    after Carrots: Leeks
+    after Leeks: Peas
+    after Peas: Onions, Shallots
+    """
+  expect result_of("list farm --years 4", farm) == CommandResult {
+    stdout: "Onions > Carrots > Leeks > Peas\n",
+    stderr: "rotations: 1 rotation of up to 4 years\n",
+  }
+}
+
+test "a field's past keeps a family away by the months too" with scenarios {
+  expect result_of("plan farm --years 3", allium_farm) == CommandResult {
+    stdout: """
+      Loops
+        A  3 years  Peas > Garlic > Carrots
+        B  3 years  Peas > Cabbage > Carrots
+      Junctions
+        after Peas  Garlic (A) or Cabbage (B)
+      Fields
+        North  now Peas  next Cabbage, keeping to loop B for 1 year
+        South  now Peas  next Garlic (A) or Cabbage (B)
+
+      """,
+  }
+}
+
+test "loops aren't joined if a switch would be some months too soon" with scenarios {
+  farm = """
+    family Alliums: wait 1
+    family Legumes: wait 1
+    family Roots: wait 1
+    family Brassicas: wait 1
+    crop Peas: Legumes, Apr-Jul
+    crop Garlic: Alliums, Oct-Jul
+    crop Carrots: Roots, Apr-Sep
+    crop Cabbage: Brassicas, Apr-Oct
+    crop Leeks: Alliums, Jun-Mar
+    after Peas: Garlic, Cabbage
+    after Garlic: Carrots
+    after Cabbage: Leeks
+    after Carrots, Leeks: Peas
+    """
+  expect result_of("plan farm --years 3", farm) == CommandResult {
+    stdout: """
+      Loops
+        A  3 years  Peas > Garlic > Carrots
+        B  3 years  Peas > Cabbage > Leeks
+
+      """,
+  }
+}
+
+test "a year that begins in July holds a southern summer" with scenarios {
+  expect result_of("list farm --years 100", southern_farm) == CommandResult {
+    stdout: "Tomatoes > Pumpkin > Beans\n",
+    stderr: "rotations: 1 rotation of up to 100 years\n",
+  }
+}
+
+test "waits go by the farm's year" with scenarios {
+  farm = """
+    family Alliums: wait 1
+    family Legumes: wait 1
+    family Roots: wait 1
+    crop Leeks: Alliums, Dec-Sep
+    crop Peas: Legumes, Oct-Jan
+    crop Garlic: Alliums, Apr-Jan
+    crop Carrots: Roots, Oct-Mar
+    after Leeks: Peas
+    after Peas: Garlic, Carrots
+    after Garlic: Carrots
+    after Carrots: Leeks, Garlic
+    Year begins: july
+    """
+  expect result_of("list farm --years 5", farm) == CommandResult {
+    stdout: """
+      Garlic > Carrots
+      Leeks > Peas > Carrots
+      Leeks > Peas > Carrots > Garlic > Carrots
+
+      """,
+    stderr: "rotations: 3 rotations of up to 5 years\n",
+  }
+}
+
+test "a note gives a season's real months, and a second beginning is bad input" with scenarios {
+  leeks = "crop Leeks: Legumes, Dec-Nov\nafter Leeks: Tomatoes"
+  expect result_of("list farm", southern_farm + leeks).stderr.lines()[0]
+    == "rotations: Tomatoes (Oct-Mar) can't follow Leeks (Dec-Nov), as their seasons overlap"
+
+  expect result_of("list farm", southern_farm + "year begins: Aug\n") == CommandResult {
+    exit_code: 2,
+    stderr: "rotations: farm:11: there's already a line that says when the year begins\n",
+  }
 }
 
 test "schedule leads a field back to a loop, and names one that can't get there" with scenarios {
@@ -399,7 +414,7 @@ test "a need is missed before a row is left off the loops" with scenarios {
 }
 
 test "schedule goes 5 years ahead, and takes --years and --out as plan does" with scenarios {
-  with_farm("want: Kale\nneed Peas: 0-1\nfield North: Peas", () => {
+  with_farm(small_farm + "want: Kale\nneed Peas: 0-1\nfield North: Peas", () => {
     printed = run_command("schedule farm")
     expect printed.exit_code == 0
     expect printed.stdout.lines()[0..2].map(line => line.words().list().join(" "))
@@ -416,41 +431,20 @@ test "schedule goes 5 years ahead, and takes --years and --out as plan does" wit
 }
 
 test "--ahead is from 1 to 10, and only for schedule" with scenarios {
-  with_farm("field North: Peas", () => {
-    expect run_command("schedule farm --ahead 10").stdout.lines()[1].ends_with("  +10")
-    for years in ["0", "-1", "11", "2.5", "99999999999999999999"] {
-      expect run_command("schedule farm --ahead {years}") == CommandResult {
-        exit_code: 2,
-        stderr: "rotations: --ahead must be 1 to 10 (see --help)\n",
-      }
-    }
+  farm = small_farm + "field North: Peas"
+  expect result_of("schedule farm --ahead 10", farm).stdout.lines()[1].ends_with("  +10")
+  for years in ["0", "-1", "11", "2.5", "99999999999999999999"] {
+    expect result_of("schedule farm --ahead {years}", farm)
+      == CommandResult { exit_code: 2, stderr: "rotations: --ahead must be 1 to 10 (see --help)\n" }
+  }
 
-    expect run_command("plan farm --ahead 3").exit_code == 2
-  })
+  expect result_of("plan farm --ahead 3", farm).exit_code == 2
 }
 
 test "a farm with no fields can't be scheduled" with scenarios {
   expect result_of("schedule farm", small_farm)
     == CommandResult { exit_code: 2, stderr: "rotations: farm: there are no fields\n" }
 }
-
-const potato_farm = """
-  family Legumes: wait 1
-  family Brassicas: wait 2
-  family Nightshades: wait 2
-  family Roots: wait 1
-  crop Peas: Legumes, Mar-Jul
-  crop Kale: Brassicas, Jun-Dec
-  crop Cabbage: Brassicas, Apr-Oct
-  crop Potatoes: Nightshades, Apr-Sep
-  crop Carrots: Roots, Apr-Oct
-  after Peas: Brassicas, Potatoes
-  after Brassicas: Potatoes
-  after Potatoes: Carrots
-  after Carrots: Peas
-  want: Peas, Cabbage, Potatoes, Carrots
-
-  """
 
 test "a field takes a detour to meet a need" with scenarios {
   lines = """
@@ -520,25 +514,7 @@ test "the needs are met in all five years, with the fewest detours" with scenari
 
 test "with no need line each wanted crop needs a field, and waits keep their months"
     with scenarios {
-  lines = """
-    family Alliums: wait 1
-    family Legumes: wait 1
-    family Roots: wait 1
-    family Brassicas: wait 1
-    crop Peas: Legumes, Apr-Jul
-    crop Garlic: Alliums, Oct-Jul
-    crop Cabbage: Brassicas, Apr-Oct
-    crop Carrots: Roots, Apr-Sep
-    crop Leeks: Alliums, Jun-Mar
-    crop Onions: Alliums, Mar-Aug
-    after Peas: Garlic, Cabbage
-    after Garlic, Cabbage: Carrots
-    after Carrots: Peas
-    want: Garlic, Cabbage
-    field North: Leeks, Peas
-    field South: Onions, Peas
-    """
-  expect result_of("schedule farm --ahead 2 --years 3", lines) == CommandResult {
+  expect result_of("schedule farm --ahead 2 --years 3", allium_farm) == CommandResult {
     exit_code: 1,
     stdout: """
       Schedule
