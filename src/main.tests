@@ -121,8 +121,12 @@ test "list prints the rotations up to a length, and counts them" with scenarios 
 }
 
 test "plan gives the loops, their junctions and each field's next crop" with scenarios {
-  farm = small_farm + "field North: Peas\nfield South: Kale, Peas\nfield West: Peas, Kale"
-  expect result_of("plan farm -y 3", farm) == CommandResult {
+  fields = """
+    field North: Cabbage, Carrots, Peas
+    field South: Carrots, Kale, Peas
+    field West: Carrots, Peas, Kale
+    """
+  expect result_of("plan farm -y 3", small_farm + fields) == CommandResult {
     exit_code: 1,
     stdout: """
       Loops
@@ -136,17 +140,16 @@ test "plan gives the loops, their junctions and each field's next crop" with sce
         West   now Kale  next Carrots (A)
 
       """,
-    stderr: short_pasts(3, "North, South, West")
-      + "rotations: no rotation of up to 3 years suits South, which has Peas after Kale\n",
+    stderr: "rotations: no rotation of up to 3 years suits South, which has Peas after Carrots, Kale\n",
   }
 }
 
 test "a field that isn't free to switch is told which loop to keep to" with scenarios {
   leeks =
     "family Alliums: wait 2\ncrop Leeks: Alliums, May-Dec\nafter Peas: Leeks\nafter Leeks: Carrots"
-  farm = small_farm + "{leeks}\nfield South: Kale, Peas"
+  farm = small_farm + "{leeks}\nfield South: Carrots, Kale, Peas"
   result = result_of("plan farm -y 3", farm)
-  expect result.exit_code == 0 and result.stderr == short_pasts(3, "South")
+  expect result.exit_code == 0 and result.stderr == ""
   expect result.stdout.lines().last()
     == "  South  now Peas  next Leeks, keeping to loop C for 1 year"
 }
@@ -377,7 +380,12 @@ test "a note gives a season's real months, and a second beginning is bad input" 
 }
 
 test "schedule leads a field back to a loop, and names one that can't get there" with scenarios {
-  lines = "need Peas: 0-2\nfield Home: Carrots, Peas\nfield New: Pasture\nfield Stuck: Peas, Squash"
+  lines = """
+    need Peas: 0-2
+    field Home: Cabbage, Carrots, Peas
+    field New: Pasture, Pasture, Pasture
+    field Stuck: Carrots, Peas, Squash
+    """
   expect result_of("schedule farm --ahead 3", meadow_farm + lines) == CommandResult {
     exit_code: 1,
     stdout: """
@@ -388,14 +396,13 @@ test "schedule leads a field back to a loop, and names one that can't get there"
         Stuck  Squash   -        -        -
 
       """,
-    stderr: short_pasts(3, "Home, New, Stuck")
-      + "rotations: no row of 3 years ends on a loop for Stuck, which has Squash after Peas\n",
+    stderr: "rotations: no row of 3 years ends on a loop for Stuck, which has Squash after Carrots, Peas\n",
   }
 }
 
 test "a need is missed before a row is left off the loops" with scenarios {
   needs = "need Squash: 1\nneed Roots: 0-1\n"
-  fields = "field North: Carrots, Peas\nfield South: Cabbage, Carrots, Peas"
+  fields = "field North: Cabbage, Carrots, Peas\nfield South: Cabbage, Carrots, Peas"
   expect result_of("schedule farm --ahead 2", meadow_farm + needs + fields) == CommandResult {
     exit_code: 1,
     stdout: """
@@ -409,7 +416,6 @@ test "a need is missed before a row is left off the loops" with scenarios {
         +2  Roots   has 2, needs 0-1
 
       """,
-    stderr: short_pasts(3, "North"),
   }
 }
 
@@ -449,7 +455,7 @@ test "a farm with no fields can't be scheduled" with scenarios {
 test "a field takes a detour to meet a need" with scenarios {
   lines = """
     need Potatoes: 1
-    field North: Carrots, Peas
+    field North: Potatoes, Carrots, Peas
     field Middle: Potatoes, Carrots, Peas, Cabbage
     field South: Peas, Potatoes, Carrots
     """
@@ -462,7 +468,6 @@ test "a field takes a detour to meet a need" with scenarios {
         South   Carrots  Peas      Cabbage   Potatoes  Carrots
 
       """,
-    stderr: short_pasts(3, "North"),
   }
 }
 
@@ -472,8 +477,8 @@ test "a field counts for its crop's need and its family's" with scenarios {
     need Kale: 1
     need Potatoes: 0-1
     field North: Potatoes, Carrots, Peas
-    field South: Cabbage, Peas
-    field East: Potatoes, Carrots
+    field South: Carrots, Cabbage, Peas
+    field East: Cabbage, Potatoes, Carrots
     """
   expect result_of("schedule farm --ahead 2", potato_farm + lines) == CommandResult {
     exit_code: 1,
@@ -487,7 +492,6 @@ test "a field counts for its crop's need and its family's" with scenarios {
         +2  Kale  has 0, needs 1
 
       """,
-    stderr: short_pasts(3, "South, East"),
   }
 }
 
@@ -495,9 +499,9 @@ test "the needs are met in all five years, with the fewest detours" with scenari
   lines = """
     need Potatoes: 1
     need Carrots: 0-1
-    field North: Carrots, Peas
-    field Middle: Peas, Cabbage
-    field South: Potatoes, Carrots
+    field North: Potatoes, Carrots, Peas
+    field Middle: Carrots, Peas, Cabbage
+    field South: Cabbage, Potatoes, Carrots
     """
   expect result_of("schedule farm", potato_farm + lines) == CommandResult {
     stdout: """
@@ -508,7 +512,6 @@ test "the needs are met in all five years, with the fewest detours" with scenari
         South   Carrots  Peas      Cabbage   Potatoes  Carrots    Peas
 
       """,
-    stderr: short_pasts(3, "North, Middle, South"),
   }
 }
 
@@ -531,27 +534,23 @@ test "with no need line each wanted crop needs a field, and waits keep their mon
 
 test "a need may be as large as a number can be" with scenarios {
   most = "{Int.max_value()}"
-  result = result_of(
-    "schedule farm",
-    potato_farm + "need Kale: {most}\nneed Roots: {most}-{most}\nfield North: Peas",
-  )
-  expect result.exit_code == 1 and result.stderr == short_pasts(3, "North")
+  lines = "need Kale: {most}\nneed Roots: {most}-{most}\nfield North: Potatoes, Carrots, Peas"
+  result = result_of("schedule farm", potato_farm + lines)
+  expect result.exit_code == 1 and result.stderr == ""
   expect result.stdout.contains("  +1  Kale   has 1, needs {most}\n")
 }
 
 test "schedule says when it's unsure of its table, and only then" with scenarios {
   steps = "after Legumes, Brassicas, Roots, Nightshades: Legumes, Brassicas, Roots, Nightshades\n"
-  fields = List.filled_by(12, number => "field {number}: Peas\n").join("")
-  short = short_pasts(3, List.filled_by(12, number => "{number}").join(", "))
-  expect result_of("schedule farm", potato_farm + steps + fields + "need Peas: 0").stderr == short
+  fields = List.filled_by(12, number => "field {number}: Potatoes, Carrots, Peas\n").join("")
+  expect result_of("schedule farm", potato_farm + steps + fields + "need Peas: 0").stderr == ""
 
   unsure = result_of("schedule farm", potato_farm + steps + fields + "need Kale: 2-2")
-  expect unsure.stderr
-    == short + "rotations: the search stopped unsure that this table is the best\n"
+  expect unsure.stderr == "rotations: the search stopped unsure that this table is the best\n"
 }
 
 test "list, plan and draw ignore bookings" with scenarios {
-  farm = potato_farm + "field North: Carrots, Peas\n"
+  farm = potato_farm + "field North: Potatoes, Carrots, Peas\n"
   booked = farm + "book North: Kale, +1\n"
   for command in ["list farm", "plan farm", "draw farm"] {
     expect result_of(command, booked + "book North: Kale, +2") == result_of(command, farm)
@@ -565,7 +564,6 @@ test "list, plan and draw ignore bookings" with scenarios {
         North  now Peas  next Cabbage (A)
 
       """,
-    stderr: short_pasts(3, "North"),
   }
 }
 
@@ -585,19 +583,18 @@ test "every command refuses a bad booking" with scenarios {
 }
 
 test "a booking that's later than the table is named, and changes nothing else" with scenarios {
-  farm = potato_farm + "need Potatoes: 0-1\nfield North: Carrots, Peas\n"
+  farm = potato_farm + "need Potatoes: 0-1\nfield North: Potatoes, Carrots, Peas\n"
   for year in ["+3", "+5", "+10"] {
     expect result_of("schedule farm --ahead 2", farm + "book North: Potatoes, {year}")
       == CommandResult {
         stdout: "Schedule\n  Field  Now   +1       +2\n  North  Peas  Cabbage  Potatoes\n",
-        stderr: short_pasts(3, "North")
-          + "rotations: Potatoes is booked for North in {year}, which is later than the table\n",
+        stderr: "rotations: Potatoes is booked for North in {year}, which is later than the table\n",
       }
   }
 }
 
 test "a booking that would break a rule is named, and the field still gets a row" with scenarios {
-  farm = potato_farm + "need Potatoes: 0-1\nfield North: Cabbage, Peas\n"
+  farm = potato_farm + "need Potatoes: 0-1\nfield North: Carrots, Cabbage, Peas\n"
 
   // Kale hasn't waited, carrots mayn't follow peas, and peas can't be reached in two years.
   for (crop, year) in [("Kale", "+1"), ("Carrots", "+1"), ("Peas", "+2")] {
@@ -605,19 +602,19 @@ test "a booking that would break a rule is named, and the field still gets a row
       == CommandResult {
         exit_code: 1,
         stdout: "Schedule\n  Field  Now   +1        +2\n  North  Peas  Potatoes  Carrots\n",
-        stderr: short_pasts(3, "North")
-          + "rotations: {crop} is booked for North in {year}, but the table doesn't have it\n",
+        stderr: "rotations: {crop} is booked for North in {year}, but the table doesn't have it\n",
       }
   }
 }
 
 test "the bookings of a field with no row are all named" with scenarios {
-  lines = "need Peas: 0\nfield Stuck: Squash\nbook stuck: peas, +2\nbook stuck: oats, +1"
+  lines =
+    "need Peas: 0\nfield Stuck: Carrots, Peas, Squash\nbook stuck: peas, +2\nbook stuck: oats, +1"
   expect result_of("schedule farm --ahead 1", meadow_farm + lines) == CommandResult {
     exit_code: 1,
     stdout: "Schedule\n  Field  Now     +1\n  Stuck  Squash  -\n",
-    stderr: short_pasts(3, "Stuck") + """
-      rotations: no row of 1 year ends on a loop for Stuck, which has Squash
+    stderr: """
+      rotations: no row of 1 year ends on a loop for Stuck, which has Squash after Carrots, Peas
       rotations: Peas is booked for Stuck in +2, which is later than the table
       rotations: Oats is booked for Stuck in +1, but the table doesn't have it
 
@@ -629,8 +626,8 @@ test "a booking comes before detours, and the other fields are arranged round it
   lines = """
     need Brassicas: 0-1
     need Potatoes: 0-1
-    field North: Carrots, Peas
-    field South: Carrots, Peas
+    field North: Potatoes, Carrots, Peas
+    field South: Potatoes, Carrots, Peas
     book North: Kale, +1
     """
   expect result_of("schedule farm --ahead 2", potato_farm + lines) == CommandResult {
@@ -641,12 +638,11 @@ test "a booking comes before detours, and the other fields are arranged round it
         South  Peas  Potatoes*  Carrots
 
       """,
-    stderr: short_pasts(3, "North, South"),
   }
 }
 
 test "the years before a booking lead up to it" with scenarios {
-  lines = "need Potatoes: 0-1\nfield North: Carrots, Peas\nbook North: Peas, +3"
+  lines = "need Potatoes: 0-1\nfield North: Potatoes, Carrots, Peas\nbook North: Peas, +3"
   expect result_of("schedule farm", potato_farm + lines) == CommandResult {
     stdout: """
       Schedule
@@ -654,7 +650,6 @@ test "the years before a booking lead up to it" with scenarios {
         North  Peas  Potatoes*  Carrots  Peas  Cabbage  Potatoes
 
       """,
-    stderr: short_pasts(3, "North"),
   }
 }
 
@@ -662,8 +657,8 @@ test "a booking comes before a need" with scenarios {
   lines = """
     need Cabbage: 1
     need Potatoes: 0-1
-    field Top Meadow: Carrots, Peas
-    field South: Potatoes, Carrots
+    field Top Meadow: Potatoes, Carrots, Peas
+    field South: Cabbage, Potatoes, Carrots
     book Top Meadow: Potatoes, +1
     """
   expect result_of("schedule farm --ahead 2", potato_farm + lines) == CommandResult {
@@ -677,15 +672,14 @@ test "a booking comes before a need" with scenarios {
         +1  Cabbage  has 0, needs 1
 
       """,
-    stderr: short_pasts(3, "Top Meadow, South"),
   }
 }
 
 test "a field may have several bookings, even in the table's last year" with scenarios {
   lines = """
     need Potatoes: 0-2
-    field North: Carrots, Peas
-    field South: Potatoes, Carrots
+    field North: Potatoes, Carrots, Peas
+    field South: Cabbage, Potatoes, Carrots
     book NORTH: kale, +1
     """
   expect result_of("schedule farm", "BOOK north: POTATOES, +5\n" + potato_farm + lines)
@@ -697,25 +691,22 @@ test "a field may have several bookings, even in the table's last year" with sce
           South  Carrots  Peas   Cabbage    Potatoes  Carrots  Peas
 
         """,
-      stderr: short_pasts(3, "North, South"),
     }
 }
 
 test "of two bookings that clash, the one that suits the needs is kept" with scenarios {
-  farm =
-    potato_farm + "field North: Carrots, Peas\nbook North: Cabbage, +1\nbook North: Carrots, +2\n"
+  farm = potato_farm
+    + "field North: Potatoes, Carrots, Peas\nbook North: Cabbage, +1\nbook North: Carrots, +2\n"
   expect result_of("schedule farm --ahead 2", farm + "need Carrots: 0-0") == CommandResult {
     exit_code: 1,
     stdout: "Schedule\n  Field  Now   +1       +2\n  North  Peas  Cabbage  Potatoes\n",
-    stderr: short_pasts(3, "North")
-      + "rotations: Carrots is booked for North in +2, but the table doesn't have it\n",
+    stderr: "rotations: Carrots is booked for North in +2, but the table doesn't have it\n",
   }
 
   expect result_of("schedule farm --ahead 2", farm + "need Cabbage: 0-0") == CommandResult {
     exit_code: 1,
     stdout: "Schedule\n  Field  Now   +1         +2\n  North  Peas  Potatoes*  Carrots\n",
-    stderr: short_pasts(3, "North")
-      + "rotations: Cabbage is booked for North in +1, but the table doesn't have it\n",
+    stderr: "rotations: Cabbage is booked for North in +1, but the table doesn't have it\n",
   }
 }
 
@@ -770,6 +761,31 @@ test "a field whose past is too short is named, and still gets its advice" with 
       """,
     stderr: short_pasts(3, "Newland"),
   }
+}
+
+test "a short past is named before any other warning, and changes nothing else" with scenarios {
+  command = each("plan", "draw", "schedule") + " farm"
+  lines = each("", "need Kale: 2\n", "need Peas: 0\n")
+    + each("", "book North: Kale, +1\n", "book North: Carrots, +1\n")
+    + each("", "crop Beets: Roots, Apr-Sep\nwant: Beets\n")
+
+  // The crops that are left out make no crop too soon, so both farms have the same answer.
+  short = "field North: Carrots, Peas\nfield South: Carrots"
+  full = "field North: Potatoes, Carrots, Peas\nfield South: Cabbage, Carrots, Carrots"
+  usual = result_of(command, potato_farm + lines + full)
+  expect result_of(command, potato_farm + lines + short)
+    == CommandResult { ..usual, stderr: short_pasts(3, "North, South") + usual.stderr }
+}
+
+test "a field that's stuck is described by as much of its past as is listed" with scenarios {
+  (listed, crops) = each(("Squash", "Squash"), ("Peas, Squash", "Squash after Peas"))
+  farm = meadow_farm + "field Stuck: {listed}"
+  expect result_of("plan farm", farm).stderr
+    == short_pasts(3, "Stuck")
+      + "rotations: no rotation of up to 8 years suits Stuck, which has {crops}\n"
+  expect result_of("schedule farm --ahead 1", farm).stderr
+    == short_pasts(3, "Stuck")
+      + "rotations: no row of 1 year ends on a loop for Stuck, which has {crops}\n"
 }
 
 test "all the short pasts are named in one line, however many there are" (seed: u32)
