@@ -29,11 +29,17 @@ test "--out saves the result, but never over the farm file" with scenarios {
   with_farm(small_farm, () => {
     expect run_command("list farm -y 3 -o saved").stdout == ""
     expect read_file("saved") == short_rotations
-    expect run_command("list farm -o ./farm")
-      == CommandResult { exit_code: 2, stderr: "rotations: --out would overwrite the farm file\n" }
-    expect read_file("farm") == small_farm
     for command in ["list", "plan", "draw"] {
-      expect run_command("{command} farm -o nowhere/saved").exit_code == 3
+      expect run_command("{command} farm -o ./farm") == CommandResult {
+        exit_code: 2,
+        stderr: "rotations: --out would overwrite the farm file\n",
+      }
+
+      expect read_file("farm") == small_farm
+      expect run_command("{command} farm -o nowhere/saved") == CommandResult {
+        exit_code: 3,
+        stderr: "rotations: \"nowhere/saved\": no such file or folder\n",
+      }
     }
   })
 }
