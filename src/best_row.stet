@@ -6,29 +6,28 @@ pub data Prices {
   detour: Int,
 }
 
-fn Prices.of_step(self, choices: Choices, year: Size, earlier_id: Size, choice: Size) -> Int {
-  @crops[year][choices.crop(choice).id]
-    + if choices.is_detour(earlier_id, choice) { @detour } else { 0 }
+fn Prices.of_step(self, choices: Choices, year: Size, earlier_id: Size, crop_id: Size) -> Int {
+  @crops[year][crop_id] + if choices.is_detour(earlier_id, crop_id) { @detour } else { 0 }
 }
 
 pub fn Prices.of_row(self, choices: Choices, start: Start, row: [Size]) -> Int {
   var total = 0, earlier_id = start.crop_id
-  for year, choice in row {
-    total += @of_step(choices, year, earlier_id, choice)
-    earlier_id = choices.crop(choice).id
+  for year, crop_id in row {
+    total += @of_step(choices, year, earlier_id, crop_id)
+    earlier_id = crop_id
   }
 
   total
 }
 
-// If `effort` is under the search's limit, there's no cheaper row.
+// `row` has the ids of the crops. If `effort` is under the search's limit, there's no cheaper row.
 pub data Found { row: List<Size>, price: Int, effort: Int }
 
 type Search {
   choices: read Choices,
   prices: read Prices,
   limit: Int,
-  path: List<Size> = [],
+  path: List<Size> = [],  // The ids of the crops in the years that are decided.
   found: Found,
 }
 
@@ -51,22 +50,27 @@ fn Search.promises(edit self, outlook: Outlook) -> List<Int> {
   for step in reverse 1..outlook.size {
     prices = @prices.crops[@path.size + step]
     for index, choice in outlook[step] { promises[index] += prices[@choices.crop(choice).id] }
-    promises = outlook[step - 1].map(crop_id => {
-      var lowest = Int.max_value()
-      for index, choice in outlook[step] {
-        if promises[index] < lowest and @choices.may_follow(crop_id, choice) {
-          detour = if @choices.is_detour(crop_id, choice) { @prices.detour } else { 0 }
-          lowest = min(lowest, promises[index] + detour)
-        }
-      }
-
-      lowest
-    })
-
+    promises = outlook[step - 1].map(earlier => @cheapest_after(earlier, outlook[step], promises))
     @found.effort += outlook[step - 1].size * outlook[step].size
   }
 
   promises
+}
+
+// Returns the lowest price, with any detour, of the `open` choices that may follow the earlier one.
+// `prices` has one for each of them.
+fn Search.cheapest_after(self, earlier: Size, open: [Size], prices: [Int]) -> Int {
+  earlier_id = @choices.crop(earlier).id
+  may_follow = @choices.that_may_follow(earlier_id)
+  is_detour = @choices.that_are_detours(earlier_id)
+  var lowest = Int.max_value()
+  for index, choice in open {
+    if prices[index] < lowest and may_follow[choice] {
+      lowest = min(lowest, prices[index] + if is_detour[choice] { @prices.detour } else { 0 })
+    }
+  }
+
+  lowest
 }
 
 fn Search.explore(edit self, earlier_id: Size, outlook: Outlook, spent: Int) {
@@ -80,7 +84,7 @@ fn Search.explore(edit self, earlier_id: Size, outlook: Outlook, spent: Int) {
   promises = @promises(outlook)
   var options = List<(Int, Int, Size)>()
   for index, choice in outlook[0] {
-    so_far = spent + @prices.of_step(@choices, @path.size, earlier_id, choice)
+    so_far = spent + @prices.of_step(@choices, @path.size, earlier_id, @choices.crop(choice).id)
     options.push((so_far + promises[index], so_far, choice))
   }
 
@@ -88,8 +92,9 @@ fn Search.explore(edit self, earlier_id: Size, outlook: Outlook, spent: Int) {
   for index, (promise, so_far, choice) in options {
     // The first option is always tried, so that even a low limit gets to the end of a row.
     if promise >= @found.price or (index > 0 and @found.effort >= @limit) { return }
-    @path.push(choice)
-    @explore(@choices.crop(choice).id, @choices.with_first(choice, outlook), so_far)
+    crop_id = @choices.crop(choice).id
+    @path.push(crop_id)
+    @explore(crop_id, @choices.with_first(choice, outlook), so_far)
     _ = @path.pop()
   }
 }

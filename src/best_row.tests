@@ -2,7 +2,7 @@ import random
 import ./booked_rows
 import ./choosing
 import ./model
-import ./samples { spelling }
+import ./samples { spelling, spelling_of_ids }
 
 test "no row of the model's is cheaper than the one that's found" (seed: u32) {
   made_up = model.made_up(seed)
@@ -30,12 +30,10 @@ test "no row of the model's is cheaper than the one that's found" (seed: u32) {
 
     found = find(choices, start, prices, known, Int.max_value())
     expect priced.all(((price, _)) => found.price <= price)
-    expect priced.has((found.price, spelling(found.row.map(choice => copy choices.crop(choice)))))
+    expect priced.has((found.price, spelling_of_ids(farm, found.row)))
 
     hurried = find(choices, start, prices, known, 0)
     expect hurried.price <= prices.of_row(choices, start, known)
-    expect priced.has(
-      (hurried.price, spelling(hurried.row.map(choice => copy choices.crop(choice))))
-    )
+    expect priced.has((hurried.price, spelling_of_ids(farm, hurried.row)))
   }
 }

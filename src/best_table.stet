@@ -35,7 +35,7 @@ type Search {
   farm: read Farm,
   choices: read Choices,
   starts: [Start],
-  rows: List<List<Size>>,  // Each cell is a choice, but only its crop matters.
+  rows: List<List<Size>>,  // The ids of each field's crops.
   tallies: List<Tally>,    // One for each year.
   detours: Int = 0,
   effort: Int = 0,  // How much has been used.
@@ -91,7 +91,7 @@ fn improve(
   var search = Search(farm, choices, starts, rows)
   settling_effort = if is_medium(farm, choices.years) { Int.max_value() } else { effort / 2 }
   search.settle(settling_effort)
-  if search.is_plainly_best(effort / 10) { return (search.crop_ids(), true) }
+  if search.is_plainly_best(effort / 10) { return (search.rows, true) }
 
   // Some slack gets rid of more misses, and then none gets rid of more detours.
   search.shake(effort / 2, 8)
@@ -107,7 +107,8 @@ fn improve(
     search.settle(settling_effort)
   }
 
-  (search.crop_ids(), search.is_plainly_best(effort / 10))
+  is_known_best = search.is_plainly_best(effort / 10)
+  (search.rows, is_known_best)
 }
 
 fn Search.new(
@@ -122,10 +123,6 @@ fn Search.new(
   search
 }
 
-fn Search.crop_ids(self) -> List<List<Size>> {
-  @rows.map(row => row.map(choice => @choices.crop(choice).id))
-}
-
 fn Search.detours_of(self, field: Size) -> Int {
   row = @rows[field]
   List.filled_by(row.size, year => year).count(year => {
@@ -134,12 +131,12 @@ fn Search.detours_of(self, field: Size) -> Int {
 }
 
 fn Search.count(edit self, field: Size) {
-  for year, choice in @rows[field] { @tallies[year].add(@choices.crop(choice).id) }
+  for year, crop_id in @rows[field] { @tallies[year].add(crop_id) }
   @detours += @detours_of(field)
 }
 
 fn Search.uncount(edit self, field: Size) {
-  for year, choice in @rows[field] { @tallies[year].remove(@choices.crop(choice).id) }
+  for year, crop_id in @rows[field] { @tallies[year].remove(crop_id) }
   @detours -= @detours_of(field)
 }
 

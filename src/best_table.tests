@@ -1,4 +1,4 @@
-import ./samples { lettered_farm, spell_rotations }
+import ./samples { lettered_farm, spell, spell_rotations, spelling_of_ids }
 
 // North can grow A or B, and South can grow A or C, each on a loop of its own.
 fn two_field_farm(needs: Str) -> Farm {
@@ -14,17 +14,12 @@ fn with_search(farm: Farm, table: Str, scene: fn(edit Search)) {
     outlooks: [choices.outlook_for(field)],
   })
 
-  rows = List.filled_by(starts.size, field => {
-    starts[field].outlooks[0][0]
-      .filter(choice => choices.crop(choice).name == table[field..][..1])[..1]
-      .map(choice => choice)
-  })
-
+  rows = spell(farm, table).map(crop => List.filled(1, crop.id))
   var search = Search(farm, choices, starts, rows)
   scene(edit search)
 }
 
-fn Search.table(self) -> Text { @rows.map(row => @choices.crop(row[0]).name).join("") }
+fn Search.table(self) -> Text { spelling_of_ids(@farm, @rows.map(row => row[0])) }
 
 test "rows are changed together, where no change to one of them helps" {
   with_search(two_field_farm("need A: 1\nneed B: 1"), "AC", (edit search) => {

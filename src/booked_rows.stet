@@ -5,7 +5,7 @@ import ./farms { Field }
 import ./first_row
 import ./outlooks { Choices, Outlook, Start, is_open }
 
-// Every row from `start` keeps this many bookings, and `row` is one of them.
+// Every row from `start` keeps this many bookings, and `row` has the crop ids of one of them.
 pub data Found { kept: Int, start: Start, row: List<Size> }
 
 type Search { choices: read Choices, field: read Field, best: Found }
@@ -16,7 +16,7 @@ pub fn find(choices: Choices, field: Field) -> Found? {
   claim if result is some(found) { choices.keep_at_most(field, found.kept) }
 
   outlook = choices.outlook_for(field)
-  row = try first_row.find(choices, outlook)
+  row = choices.row_of(try first_row.find(choices, outlook))
   best = Found { kept: 0, start: Start { crop_id: field.present.id, outlooks: [] }, row }
   var search = Search { choices, field, best }
   search.explore(0, outlook, row, field.bookings.filter(booking => booking.year < choices.years))
@@ -46,8 +46,8 @@ fn Search.explore(edit self, kept: Int, outlook: Outlook, row: [Size], undecided
   }
 
   narrowed = @choices.with_booking(@field, outlook, undecided[0])
-  if first_row.find(@choices, narrowed) is some(booked_row) {
-    @explore(kept + 1, narrowed, booked_row, undecided[1..])
+  if first_row.find(@choices, narrowed) is some(way) {
+    @explore(kept + 1, narrowed, @choices.row_of(way), undecided[1..])
   }
 
   @explore(kept, outlook, row, undecided[1..])

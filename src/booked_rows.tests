@@ -1,14 +1,14 @@
 import random
 import ./choosing
 import ./model
-import ./samples { any_order, lettered_farm, spell_rotations, spelling }
+import ./samples { any_order, lettered_farm, spell_rotations, spelling, spelling_of_ids }
 
 // Returns how many bookings the first field keeps, and the row that shows it.
 fn outcome(families: Str, lines: Str, loops: Str, years: Size) -> (Int, Text) {
   farm = lettered_farm(families, lines)
   choices = Choices(farm, spell_rotations(farm, loops), years)
   found = find(choices, farm.fields[0]) else panic("the field has a row")
-  (found.kept, spelling(found.row.map(choice => choices.crop(choice))))
+  (found.kept, spelling_of_ids(farm, found.row))
 }
 
 // A has to stay away for two years, and the only loop is Z.
@@ -43,7 +43,7 @@ test "no row of the model's keeps more bookings" (seed: u32) {
     choices = Choices(farm, loops, years)
     match find(choices, farm.fields[0]) {
       some(found) => {
-        row = spelling(found.row.map(choice => choices.crop(choice)))
+        row = spelling_of_ids(farm, found.row)
         expect model.keeping_most(booked, good_rows).has(row)
         expect found.kept == model.bookings_kept(booked, row)
       }

@@ -1,5 +1,4 @@
-// The terms for the claims that a search of the choices misses no good row. A "way" is the number
-// of a choice for each year of a row.
+// The terms for the claims that a search of the choices misses no good row.
 part of outlooks
 
 spec fn Choice.has_waited(self, earlier: Crop, years_apart: Int) -> Bool {

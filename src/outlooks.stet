@@ -1,4 +1,7 @@
 // What a field could still grow in each year of its row. The searches for rows all work on these.
+//
+// A search tries choices, which it knows by their numbers, and a "way" is one of those for each
+// year. A "row" has the ids of their crops. `Choices.crop` and `Choices.row_of` convert.
 part outlook_claims
 
 import ./bookings { Booking }
@@ -40,11 +43,12 @@ pub data Start { crop_id: Size, outlooks: List<Outlook> }
 // Every rule for a row is about two of its years, so a row is good if each two of its choices fit.
 pub type Choices {
   pub readonly years: Size,
-  all: List<Choice>,  // Each crop's number is its id. The loops' positions come after.
+  all: List<Choice>,  // The farm's crops in order, and then the loops' positions.
 
   // By the earlier crop, the years in between and the later choice.
   fitting: List<List<List<Bool>>>,
-  detours: List<List<Bool>>,  // By the earlier crop and the next choice.
+  detours: List<List<Bool>>,         // By the earlier crop and the next.
+  detour_choices: List<List<Bool>>,  // The same by the next choice, for a search's inner loop.
 }
 
 pub fn Choices.new(farm: Farm, loops: [Rotation], years: Size) -> Choices {
@@ -66,17 +70,24 @@ pub fn Choices.new(farm: Farm, loops: [Rotation], years: Size) -> Choices {
   })
 
   detours =
-    farm.crops.map(earlier => all.map(choice => rows.is_detour(loops, earlier, choice.crop)))
-  Choices { years, all, fitting, detours }
+    farm.crops.map(earlier => farm.crops.map(later => rows.is_detour(loops, earlier, later)))
+  detour_choices = detours.map(by_crop => all.map(choice => by_crop[choice.crop.id]))
+  Choices { years, all, fitting, detours, detour_choices }
 }
 
 pub fn Choices.crop(self, choice: Size) -> read Crop { @all[choice].crop }
 
-pub fn Choices.may_follow(self, crop_id: Size, choice: Size) -> Bool {
-  @fitting[crop_id][0][choice]
-}
+pub fn Choices.row_of(self, way: [Size]) -> List<Size> { way.map(choice => @crop(choice).id) }
 
-pub fn Choices.is_detour(self, crop_id: Size, choice: Size) -> Bool { @detours[crop_id][choice] }
+// Returns, by each choice's number, whether it may come in the year after this crop.
+pub fn Choices.that_may_follow(self, crop_id: Size) -> [Bool] { @fitting[crop_id][0] }
+
+// Returns, by each choice's number, whether the step to it from this crop is a detour.
+pub fn Choices.that_are_detours(self, crop_id: Size) -> [Bool] { @detour_choices[crop_id] }
+
+pub fn Choices.is_detour(self, earlier_id: Size, later_id: Size) -> Bool {
+  @detours[earlier_id][later_id]
+}
 
 // Returns the outlook for all of a field's good rows, whatever it has booked.
 pub fn Choices.outlook_for(self, field: Field) -> Outlook {
@@ -132,14 +143,18 @@ pub fn Choices.after(self, crop_id: Size, years: [List<Size>]) -> Outlook {
 
     fits = @fitting[crop_id][year]
     open = years[year].filter(choice => {
-      fits[choice]
-        and (year + 1 == years.size or outlook[year + 1].any(next => @may_follow(choice, next)))
+      fits[choice] and (year + 1 == years.size or @leads_to_any(choice, outlook[year + 1]))
     })
 
     outlook[year] = open
   }
 
   outlook
+}
+
+fn Choices.leads_to_any(self, choice: Size, next_year: [Size]) -> Bool {
+  may_follow = @that_may_follow(@crop(choice).id)
+  next_year.any(next => may_follow[next])
 }
 
 // Returns the outlook once a choice is made for the first of these years.
@@ -168,7 +183,7 @@ pub fn Choices.with_booking(self, field: Field, outlook: Outlook, booking: Booki
   years = List.filled_by(outlook.size, year => {
     outlook[year].filter(choice => {
       if year < booking.year {
-        booked.any(later => @fitting[choice][booking.year - year - 1][later])
+        booked.any(later => @fitting[@crop(choice).id][booking.year - year - 1][later])
       } else if year > booking.year {
         @fitting[booking.crop.id][year - booking.year - 1][choice]
       } else {

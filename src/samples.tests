@@ -31,6 +31,10 @@ pub fn spell(farm: Farm, letters: Str) -> List<Crop> {
 
 pub fn spelling(listed: [Crop]) -> Text { listed.map(crop => crop.name).join("") }
 
+pub fn spelling_of_ids(farm: Farm, ids: [Size]) -> Text {
+  ids.map(id => farm.crops[id].name).join("")
+}
+
 // Turns words such as "ABC ABD" into rotations.
 pub fn spell_rotations(farm: Farm, words: Str) -> List<Rotation> {
   words.words()
