@@ -21,19 +21,25 @@ pub fn Prices.of_row(self, choices: Choices, start: Start, row: [Size]) -> Int {
 }
 
 // `row` has the ids of the crops. If `effort` is under the search's limit, there's no cheaper row.
-pub data Found { row: List<Size>, price: Int, effort: Int }
+pub data PricedRow { row: List<Size>, price: Int, effort: Int }
 
 type Search {
   choices: read Choices,
   prices: read Prices,
   limit: Int,
   path: List<Size> = [],  // The ids of the crops in the years that are decided.
-  found: Found,
+  found: PricedRow,
 }
 
 // Returns `known`, which is one of the field's good rows, unless it finds a cheaper one.
-pub fn find(choices: Choices, start: Start, prices: Prices, known: [Size], limit: Int) -> Found {
-  found = Found { row: copy known, price: prices.of_row(choices, start, known), effort: 0 }
+pub fn find(
+  choices: Choices,
+  start: Start,
+  prices: Prices,
+  known: [Size],
+  limit: Int,
+) -> PricedRow {
+  found = PricedRow { row: copy known, price: prices.of_row(choices, start, known), effort: 0 }
   var search = Search { choices, prices, limit, found }
   for outlook in start.outlooks {
     search.explore(start.crop_id, outlook, 0)

@@ -20,7 +20,7 @@ test "no row of the model's is cheaper than the one that's found" (seed: u32) {
   }
 
   for index, history in histories {
-    booked_rows.Found { start, row: known, .. } =
+    booked_rows.BookedRows { start, row: known, .. } =
       booked_rows.find(choices, farm.fields[index]) else continue
     priced = made_up.rows(history, words, years).map(row => {
       var price = 3 * model.detours(history, row, words)

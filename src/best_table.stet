@@ -12,7 +12,7 @@ import ./tallies { Tally, miss_price }
 
 // `rows` has the ids of each field's crops, or none if it has no good row. `most_kept` is how many
 // bookings each of them has to keep.
-pub data Found { rows: List<List<Size>?>, most_kept: List<Int>, is_known_best: Bool }
+pub data Proposal { rows: List<List<Size>?>, most_kept: List<Int>, is_known_best: Bool }
 
 // Using this up takes a second or two.
 pub const usual_effort = 500_000_000
@@ -41,7 +41,12 @@ type Search {
   effort: Int = 0,  // How much has been used.
 }
 
-pub fn find(farm: Farm, loops: [Rotation], choices: Choices, effort: Int = usual_effort) -> Found {
+pub fn find(
+  farm: Farm,
+  loops: [Rotation],
+  choices: Choices,
+  effort: Int = usual_effort,
+) -> Proposal {
   claim result.rows.size == farm.fields.size and every index, field in farm.fields {
     if result.rows[index] is none { choices.none_suit(field) }
   }
@@ -65,7 +70,7 @@ pub fn find(farm: Farm, loops: [Rotation], choices: Choices, effort: Int = usual
   (best_rows, is_known_best) = improve(farm, choices, starts, first_rows, carried_on, effort)
   var rows = List<List<Size>?>.filled(farm.fields.size, none)
   for index, field in fields { rows[field] = best_rows[index] }
-  Found { rows, most_kept, is_known_best }
+  Proposal { rows, most_kept, is_known_best }
 }
 
 // Returns the ids of the crops that the field has if it carries on round a loop, or none if it

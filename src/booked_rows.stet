@@ -6,18 +6,18 @@ import ./first_row
 import ./outlooks { Choices, Outlook, Start, is_open }
 
 // Every row from `start` keeps this many bookings, and `row` has the crop ids of one of them.
-pub data Found { kept: Int, start: Start, row: List<Size> }
+pub data BookedRows { kept: Int, start: Start, row: List<Size> }
 
-type Search { choices: read Choices, field: read Field, best: Found }
+type Search { choices: read Choices, field: read Field, best: BookedRows }
 
 // Returns none if the field has no good row, even without its bookings.
-pub fn find(choices: Choices, field: Field) -> Found? {
+pub fn find(choices: Choices, field: Field) -> BookedRows? {
   claim if result is none { choices.none_suit(field) }
   claim if result is some(found) { choices.keep_at_most(field, found.kept) }
 
   outlook = choices.outlook_for(field)
   row = choices.row_of(try first_row.find(choices, outlook))
-  best = Found { kept: 0, start: Start { crop_id: field.present.id, outlooks: [] }, row }
+  best = BookedRows { kept: 0, start: Start { crop_id: field.present.id, outlooks: [] }, row }
   var search = Search { choices, field, best }
   search.explore(0, outlook, row, field.bookings.filter(booking => booking.year < choices.years))
   search.best
@@ -38,7 +38,7 @@ fn Search.explore(edit self, kept: Int, outlook: Outlook, row: [Size], undecided
   if kept + undecided.size < @best.kept { return }
   if undecided.is_empty() {
     if kept > @best.kept {
-      @best = Found { kept, start: Start { ..@best.start, outlooks: [] }, row: copy row }
+      @best = BookedRows { kept, start: Start { ..@best.start, outlooks: [] }, row: copy row }
     }
 
     @best.start.outlooks.push(copy outlook)

@@ -27,10 +27,10 @@ fn suits_field(farm: Farm, max_years: Int) -> Bool {
   best_rotation.find(farm, farm.fields[0], wishes, max_years, effort: 0) is not none
 }
 
-type Found { length: Int }
+type Listed { length: Int }
 
 fn shortest_listed(farm: Farm, max_years: Int) -> Int? {
-  listing.each_rotation(farm, max_years, rotation => fail Found {
+  listing.each_rotation(farm, max_years, rotation => fail Listed {
     length: rotation.crops.size,
   }) catch found {
     return found.length
