@@ -7,7 +7,7 @@ fn two_field_farm(needs: Str) -> Farm {
 }
 
 // Starts a search of one year from a table such as "AC", which has a crop for each field.
-fn with_search(farm: Farm, table: Str, scene: fn(edit Search)) {
+fn with_search(farm: Farm, table: Str, scene: fn(edit TableSearch)) {
   choices = Choices(farm, spell_rotations(farm, "NA NB SA SC"), 1)
   starts = farm.fields.map(field => Start {
     crop_id: field.present.id,
@@ -15,11 +15,11 @@ fn with_search(farm: Farm, table: Str, scene: fn(edit Search)) {
   })
 
   rows = spell(farm, table).map(crop => List.filled(1, crop.id))
-  var search = Search(farm, choices, starts, rows)
+  var search = TableSearch(farm, choices, starts, rows)
   scene(edit search)
 }
 
-fn Search.table(self) -> Text { spelling_of_ids(@farm, @rows.map(row => row[0])) }
+fn TableSearch.table(self) -> Text { spelling_of_ids(@farm, @rows.map(row => row[0])) }
 
 test "rows are changed together, where no change to one of them helps" {
   with_search(two_field_farm("need A: 1\nneed B: 1"), "AC", (edit search) => {
