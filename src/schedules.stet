@@ -159,14 +159,16 @@ pub fn Schedule.new(plan: Plan, years: Size, effort: Int = best_table.usual_effo
   }
 
   prove every index, field in plan.farm.fields {
-    no_row_keeps_more(plan, years, field, found.most_kept[index])
+    if found.rows[index] is some(row) { no_row_keeps_more(plan, years, field, row.kept) }
   } by {
-    no_better_way_means_no_better_row(plan, choices, field, found.most_kept[index])
+    if found.rows[index] is some(row) {
+      no_better_way_means_no_better_row(plan, choices, field, row.kept)
+    }
   }
 
   checked = List.filled_by(plan.farm.fields.size, index => {
     found.rows[index].map(
-      ids => checked_row(plan, years, plan.farm.fields[index], ids, found.most_kept[index])
+      row => checked_row(plan, years, plan.farm.fields[index], row.crop_ids, row.kept)
     )
   })
 

@@ -48,7 +48,7 @@ fn TableSearch.uncount(edit self, field: Size) {
   @detours -= @detours_of(field)
 }
 
-pub fn TableSearch.cost(self) -> Int {
+fn TableSearch.cost(self) -> Int {
   miss_price(@starts.size, @choices.years) * @tallies.sum(tally => tally.misses) + @detours
 }
 
@@ -68,6 +68,14 @@ fn TableSearch.place(edit self, field: Size, prices: Prices, limit: Int) {
   @effort += found.effort + 10 * @choices.years * @farm.crops.size  // The prices take some too.
   @rows[field] = found.row
   @count(field)
+}
+
+// Takes these rows in place of all its own, if they make a better table. Returns whether it did.
+pub fn TableSearch.switch_if_cheaper(edit self, rows: [List<Size>]) -> Bool {
+  rival = TableSearch(@farm, @choices, @starts, copy rows)
+  if rival.cost() >= @cost() { return false }
+  @restore(List<Size>.filled_by(@starts.size, field => field), rows)
+  true
 }
 
 // Changes one row at a time, until no such change helps or the effort is used up.

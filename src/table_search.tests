@@ -6,7 +6,11 @@ fn two_field_farm(needs: Str) -> Farm {
   lettered_farm("A:0 B:0 C:0 N:0 S:0", "{steps}field North: N\nfield South: S\n{needs}")
 }
 
-// Starts a search of one year from a table such as "AC", which has a crop for each field.
+// Reads a table of one year such as "AC", which has a crop for each field.
+fn rows_of(farm: Farm, table: Str) -> List<List<Size>> {
+  spell(farm, table).map(crop => List.filled(1, crop.id))
+}
+
 fn with_search(farm: Farm, table: Str, scene: fn(edit TableSearch)) {
   choices = Choices(farm, spell_rotations(farm, "NA NB SA SC"), 1)
   starts = farm.fields.map(field => Start {
@@ -14,8 +18,7 @@ fn with_search(farm: Farm, table: Str, scene: fn(edit TableSearch)) {
     outlooks: [choices.outlook_for(field)],
   })
 
-  rows = spell(farm, table).map(crop => List.filled(1, crop.id))
-  var search = TableSearch(farm, choices, starts, rows)
+  var search = TableSearch(farm, choices, starts, rows_of(farm, table))
   scene(edit search)
 }
 
@@ -46,4 +49,14 @@ test "a table is known to be the best if it misses nothing, or nothing that any 
   expect not is_plainly_best("need A: 1\nneed B: 1", "AC")
   expect not is_plainly_best("need A: 0-1", "AA")
   expect not is_plainly_best("need A: 1\nneed B: 1", "BA", effort: 0)
+}
+
+test "other rows are only taken if they make a better table" {
+  farm = two_field_farm("need A: 1\nneed B: 1")
+  with_search(farm, "AC", (edit search) => {
+    for (table, kept) in [("BC", "AC"), ("BA", "BA"), ("AC", "BA")] {
+      expect search.switch_if_cheaper(rows_of(farm, table)) == (table == kept)
+      expect search.table() == kept
+    }
+  })
 }
