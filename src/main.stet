@@ -8,8 +8,9 @@ import ./farms { Farm }
 import ./listing
 import ./pasts
 import ./picture
-import ./plans { Plan, years_text }
+import ./plans { Plan }
 import ./schedules { Schedule }
+import ./wording { years_text }
 
 // Finds crop rotations, and draws them as joined loops.
 data Options {

@@ -3,8 +3,9 @@ import markup
 import ./cards
 import ./crops { Month, calendar_month, month_names }
 import ./palette
-import ./plans { Plan, years_text }
+import ./plans { Plan }
 import ./shapes { Font, number }
+import ./wording { years_text }
 
 const wrap_width = 440.0
 const indent = 28.0

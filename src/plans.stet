@@ -1,10 +1,10 @@
 // The whole answer for a farm, and the words in which both the report and the picture give it.
-import unicode
 import ./choosing { all_allowed }
-import ./farms { Farm, Field }
+import ./farms { Farm }
 import ./places { Place, is_right_place }
 import ./rotations { Rotation }
 import ./wheels { Wheel, has_loop, loop_name, shows_only }
+import ./wording { field_with_history, section, years_text }
 
 // The report and the picture are both made from a Plan, so these claims are about what they show.
 pub type Plan {
@@ -41,8 +41,6 @@ pub proof fn every_arrow_is_allowed(plan: Plan, wheel: Wheel, from: Size, to: Si
   claim to < years.size and plan.farm.may_follow(years[from].crop, years[to].crop)
 }
 
-pub fn years_text(count: Int) -> Text { count.with_noun("year", "years") }
-
 pub spec fn Plan.leaves_nothing_out(self) -> Bool {
   (every crop in @farm.wanted {
     any rotation in @rotations { rotation.crops.has(crop) }
@@ -62,18 +60,10 @@ pub fn Plan.gaps(self) -> List<Text> {
   }
 
   for index, field in @farm.fields {
-    if @places[index] is none {
-      gaps.push("{no_rotation} suits {field.name}{history_text(field)}")
-    }
+    if @places[index] is none { gaps.push("{no_rotation} suits {field_with_history(field)}") }
   }
 
   gaps
-}
-
-pub fn history_text(field: Field) -> Text {
-  past = field.past.map(crop => crop.name).join(", ")
-  after_past = if past.is_empty() { "" } else { " after {past}" }
-  ", which has {field.present.name}{after_past}"
 }
 
 fn loop_names(numbers: [Size]) -> Text {
@@ -117,12 +107,6 @@ pub fn Plan.advice(self, field_index: Size) -> Text {
   if place.years_held() == 0 { return "next {ways_on(wheel, place.year())}" }
   next = wheel.network.years[place.path[1]].crop.name
   "next {next}, keeping to loop {loop_name(place.loop_number)} for {years_text(place.years_held())}"
-}
-
-pub fn section(title: Str, rows: [List<Text>]) -> Text {
-  if rows.is_empty() { return "" }
-  lines = unicode.format_table(rows, []).lines().map(line => "  {line}\n")
-  "{title}\n{lines.join("")}"
 }
 
 pub fn Plan.report(self) -> Text {

@@ -6,8 +6,9 @@ import ./crops { Crop }
 import ./farms { Field }
 import ./needs { FieldCount, Need }
 import ./outlooks { Choices }
-import ./plans { Plan, section, years_text }
+import ./plans { Plan }
 import ./rows { is_good_row }
+import ./wording { field_with_history, section, years_text }
 
 // A crop for each year from next year on, or none if the field has no good row.
 type Row = List<Crop>?
@@ -268,9 +269,7 @@ pub fn Schedule.warnings(self) -> List<Text> {
   var warnings = List<Text>()
   for index, field in @plan.farm.fields {
     if @rows[index] is none {
-      warnings.push(
-        "no row of {years_text(@years)} ends on a loop for {field.name}{plans.history_text(field)}"
-      )
+      warnings.push("no row of {years_text(@years)} ends on a loop for {field_with_history(field)}")
     }
 
     for booking in field.bookings {
