@@ -4,14 +4,11 @@ import ./bookings { Booking, year_label }
 import ./carrying_on
 import ./crops { Crop }
 import ./farms { Field }
-import ./needs { FieldCount, Need }
 import ./outlooks { Choices }
 import ./plans { Plan }
 import ./rows { is_good_row }
+import ./tables { Miss, Row }
 import ./wording { field_with_history, section, years_text }
-
-// A crop for each year from next year on, or none if the field has no good row.
-type Row = List<Crop>?
 
 // The report is made from a Schedule, so these claims are about what it shows.
 pub type Schedule {
@@ -128,18 +125,18 @@ fn carried_on_table(plan: Plan, years: Size) -> List<Row>? {
 fn cost_of(plan: Plan, years: Size, table: [Row]) -> (i128, Int) {
   var misses: i128 = 0, detours = 0
   for year in 0..years {
-    for need in plan.farm.needs { misses += need.missed_by(fields_for(table, year, need)) }
+    for need in plan.farm.needs {
+      misses += need.missed_by(tables.fields_for(table, year, need))
+    }
+
     for index, field in plan.farm.fields {
-      if table[index] is some(row) and is_detour(plan, field, row, year) { detours += 1 }
+      if table[index] is some(row) and tables.is_detour(plan.rotations, field, row, year) {
+        detours += 1
+      }
     }
   }
 
   (misses, detours)
-}
-
-fn is_detour(plan: Plan, field: Field, row: [Crop], year: Size) -> Bool {
-  before = if year == 0 { field.present } else { row[year - 1] }
-  rows.is_detour(plan.rotations, before, row[year])
 }
 
 pub fn Schedule.new(plan: Plan, years: Size, effort: Int = best_table.usual_effort) -> Schedule {
@@ -181,38 +178,14 @@ pub fn Schedule.new(plan: Plan, years: Size, effort: Int = best_table.usual_effo
   Schedule { plan, years, rows: checked, is_known_best: found.is_known_best }
 }
 
-// A year is counted from 0, which is next year.
-data Miss { year: Size, need: Need, has: FieldCount }
-
-spec fn counts_for(found: Row, year: Int, need: Need) -> Bool {
-  found is some(row) and 0 <= year < row.size and need.crop_ids.has(row[year].id)
-}
-
 spec fn Schedule.is_miss(self, miss: Miss) -> Bool {
-  miss.year < @years
-    and @plan.farm.needs.has(miss.need)
-    and miss.has == @rows.count(row => counts_for(row, miss.year, miss.need))
-    and (miss.has < miss.need.fewest or (miss.need.most is some(most) and miss.has > most))
-}
-
-fn fields_for(table: [Row], year: Size, need: Need) -> FieldCount {
-  claim result == table.count(row => counts_for(row, year, need))
-
-  table.count(found => found is some(row) and year < row.size and need.crop_ids.has(row[year].id))
+  tables.is_miss(@rows, @years, @plan.farm.needs, miss)
 }
 
 fn Schedule.misses(self) -> List<Miss> {
   claim every miss: Miss { result.has(miss) == @is_miss(miss) }
 
-  var misses = List<Miss>()
-  for year in 0..@years {
-    for need in @plan.farm.needs {
-      has = fields_for(@rows, year, need)
-      if need.missed_by(has) > 0 { misses.push(Miss { year, need, has }) }
-    }
-  }
-
-  misses
+  tables.misses(@rows, @years, @plan.farm.needs)
 }
 
 spec fn has_booking(found: Row, booking: Booking) -> Bool {
@@ -287,7 +260,7 @@ pub fn Schedule.warnings(self) -> List<Text> {
 fn Schedule.cells(self, field: Field, found: Row) -> List<Text> {
   row = found else return List<Text>.filled(@years, "-")
   List.filled_by(row.size, year => {
-    star = if is_detour(@plan, field, row, year) { "*" } else { "" }
+    star = if tables.is_detour(@plan.rotations, field, row, year) { "*" } else { "" }
     "{row[year].name}{star}"
   })
 }
