@@ -125,14 +125,15 @@ fn shake_and_settle(edit search: TableSearch, budget: Budget) {
 
 // With many fields, changing a few rows at a time may never get to where they all keep to the
 // loops. So this starts again from there, if that's better. A field that can't carry on keeps the
-// row that it has.
+// row that it has. carrying_on.stet has the promise that this keeps.
 fn try_carrying_on(edit search: TableSearch, carried_on: [List<Size>?], budget: Budget) {
   rows = List.filled_by(carried_on.size, field => carried_on[field] else search.rows[field])
   if search.switch_if_cheaper(rows) { search.settle(budget.settling) }
 }
 
 // Returns the ids of the crops that the field has if it carries on round a loop, or none if it
-// can't, or would keep fewer bookings than this.
+// can't, or would keep fewer bookings than this. `carrying_on.carried_on_table` checks it, and so
+// mustn't share its test of the bookings.
 fn carried_on_ids(loops: [Rotation], field: Field, years: Size, kept: Int) -> List<Size>? {
   row = try carrying_on.row(loops, field, years)
   if field.bookings.count(booking => booking.is_in(row)) < kept { return none }

@@ -1,8 +1,69 @@
-// What a field grows if it just carries on round one loop. No schedule may be worse than that.
+// The promise that no schedule is worse than if each field just carried on round one loop. This
+// module says what that means, and checks it on every run.
+//
+// The search keeps the promise in `best_table.try_carrying_on`. Apart from each field's `row`, the
+// check has its own version of each step, so that one slip can't change both. Don't merge them.
 import ./crops { Crop }
 import ./farms { Field }
+import ./plans { Plan }
 import ./rotations { Rotation }
 import ./rows
+import ./tables { Row }
+
+// Whether carrying on is no better than this table. It only counts if every field can carry on, and
+// that has all the bookings for these years.
+pub spec fn is_no_better_than(plan: Plan, years: Size, table: [Row]) -> Bool {
+  if carried_on_table(plan, years) is some(other) {
+    cost_of(plan, years, table) <= cost_of(plan, years, other)
+  } else {
+    true
+  }
+}
+
+// Stops the program if this table breaks the promise.
+pub fn check(plan: Plan, years: Size, table: [Row]) {
+  claim is_no_better_than(plan, years, table)
+
+  if carried_on_table(plan, years) is some(other)
+      and cost_of(plan, years, table) > cost_of(plan, years, other) {
+    panic("the search gave a table that's worse than carrying on round the loops")
+  }
+}
+
+// Returns the table in which each field carries on round one loop, or none if a field can't, or
+// would leave out a booking for one of these years. This checks `best_table.carried_on_ids`.
+fn carried_on_table(plan: Plan, years: Size) -> List<Row>? {
+  var table = List<Row>()
+  for field in plan.farm.fields {
+    carried_on = try row(plan.rotations, field, years)
+    if field.bookings.any(booking => booking.year < years and not booking.is_in(carried_on)) {
+      return none
+    }
+
+    table.push(carried_on)
+  }
+
+  table
+}
+
+// Returns how many fields too few or too many a table has, over all needs and years, and then its
+// detours. A single need may be as large as an Int. This checks `TableSearch.cost`.
+fn cost_of(plan: Plan, years: Size, table: [Row]) -> (i128, Int) {
+  var misses: i128 = 0, detours = 0
+  for year in 0..years {
+    for need in plan.farm.needs {
+      misses += need.missed_by(tables.fields_for(table, year, need))
+    }
+
+    for index, field in plan.farm.fields {
+      if table[index] is some(grown) and tables.is_detour(plan.rotations, field, grown, year) {
+        detours += 1
+      }
+    }
+  }
+
+  (misses, detours)
+}
 
 // One year of the loop with this number.
 data LoopYear { number: Size, position: Size }

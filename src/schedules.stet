@@ -104,49 +104,12 @@ fn checked_row(plan: Plan, years: Size, field: Field, crop_ids: [Size], kept: In
   row
 }
 
-// Returns the table in which each field carries on round one loop, or none if a field can't, or
-// would leave out a booking for one of these years.
-fn carried_on_table(plan: Plan, years: Size) -> List<Row>? {
-  var table = List<Row>()
-  for field in plan.farm.fields {
-    row = try carrying_on.row(plan.rotations, field, years)
-    if field.bookings.any(booking => booking.year < years and not booking.is_in(row)) {
-      return none
-    }
-
-    table.push(row)
-  }
-
-  table
-}
-
-// Returns how many fields too few or too many a table has, over all needs and years, and then its
-// detours. A single need may be as large as an Int.
-fn cost_of(plan: Plan, years: Size, table: [Row]) -> (i128, Int) {
-  var misses: i128 = 0, detours = 0
-  for year in 0..years {
-    for need in plan.farm.needs {
-      misses += need.missed_by(tables.fields_for(table, year, need))
-    }
-
-    for index, field in plan.farm.fields {
-      if table[index] is some(row) and tables.is_detour(plan.rotations, field, row, year) {
-        detours += 1
-      }
-    }
-  }
-
-  (misses, detours)
-}
-
 pub fn Schedule.new(plan: Plan, years: Size, effort: Int = best_table.usual_effort) -> Schedule {
   require years > 0
   require every field in plan.farm.fields { plan.farm.declares(field.present) }
 
   claim result.plan == plan and result.years == years
-  claim if carried_on_table(plan, years) is some(other) {
-    cost_of(plan, years, result.rows) <= cost_of(plan, years, other)
-  }
+  claim carrying_on.is_no_better_than(plan, years, result.rows)
 
   choices = Choices(plan.farm, plan.rotations, years)
   found = best_table.find(plan.farm, plan.rotations, choices, effort)
@@ -170,11 +133,7 @@ pub fn Schedule.new(plan: Plan, years: Size, effort: Int = best_table.usual_effo
     )
   })
 
-  if carried_on_table(plan, years) is some(other)
-      and cost_of(plan, years, checked) > cost_of(plan, years, other) {
-    panic("the search gave a table that's worse than carrying on round the loops")
-  }
-
+  carrying_on.check(plan, years, checked)
   Schedule { plan, years, rows: checked, is_known_best: found.is_known_best }
 }
 

@@ -48,6 +48,7 @@ fn TableSearch.uncount(edit self, field: Size) {
   @detours -= @detours_of(field)
 }
 
+// Lower is better. `carrying_on.cost_of` checks this, and so mustn't share its counts.
 fn TableSearch.cost(self) -> Int {
   miss_price(@starts.size, @choices.years) * @tallies.sum(tally => tally.misses) + @detours
 }
