@@ -14,6 +14,17 @@ pub data ProposedRow { crop_ids: List<Size>, kept: Int }
 // `rows` has one for each of the farm's fields, which is none if it has no good row.
 pub data Proposal { rows: List<ProposedRow?>, is_known_best: Bool }
 
+// Whether no way through the choices suits a field that has no row, or keeps more of the bookings
+// of one that has.
+pub spec fn Proposal.overlooks_no_way(self, farm: Farm, choices: Choices) -> Bool {
+  @rows.size == farm.fields.size and every index, field in farm.fields {
+    match @rows[index] {
+      some(row) => choices.keep_at_most(field, row.kept)
+      none => choices.none_suit(field)
+    }
+  }
+}
+
 // A field that has a good row, with its position among all the farm's fields.
 data FieldWithRow { index: Size, booked: BookedRows }
 
@@ -47,18 +58,14 @@ fn Budget.new(farm: Farm, years: Size, effort: Int) -> Budget {
 }
 
 pub fn find(farm: Farm, loops: [Rotation], choices: Choices, effort: Int) -> Proposal {
-  claim result.rows.size == farm.fields.size and every index, field in farm.fields {
-    if result.rows[index] is none { choices.none_suit(field) }
-  }
-
-  claim result.rows.size == farm.fields.size and every index, field in farm.fields {
-    if result.rows[index] is some(row) { choices.keep_at_most(field, row.kept) }
-  }
+  claim result.overlooks_no_way(farm, choices)
 
   fields = fields_with_rows(farm, choices)
   best = best_rows(farm, loops, choices, fields, Budget(farm, choices.years, effort))
   var rows = List<ProposedRow?>.filled(farm.fields.size, none)
   for position, field in fields {
+    invariant every done in 0..position { rows[fields[done].index] is not none }
+
     rows[field.index] = ProposedRow { crop_ids: best.rows[position], kept: field.booked.kept }
   }
 

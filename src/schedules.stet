@@ -1,12 +1,12 @@
 // The table of what each field grows in each of the next years, and where it misses the needs.
-import ./best_table
+import ./best_table { Proposal }
 import ./bookings { Booking, year_label }
 import ./carrying_on
-import ./crops { Crop }
 import ./farms { Field }
 import ./outlooks { Choices }
 import ./plans { Plan }
-import ./rows { is_good_row }
+import ./row_checks
+import ./row_claims { has_no_row, is_right_row, no_row_keeps_more }
 import ./tables { Miss, Row }
 import ./wording { field_with_history, section, years_text }
 
@@ -34,76 +34,7 @@ pub type Schedule {
     }
   }
 
-spec fn is_right_row(plan: Plan, years: Int, field: Field, row: [Crop]) -> Bool {
-  opaque
-
-  row.size == years and is_good_row(plan.farm, plan.rotations, field, row)
-}
-
-spec fn has_no_row(plan: Plan, years: Int, field: Field) -> Bool {
-  opaque
-
-  every row: List<Crop> {
-    not (plan.farm.declares_all(row) and is_right_row(plan, years, field, row))
-  }
-}
-
-spec fn no_row_keeps_more(plan: Plan, years: Int, field: Field, kept: Int) -> Bool {
-  opaque
-
-  every row: List<Crop> {
-    if plan.farm.declares_all(row) and is_right_row(plan, years, field, row) {
-      bookings.count_in(field.bookings, row) <= kept
-    }
-  }
-}
-
-proof fn no_way_means_no_row(plan: Plan, choices: Choices, field: Field) {
-  require choices.are_for(plan.farm, plan.rotations), choices.years > 0
-  require plan.farm.declares(field.present), choices.none_suit(field)
-
-  claim has_no_row(plan, choices.years, field)
-
-  prove every row: List<Crop> {
-    if plan.farm.declares_all(row) and is_right_row(plan, choices.years, field, row) {
-      not choices.none_suit(field)
-    }
-  } by {
-    outlooks.good_row_suits(choices, plan.farm, plan.rotations, field, row)
-  }
-}
-
-proof fn no_better_way_means_no_better_row(plan: Plan, choices: Choices, field: Field, most: Int) {
-  require choices.are_for(plan.farm, plan.rotations), choices.years > 0
-  require plan.farm.declares(field.present), choices.keep_at_most(field, most)
-
-  claim no_row_keeps_more(plan, choices.years, field, most)
-
-  prove every row: List<Crop> {
-    if plan.farm.declares_all(row) and is_right_row(plan, choices.years, field, row) {
-      bookings.count_in(field.bookings, row) <= most
-    }
-  } by {
-    outlooks.good_row_suits(choices, plan.farm, plan.rotations, field, row)
-  }
-}
-
-fn checked_row(plan: Plan, years: Size, field: Field, crop_ids: [Size], kept: Int) -> List<Crop> {
-  claim is_right_row(plan, years, field, result)
-  claim bookings.count_in(field.bookings, result) == kept
-
-  row = crop_ids.map(id => copy plan.farm.crops[id])
-  if row.size != years or not rows.is_good(plan.farm, plan.rotations, field, row) {
-    panic("the search gave a field a row that breaks a rule")
-  }
-
-  if field.bookings.count(booking => booking.is_in(row)) != kept {
-    panic("the search gave a field a row with the wrong number of its bookings")
-  }
-
-  row
-}
-
+// The search proposes a table, and the checks decide whether it may be used.
 pub fn Schedule.new(plan: Plan, years: Size, effort: Int = best_table.usual_effort) -> Schedule {
   require years > 0
   require every field in plan.farm.fields { plan.farm.declares(field.present) }
@@ -111,30 +42,22 @@ pub fn Schedule.new(plan: Plan, years: Size, effort: Int = best_table.usual_effo
   claim result.plan == plan and result.years == years
   claim carrying_on.is_no_better_than(plan, years, result.rows)
 
+  proposal = propose(plan, years, effort)
+  table = row_checks.checked_table(plan, years, proposal)
+  carrying_on.check(plan, years, table)
+  Schedule { plan, years, rows: table, is_known_best: proposal.is_known_best }
+}
+
+fn propose(plan: Plan, years: Size, effort: Int) -> Proposal {
+  require years > 0
+  require every field in plan.farm.fields { plan.farm.declares(field.present) }
+
+  claim row_claims.overlooks_no_row(plan, years, result)
+
   choices = Choices(plan.farm, plan.rotations, years)
-  found = best_table.find(plan.farm, plan.rotations, choices, effort)
-  prove every index, field in plan.farm.fields {
-    if found.rows[index] is none { has_no_row(plan, years, field) }
-  } by {
-    no_way_means_no_row(plan, choices, field)
-  }
-
-  prove every index, field in plan.farm.fields {
-    if found.rows[index] is some(row) { no_row_keeps_more(plan, years, field, row.kept) }
-  } by {
-    if found.rows[index] is some(row) {
-      no_better_way_means_no_better_row(plan, choices, field, row.kept)
-    }
-  }
-
-  checked = List.filled_by(plan.farm.fields.size, index => {
-    found.rows[index].map(
-      row => checked_row(plan, years, plan.farm.fields[index], row.crop_ids, row.kept)
-    )
-  })
-
-  carrying_on.check(plan, years, checked)
-  Schedule { plan, years, rows: checked, is_known_best: found.is_known_best }
+  proposal = best_table.find(plan.farm, plan.rotations, choices, effort)
+  proof { row_claims.every_row_is_a_way(plan, choices, proposal) }
+  proposal
 }
 
 spec fn Schedule.is_miss(self, miss: Miss) -> Bool {
