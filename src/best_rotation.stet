@@ -1,7 +1,8 @@
 // Searches for the most useful rotation to add to those already chosen.
-import ./drafts { DeadEnds, Draft, Successions }
+import ./drafts { DeadEnds, Draft }
 import ./farms { Farm, Field }
 import ./rotations { Rotation, steps_are_allowed }
+import ./successions { Successions }
 
 // What makes a rotation useful. Crops are given by their ids.
 pub data Wishes {

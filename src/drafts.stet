@@ -2,49 +2,7 @@
 // year, so that a search can drop a dead end long before it has filled every year.
 import ./crops { Crop, Family }
 import ./farms { Farm }
-
-// The pairs that a rotation can use, by crop id and in both directions.
-pub type Successions {
-  followers: List<List<Size>>,
-  leaders: List<List<Size>>,
-  delays: List<Delay>,
-  members: List<List<Size>>,  // The ids of each family's crops.
-}
-
-// A crop has to be a year further from some of its `relatives` than their wait alone asks, because
-// of their months. They mustn't be exactly `years_later`, which is negative if they come first.
-data Delay { crop_id: Size, relatives: List<Size>, years_later: Int }
-
-fn delays_of(farm: Farm, crop: Crop) -> List<Delay> {
-  if crop.family.wait == 0 { return [] }  // `followers` already keeps these apart.
-  years = crop.family.wait + 1
-  later = farm.crops.filter(other => crop.keeps_out(other, years))
-  earlier = farm.crops.filter(other => other.keeps_out(crop, years))
-  [
-    Delay { crop_id: crop.id, relatives: later.map(other => other.id), years_later: years },
-    Delay { crop_id: crop.id, relatives: earlier.map(other => other.id), years_later: -years },
-  ].filter(delay => not delay.relatives.is_empty())
-}
-
-pub fn Successions.new(farm: Farm) -> Successions {
-  var followers = List.filled(farm.crops.size, List<Size>())
-  var leaders = List.filled(farm.crops.size, List<Size>())
-  for earlier in farm.crops {
-    for id in farm.listed_followers[earlier.id] {
-      later = farm.crops[id]
-      is_too_soon = earlier.family.id == later.family.id and earlier.family.wait > 0
-      if farm.may_follow(earlier, later) and not is_too_soon {
-        followers[earlier.id].push(later.id)
-        leaders[later.id].push(earlier.id)
-      }
-    }
-  }
-
-  var members = List.filled(farm.families.size, List<Size>())
-  for crop in farm.crops { members[crop.family.id].push(crop.id) }
-  delays = farm.crops.flat_map(crop => delays_of(farm, crop))
-  Successions { followers, leaders, delays, members }
-}
+import ./successions { Delay, Successions }
 
 pub type Draft {
   farm: read Farm,

@@ -1,7 +1,8 @@
 // Finds every rotation, without keeping them, since there can be millions.
-import ./drafts { DeadEnds, Draft, Successions }
+import ./drafts { DeadEnds, Draft }
 import ./farms { Farm }
 import ./rotations { Rotation }
+import ./successions { Successions }
 
 // Visits the shorter rotations first, and those of one length in the order of the farm's crops.
 pub fn each_rotation<E>(farm: Farm, max_years: Int, visit: fn(Rotation) fails E) {
