@@ -1,6 +1,7 @@
 // Searches for the most useful rotation to add to those already chosen.
-import ./drafts { DeadEnds, Draft }
+import ./drafts { Draft }
 import ./farms { Farm, Field }
+import ./finishing { FailureCounts }
 import ./rotations { Rotation, steps_are_allowed }
 import ./successions { Successions }
 
@@ -26,7 +27,7 @@ type Search {
   enough_shared_steps: Int,
   best: (Score, Rotation)? = none,
   tries_left: Int = 0,
-  dead_ends: DeadEnds = DeadEnds(),
+  failures: FailureCounts = FailureCounts(),
 }
   claim if @best is some((_, rotation)) { steps_are_allowed(@farm, rotation.crops) }
 
@@ -102,7 +103,7 @@ fn Search.explore(edit self, draft: Draft) {
   if not @is_worth_trying(@promise(draft)) { return }
 
   // Until there's an answer, no limit on effort would get the search out of a dead end.
-  if @best is none and not draft.can_be_finished(edit @dead_ends) { return }
+  if @best is none and not finishing.is_possible(draft, edit @failures) { return }
   if draft.cycle() is some(cycle) {
     // This is none for a repeat of a shorter rotation, which has been tried already.
     if Rotation.from_any_start(@farm, cycle) is some(rotation) {

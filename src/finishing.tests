@@ -1,8 +1,10 @@
 import random
 import ./best_rotation { Wishes }
+import ./crops { Crop }
 import ./farms { Farm, Field }
 import ./listing
 import ./samples { lettered_farm }
+import ./successions { Successions }
 
 const family_letters: List<Text> = ["ABCDEFG", "HIJKLMN", "OPQRSTU", "VWXYZ12", "3456789"]
 
@@ -96,11 +98,11 @@ fn can_go_round(farm: Farm, grown: [Crop], length: Int) -> Bool {
 test "a draft can be finished just if some crops fill it" (seed: u32) {
   farm = wintry_farm(seed, 1)
   successions = Successions.new(farm)
-  var dead_ends = DeadEnds()
+  var failures = FailureCounts()
   for length in 1..=12 {
     for crop in farm.crops {
       started = Draft.new(farm, successions, length).with_crop(0, crop)
-      expect (started is some(draft) and draft.can_be_finished(edit dead_ends))
+      expect (started is some(draft) and is_possible(draft, edit failures))
         == can_go_round(farm, [crop], length)
     }
   }
