@@ -2,6 +2,7 @@
 import ./best_rotation { Wishes }
 import ./farms { Farm, Field }
 import ./rotations { Rotation, steps_are_allowed }
+import ./rows { can_go_round_any }
 
 pub spec fn all_allowed(farm: Farm, rotations: [Rotation]) -> Bool {
   every rotation in rotations { steps_are_allowed(farm, rotation.crops) }
@@ -19,42 +20,23 @@ pub fn choose(farm: Farm, max_years: Int) -> List<Rotation> {
   chosen
 }
 
-// Whether the field could carry on from some year of the rotation.
-fn suits(rotation: Rotation, field: Field) -> Bool {
-  length = rotation.crops.size
-  for start, crop in rotation.crops {
-    if crop.id != field.present.id { continue }
-    years_ahead = List.filled_by(length, index => index + 1)
-    if not years_ahead.any(
-      ahead => field.must_avoid(rotation.crops[(start + ahead) % length], ahead)
-    ) {
-      return true
-    }
-  }
-
-  false
-}
-
-fn is_served(field: Field, chosen: [Rotation]) -> Bool {
-  chosen.any(rotation => suits(rotation, field))
-}
-
-// Adds rotations until each field has one that suits it, if any does.
+// Adds rotations until each field has one that it could carry on round, if there's any such.
 fn cover(farm: Farm, fields: [Field], max_years: Int, edit chosen: List<Rotation>) {
   claim if all_allowed(farm, old chosen) { all_allowed(farm, chosen) }
 
   first_added = chosen.size
+  histories = fields.map(field => field.past + [field.present])
   for index, field in fields {
-    if is_served(field, chosen) { continue }
+    if can_go_round_any(histories[index], chosen) { continue }
     wishes = wishes_after(farm, chosen, fields[index..])
     if best_rotation.find(farm, field, wishes, max_years) is some(found) { chosen.push(found) }
   }
 
   // Later rotations may together do all that an earlier one was chosen for.
-  served = fields.filter(field => is_served(field, chosen))
+  served = histories.filter(grown => can_go_round_any(grown, chosen))
   for index in reverse first_added..chosen.size {
     others = chosen[..index] + chosen[index + 1..]
-    if served.all(field => is_served(field, others)) { chosen = others }
+    if served.all(grown => can_go_round_any(grown, others)) { chosen = others }
   }
 }
 

@@ -29,11 +29,15 @@ pub spec fn ends_on(grown: [Crop], cycle: [Crop], position: Int) -> Bool {
     }
 }
 
-pub spec fn is_good_row(farm: Farm, loops: [Rotation], field: Field, row: [Crop]) -> Bool {
-  grown = field.past + [field.present] + row
-  keeps_rules(farm, grown, field.past.size + 1) and any rotation in loops {
+pub spec fn ends_on_any(grown: [Crop], loops: [Rotation]) -> Bool {
+  any rotation in loops {
     any position in 0..rotation.crops.size { ends_on(grown, rotation.crops, position) }
   }
+}
+
+pub spec fn is_good_row(farm: Farm, loops: [Rotation], field: Field, row: [Crop]) -> Bool {
+  grown = field.past + [field.present] + row
+  keeps_rules(farm, grown, field.past.size + 1) and ends_on_any(grown, loops)
 }
 
 fn breaks_no_rule(farm: Farm, grown: [Crop], first: Int) -> Bool {
@@ -65,11 +69,12 @@ pub fn can_go_round(grown: [Crop], cycle: [Crop], position: Size) -> Bool {
   true
 }
 
-pub fn is_good(farm: Farm, loops: [Rotation], field: Field, row: [Crop]) -> Bool {
-  claim result == is_good_row(farm, loops, field, row)
+// Whether the field could carry on from some year of one of these loops.
+pub fn can_go_round_any(grown: [Crop], loops: [Rotation]) -> Bool {
+  require grown.size > 0
 
-  grown = field.past + [field.present] + row
-  if not breaks_no_rule(farm, grown, field.past.size + 1) { return false }
+  claim result == ends_on_any(grown, loops)
+
   for rotation in loops {
     for position in 0..rotation.crops.size {
       if can_go_round(grown, rotation.crops, position) { return true }
@@ -77,6 +82,13 @@ pub fn is_good(farm: Farm, loops: [Rotation], field: Field, row: [Crop]) -> Bool
   }
 
   false
+}
+
+pub fn is_good(farm: Farm, loops: [Rotation], field: Field, row: [Crop]) -> Bool {
+  claim result == is_good_row(farm, loops, field, row)
+
+  grown = field.past + [field.present] + row
+  breaks_no_rule(farm, grown, field.past.size + 1) and can_go_round_any(grown, loops)
 }
 
 // A step is a detour if no loop has `later` straight after `earlier`.
