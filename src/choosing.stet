@@ -1,5 +1,6 @@
 // Selects a few rotations that cover the wanted crops, and give each field somewhere to be.
 import ./best_rotation { Wishes }
+import ./crops { Crop }
 import ./farms { Farm, Field }
 import ./rotations { Rotation, steps_are_allowed }
 import ./rows { can_go_round_any }
@@ -14,10 +15,19 @@ pub fn choose(farm: Farm, max_years: Int) -> List<Rotation> {
   claim all_allowed(farm, result)
 
   var chosen = List<Rotation>()
-  empty_fields = farm.wanted.map(crop => Field { name: crop.name, past: [], present: crop })
-  cover(farm, empty_fields, max_years, edit chosen)
+  cover(farm, farm.wanted.map(crop => field_standing_for(crop)), max_years, edit chosen)
   cover(farm, farm.fields, max_years, edit chosen)
   chosen
+}
+
+// With no past to wait for, a field can go round just the rotations that have its crop, since each
+// keeps its own waits. So finding a loop for this field is the same as finding one for the crop.
+fn field_standing_for(crop: Crop) -> Field {
+  claim every rotation: Rotation {
+    rows.ends_on_any(result.past + [result.present], [rotation]) == rotation.crops.has(crop)
+  }
+
+  Field { name: crop.name, past: [], present: crop }
 }
 
 // Adds rotations until each field has one that it could carry on round, if there's any such.
