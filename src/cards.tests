@@ -2,7 +2,7 @@ import ./crops { Family }
 
 fn card_for(season: Str, markers: [Marker]) -> Card {
   family = Family { id: 0, name: "Alliums", wait: 3 }
-  months = crops.parse_season(season, 0) else panic("not a season")
+  months = crops.parse_season(season, 0) catch _ { panic("not a season") }
   Card {
     crop: Crop { id: 0, name: "Garlic", family, season: months },
     year_begins: 0,

@@ -44,19 +44,15 @@ pub proof fn moving_changes_no_farm_month(month: Month, year_begins: Month, move
 }
 
 // "Apr-Apr" could mean one month or thirteen, so it isn't a season.
-pub fn names_one_month_twice(text: Str) -> Bool {
-  (sown, some(cleared)) = text.cut('-') else return false
-  parse_month(sown) is some(month) and parse_month(cleared) == month
-}
+pub type BadSeason = not_months | one_month_twice
 
 // Reads a season such as "Mar-Sep", "October - July" or "Apr".
-pub fn parse_season(text: Str, year_begins: Month) -> Season? {
-  if names_one_month_twice(text) { return none }
-  (sown, cleared) = text.cut('-')
-  Season {
-    sown: farm_month(try parse_month(sown), year_begins),
-    cleared: farm_month(try parse_month(cleared else sown), year_begins),
-  }
+pub fn parse_season(text: Str, year_begins: Month) -> Season {
+  (first, second) = text.cut('-')
+  sown = parse_month(first) else fail BadSeason.not_months
+  cleared = parse_month(second else first) else fail BadSeason.not_months
+  if second is not none and cleared == sown { fail BadSeason.one_month_twice }
+  Season { sown: farm_month(sown, year_begins), cleared: farm_month(cleared, year_begins) }
 }
 
 pub fn Season.label(self, year_begins: Month) -> Text {

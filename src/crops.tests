@@ -1,14 +1,14 @@
 fn season(text: Str, year_begins: Month = 0) -> Season {
-  parse_season(text, year_begins) else panic("not a season")
+  parse_season(text, year_begins) catch _ { panic("not a season") }
 }
 
 test "a season is one month or two different ones, by short or full names" {
   expect parse_season("Mar-Sep", 0) == Season { sown: 2, cleared: 8 }
   expect parse_season("october - JULY", 0) == Season { sown: 9, cleared: 6 }
   expect parse_season("march", 0) == Season { sown: 2, cleared: 2 }
-  expect parse_season(each("Mar-Mar", "march - MAR"), 0) is none
-  expect parse_season(each("", "-Mar", "Mar-", "Ma-Sep", "3-9", "Mar-Sep-Oct", "Mär-Sep"), 0)
-    is none
+  expect parse_season(each("Mar-Mar", "march - MAR"), 0) fails :one_month_twice
+  unreadable = each("", "-Mar", "Mar-", "Ma-Sep", "3-9", "Mar-Sep-Oct", "Mär-Sep")
+  expect parse_season(unreadable, 0) fails :not_months
 }
 
 test "a season's label reads back" (original: Season, year_begins: Month) {

@@ -1,8 +1,9 @@
 // Reads a farm file. README.md describes its lines.
 import unicode
-import ./bookings { Booking, most_years_ahead }
-import ./crops { Crop, Family }
+import ./bookings { Booking }
+import ./crops { BadSeason, Crop, Family }
 import ./farms { Farm, Field }
+import ./horizons { most_years_ahead }
 import ./needs { FieldCount, Need }
 
 pub data Mistake { line_number: Int, message: Text }
@@ -102,18 +103,21 @@ fn Reader.read_family(edit self, line: Line) {
   @farm.families.push(Family { id, name: line.subject, wait })
 }
 
+fn season_complaint(months: Str, reason: BadSeason) -> Text {
+  match reason {
+    :not_months => "\"{months}\" isn't a season like Mar-Sep"
+    :one_month_twice => "\"{months}\" names one month twice, but a season is at most 12 months, and a single month is written alone, like Apr"
+  }
+}
+
 fn Reader.read_crop(edit self, line: Line) {
   [family_name, months] = line.items else fail line.malformed()
   family = @family_names.find(family_name)
     else fail line.mistake("there's no family named \"{family_name}\"")
-  if crops.names_one_month_twice(months) {
-    fail line.mistake(
-      "\"{months}\" names one month twice, but a season is at most 12 months, and a single month is written alone, like Apr"
-    )
+  season = crops.parse_season(months, @farm.year_begins) catch reason {
+    fail line.mistake(season_complaint(months, reason))
   }
 
-  season = crops.parse_season(months, @farm.year_begins)
-    else fail line.mistake("\"{months}\" isn't a season like Mar-Sep")
   id = @crop_names.declare(line)
   @farm.crops.push(Crop { id, name: line.subject, family: @farm.families[family], season })
   @farm.listed_followers.push([])
@@ -200,7 +204,7 @@ fn Reader.read_book(edit self, line: Line) {
   id = @field_names.find(line.subject)
     else fail line.mistake("there's no field named \"{line.subject}\"")
   crop = @named_crop(line, name)
-  year = bookings.parse_year(label)
+  year = horizons.parse_year(label)
     else fail line.mistake("\"{label}\" isn't a year from +1 to +{most_years_ahead}")
   edit field = @farm.fields[id]
   if field.bookings.any(booking => booking.year == year) {

@@ -46,19 +46,6 @@ pub fn Farm.season_clashes(self) -> List<(Crop, Crop)> {
   clashes
 }
 
-const usual_years_ahead = 5
-
-// How long a schedule is, if the grower doesn't say. One that stopped short of a booking could lead
-// its field to where that can't be kept.
-pub fn Farm.years_to_schedule(self) -> Size {
-  var years: Size = usual_years_ahead
-  for field in @fields {
-    for booking in field.bookings { years = max(years, booking.year + 1) }
-  }
-
-  years
-}
-
 // Whether something that the field grew before this year still keeps a crop out, `years_ahead`
 // years from now.
 pub fn Field.must_avoid(self, crop: Crop, years_ahead: Int) -> Bool {

@@ -2,9 +2,9 @@
 import cli
 import io
 import system
-import ./bookings { most_years_ahead }
 import ./farm_file
 import ./farms { Farm }
+import ./horizons { most_years_ahead }
 import ./listing
 import ./pasts
 import ./picture
@@ -154,7 +154,7 @@ fn run(options: Options) -> u8 {
     :schedule(_, horizon) => {
       if farm.fields.is_empty() { fail Failure.bad_input("{file.text()}: there are no fields") }
       plan = Plan(farm, options.years)
-      write_schedule(Schedule(plan, horizon.ahead else farm.years_to_schedule()), out)
+      write_schedule(Schedule(plan, horizon.ahead else horizons.default_for(farm)), out)
     }
   }
 }

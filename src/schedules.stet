@@ -2,9 +2,10 @@
 part schedule_report
 
 import ./best_table { Proposal }
-import ./bookings { Booking, year_label }
+import ./bookings { Booking }
 import ./carrying_on
 import ./farms { Field }
+import ./horizons { year_label }
 import ./outlooks { Choices }
 import ./plans { Plan }
 import ./row_checks
