@@ -96,7 +96,7 @@ fn Case.cost(self, loops: [Text], table: [Text]) -> (Int, Int) {
   (misses, detours)
 }
 
-// Returns the words of the report that the ticket asks for, if the schedule has this table.
+// Returns the words that the report has to have, in order, if the schedule has this table.
 fn Case.words(self, loops: [Text], table: [Text]) -> Text {
   var words = "Schedule Field Now", misses = ""
   for year in 0..@years {

@@ -1,16 +1,7 @@
 #!/bin/sh
 # Runs the built program, $PROGRAM, on farms where anything may follow anything.
 set -eu
-
-# Prints a farm with this many families, this many crops in each, and this wait.
-make_farm() {
-  families=$(seq -s ', ' -f 'F%g' "$1")
-  echo "after $families: $families"
-  for family in $(seq "$1"); do
-    echo "family F$family: wait $3"
-    for crop in $(seq "$2"); do echo "crop C$family.$crop: F$family, May-Sep"; done
-  done
-}
+. "$(dirname "$0")/farms.sh"
 
 # Each rotation has 7 of the 10 crops, and 7 starts: 10 * 9 * 8 * 7 * 6 * 5 * 4 / 7 of them.
 make_farm 10 1 6 > ten.farm

@@ -1,18 +1,7 @@
 #!/bin/sh
 # Runs the built program, $PROGRAM, on the farms that are hardest to schedule at each size.
 set -eu
-
-# Prints a farm with this many families, this many crops in each, this wait and this many fields.
-# Anything may follow anything.
-make_farm() {
-  families=$(seq -s ', ' -f 'F%g' "$1")
-  echo "after $families: $families"
-  for family in $(seq "$1"); do
-    echo "family F$family: wait $3"
-    for crop in $(seq "$2"); do echo "crop C$family.$crop: F$family, May-Sep"; done
-  done
-  for field in $(seq "$4"); do echo "field $field: C$((field % $1 + 1)).1"; done
-}
+. "$(dirname "$0")/farms.sh"
 
 # Schedules a farm within so many seconds, and expects this exit code.
 schedule() {
@@ -36,7 +25,7 @@ for wait in 0 1 2 3 4; do
   test "$(cat warnings)" = "$(if [ "$wait" -gt 0 ]; then short_pasts $((wait + 1)) '1, 2, 3'; fi)"
 done
 
-# The ticket's 10 seconds are on top of the plan's, but these plans are quick. Each field can only
+# README.md allows 10 seconds on top of the plan's, but these plans are quick. Each field can only
 # grow a needed crop once, so every year's misses tempt the search in vain.
 make_farm 25 1 4 12 > medium.farm
 for family in 21 22 23; do echo "need F$family: 12"; done >> medium.farm
@@ -101,7 +90,7 @@ test "$(grep -c '[*]' table)" -eq 0
 test ! -s warnings
 
 # The only way to the loop opens after eight years, and there are just seven families to fill them.
-make_farm 7 8 30 0 > closed.farm
+make_farm 7 8 30 > closed.farm
 cat >> closed.farm <<END
 family Gate: wait 9
 family Grass: wait 0
