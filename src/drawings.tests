@@ -65,6 +65,7 @@ pub data Calendar {
 pub data DrawnMarker { label: Label, color: Text, line: List<Point>, pointer: Point? }
 
 pub data DrawnCard {
+  tooltip: Text,
   name: Label,
   detail: Label,
   body: Band,
@@ -221,6 +222,7 @@ fn read_card(svg: Str, curves: Map<Text, Str>) -> DrawnCard {
   body = pieces(svg, "<path")[0]
   [name, detail, ..] = read_curved_labels(svg, curves) else panic("a card has two lines")
   DrawnCard {
+    tooltip: between(svg, "<title>", "<"),
     name,
     detail,
     body: read_band(body),

@@ -7,26 +7,15 @@ import ./networks { Year }
 import ./samples { any_order, lettered_farm, spell }
 import ./wheels { loop_name }
 
-// Returns the crop of each card, followed by the labels of its markers.
-fn cards_in(drawn: Str) -> List<Text> {
-  drawn.split_text("<g class='year'><title>").list()[1..].map(card => {
-    markers = card.split_text("<g class='field'>").list()[1..]
-    labels = markers.map(marker => " " + text_between(marker, "startOffset='50%'>", "<"))
-    text_between(card, "", "<") + labels.join("")
-  })
-}
-
-fn text_between(text: Str, before: Str, after: Str) -> Text {
-  start = text.find_bytes(before) else panic("it's not there")
-  text[start + before.size..].cut_text(after).0
-}
-
 test "shared years are drawn once, with each field's marker on its crop" {
   fields = "field North: A\nfield South: C, B\nfield West: D, A, B"
   steps = "after A: B\nafter B: C, D\nafter C, D: A\n"
-  drawn = svg(Plan(lettered_farm("A:0 B:0 C:2 D:2", steps + fields), 3))
-  expect cards_in(drawn) == ["A North", "B South: keep to B West", "C", "D"]
-  expect drawn.count("class='arrow'") == 6
+  plan = Plan(lettered_farm("A:0 B:0 C:2 D:2", steps + fields), 3)
+  [wheel] = Drawing(svg(plan)).wheels else panic("the loops aren't joined")
+  expect wheel.cards.map(card => card.tooltip) == ["A", "B", "C", "D"]
+  expect wheel.cards.map(card => card.markers.map(marker => marker.label.text).join("; "))
+    == ["North", "South: keep to B; West", "", ""]
+  expect wheel.arrows.size == 6
 }
 
 test "names can't break out of the markup" {
@@ -39,7 +28,8 @@ test "any plan is drawn with a card for each year and an arrow for each step" (s
   farm = made_up.farm(model.field_lines(made_up.histories(seed)))
   plan = Plan(farm, 4)
   drawn = svg(plan)
-  expect cards_in(drawn).size == plan.wheels.sum(wheel => wheel.network.years.size)
+  expect Drawing(drawn).wheels.sum(wheel => wheel.cards.size)
+    == plan.wheels.sum(wheel => wheel.network.years.size)
   expect drawn.count("class='arrow'") == plan.rotations.sum(rotation => rotation.crops.size)
   expect drawn.count("class='field'") == plan.places.count(place => place is not none)
   expect not drawn.contains("NaN") and not drawn.contains("inf")
@@ -154,10 +144,14 @@ test "arrows reach cards in other lanes, skip sectors, and go right round" {
   for wheel in drawing.wheels { check_lines(wheel) }
 }
 
+// Returns a farm whose plan has this many loops of two years, which all share the crop A.
+fn farm_of_spokes(count: Size) -> Farm {
+  spokes = "BCDEFGHIJKLMNOPQRSTUVWXYZ0123456789"[..count]
+  lettered_farm("A:1 {spokes}:1", "after A: {spokes} family\nafter {spokes} family: A")
+}
+
 test "a card that more loops share than there are letters still has all their arrows" {
-  spokes = "BCDEFGHIJKLMNOPQRSTUVWXYZ123"
-  steps = "after A: {spokes} family\nafter {spokes} family: A"
-  plan = Plan(lettered_farm("A:1 {spokes}:1", steps), 2)
+  plan = Plan(farm_of_spokes(28), 2)
   drawing = Drawing(svg(plan))
   expect drawing.wheels.map(wheel => wheel.cards[0].badges.size) == [28]
   check_loops(plan, drawing)
@@ -165,10 +159,9 @@ test "a card that more loops share than there are letters still has all their ar
 }
 
 test "each loop has a look of its own, however many there are" {
-  spokes = "BCDEFGHIJKLMNOPQRSTUVWXYZ0123456789"[..each(1..=35)]
-  steps = "after A: {spokes} family\nafter {spokes} family: A"
-  plan = Plan(lettered_farm("A:1 {spokes}:1", steps), 2)
-  expect plan.rotations.size == spokes.size
+  count = each(1..=35)
+  plan = Plan(farm_of_spokes(count), 2)
+  expect plan.rotations.size == count
   check_loops(plan, Drawing(svg(plan)))
 }
 
@@ -279,19 +272,6 @@ test "the wheels are apart and on the page, and the panel spells out each loop" 
   // Colors are easier to tell apart than dashes, so none repeats before it has to.
   expect Set.of(drawing.key.first_items(8).map(entry => entry.0.color)).size
     == min(drawing.key.size, 8)
-}
-
-test "the first loop and the ninth leave a fork by lines that look different" {
-  spokes = "BCDEFGHIJ"
-  steps = "after A: {spokes} family\nafter {spokes} family: A"
-  drawn = svg(Plan(lettered_farm("A:1 {spokes}:1", steps), 2))
-  arrows = drawn.split_text("<g class='arrow'>").list()[1..]
-
-  // Each loop has two arrows. This is all of a line's attributes, apart from where it goes.
-  looks = [arrows[0], arrows[16]].map(
-    arrow => text_between(arrow.split_text("<path").list()[2], "fill='none'", "/>")
-  )
-  expect looks[0] != looks[1]
 }
 
 fn real_width(label: Label) -> F64 {
