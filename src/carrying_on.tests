@@ -1,4 +1,3 @@
-import random
 import ./model
 import ./samples { any_order, lettered_farm, spell_rotations, spelling }
 
@@ -30,9 +29,7 @@ test "a year that isn't safe is passed over, however well it matches" {
 
 test "the row is the model's" (seed: u32) {
   made_up = model.made_up(seed)
-  var words = made_up.rotations(4), rng = random.new(seed)
-  rng.shuffle(edit words)
-  words.truncate(4)
+  words = made_up.some_rotations(seed, 4)
   histories = made_up.histories(seed, 8)
   farm = made_up.farm(model.field_lines(histories))
   loops = spell_rotations(farm, words.join(" "))

@@ -1,4 +1,3 @@
-import random
 import ./model
 import ./samples { any_order, lettered_farm, spell_rotations }
 import ./wheels as joining
@@ -12,9 +11,7 @@ test "branches share a lane unless they overlap" {
 
 test "no two years or arrows are in the same lane of the same sector" (seed: u32) {
   made_up = model.made_up(seed)
-  var words = made_up.rotations(4), rng = random.new(seed)
-  rng.shuffle(edit words)
-  words.truncate(6)
+  words = made_up.some_rotations(seed, 6)
 
   for wheel in joining.join(spell_rotations(made_up.farm(), words.join(" "))) {
     lanes = Lanes(wheel)

@@ -175,6 +175,14 @@ pub fn Model.rotations(self, max_years: Int) -> List<Text> {
   found
 }
 
+// Picks up to this many of the rotations of at most four years, in any order.
+pub fn Model.some_rotations(self, seed: u32, count: Size) -> List<Text> {
+  var words = @rotations(4), rng = random.new(seed)
+  rng.shuffle(edit words)
+  words.truncate(count)
+  words
+}
+
 // Makes up the histories of some fields. They needn't keep the rules, as a real past may not have.
 pub fn Model.histories(self, seed: u32, count: Size = 3) -> List<Text> {
   var rng = random.new(seed), histories = List<Text>.filled(count, "")

@@ -131,12 +131,10 @@ fn years_drawn(farm: Farm, wheel: DrawnWheel) -> List<Year> {
   years
 }
 
-const market_garden: [u8] = embed "../examples/market-garden.farm"
-
 // The example has an outer lane and an arrow that skips a sector. Grass is a wheel of one year.
 test "arrows reach cards in other lanes, skip sectors, and go right round" {
   grass = "family Ley: wait 0\ncrop Grass: Ley, Jan-Dec\nafter Grass: Grass\nwant: Grass"
-  farm = farm_file.parse(market_garden.utf8_lossy() + grass)
+  farm = samples.market_garden(grass)
   plan = Plan(farm, 8)
   drawing = Drawing(svg(plan))
   expect drawing.wheels.map(wheel => wheel.arrows.size) == [13, 1]

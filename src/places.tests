@@ -1,4 +1,3 @@
-import random
 import ./model
 import ./samples { any_order, lettered_farm, spell_rotations, spelling }
 import ./wheels as joining
@@ -40,9 +39,7 @@ test "a very long wait doesn't matter if its family is on no loop" {
 
 test "a field has a place if a loop suits it, and is safe from there" (seed: u32) {
   made_up = model.made_up(seed)
-  var words = made_up.rotations(4), rng = random.new(seed)
-  rng.shuffle(edit words)
-  words.truncate(4)
+  words = made_up.some_rotations(seed, 4)
   histories = made_up.histories(seed)
   farm = made_up.farm(model.field_lines(histories))
   joined = joining.join(spell_rotations(farm, words.join(" ")))

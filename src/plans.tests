@@ -1,4 +1,3 @@
-import ./farm_file
 import ./model { Model }
 import ./networks { Year }
 import ./samples { any_order, lettered_farm, spell, spelling }
@@ -237,8 +236,6 @@ test "a farm whose waits fit no order is told so, without trying each crop of ea
   expect Plan(farm, 16).gaps().size == 25
 }
 
-const market_garden: [u8] = embed "../examples/market-garden.farm"
-
 // Whether a crew could grow these crops in turn, by following arrows from the year at `at`.
 fn leads_through(years: [Year], at: Size, names: [Str]) -> Bool {
   years[at].crop.name == names[0]
@@ -247,7 +244,7 @@ fn leads_through(years: [Year], at: Size, names: [Str]) -> Bool {
 
 // Alliums wait 4 years, and this garlic would be sown 3 years and 8 months after the leeks are out.
 test "the example's loops don't lead from leeks to garlic in five years" {
-  farm = farm_file.parse(market_garden.utf8_lossy())
+  farm = samples.market_garden()
   route = "Leeks > Carrots > Clover > Sweet corn > Potatoes > Garlic".split_text(" > ").list()
   for wheel in Plan(farm, 5).wheels {
     years = wheel.network.years

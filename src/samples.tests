@@ -4,6 +4,15 @@ import ./farm_file
 import ./farms { Farm }
 import ./rotations { Rotation }
 
+const market_garden_file: [u8] = embed "../examples/market-garden.farm"
+
+// Returns the example farm, with these lines added.
+pub fn market_garden(lines: Str = "") -> Farm {
+  farm_file.parse(market_garden_file.utf8_lossy() + lines) catch mistake {
+    panic("{mistake.message}")
+  }
+}
+
 // Builds a farm whose crops have one-letter names. `families` is like "AB:2 C:0", where A and B are
 // one family that waits two years. `lines` are added to the file as they are.
 pub fn lettered_farm(families: Str, lines: Str) -> Farm {

@@ -1,4 +1,3 @@
-import random
 import ./model
 import ./samples { any_order, lettered_farm, spell_rotations, spelling }
 
@@ -43,9 +42,7 @@ test "loops are named by letters" {
 
 test "any rotations are joined whole and once round, and every route is safe" (seed: u32) {
   made_up = model.made_up(seed)
-  var words = made_up.rotations(4), rng = random.new(seed)
-  rng.shuffle(edit words)
-  words.truncate(5)
+  words = made_up.some_rotations(seed, 5)
 
   var seen = List<Size>()
   for wheel in join(spell_rotations(made_up.farm(), words.join(" "))) {
