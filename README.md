@@ -1,30 +1,60 @@
 # Crop Rotation Loops
 
-Finds repeating crop sequences from what may follow what, selects a few that cover the crops you
-want, and draws them as loops that share their common years and branch where they differ. The
-picture has a calendar with season ticks for each year, and a marker for each field. It also
-schedules the fields, so that each year has the crops you need.
+This program helps a vegetable grower show her crews what comes next in any field. You list your
+crops, which of them may follow which, and how many years each family has to stay away. It finds a
+few repeating sequences, or rotations, that cover the crops you want. It draws them as loops that
+share their common years and branch where they differ, with a marker for each field. It can also
+schedule the fields, so that each year has the crops you need.
 
-    stet build    # writes tmp/main
-    tmp/main draw examples/market-garden.farm -o loops.svg
-    tmp/main plan examples/market-garden.farm
-    tmp/main schedule examples/market-garden.farm --ahead 5
-    tmp/main list examples/market-garden.farm --years 5
+## Getting started
 
-- `draw` makes the SVG. Open it in a web browser.
-- `plan` says the same in text: the loops, their junctions, and what each field grows next. A
-  junction such as "after Peas (on A, B)" is only for a field that's on one of those loops.
+Run `stet build` in this folder, which writes the program to tmp/main. Then ask for the plan of the
+example farm:
+
+    $ tmp/main plan examples/market-garden.farm
+    Loops
+      A  7 years  Clover > Tomatoes > Garlic > Carrots > Peas > Kale > Squash
+      B  6 years  Clover > Potatoes > Leeks > Peas > Cabbage > Squash
+    Junctions
+      after Clover  Tomatoes (A) or Potatoes (B)
+      after Peas    Kale (A) or Cabbage (B)
+    Fields
+      Top Meadow   now Potatoes  next Leeks (B)
+      Long Acre    now Cabbage   next Squash (B)
+      Pond Field   now Clover    next Tomatoes (A) or Potatoes (B)
+      Barn Side    now Peas      next Kale (A) or Cabbage (B)
+      Orchard End  now Squash    next Clover (A, B)
+      Low Ground   now Peas      next Kale (A) or Cabbage (B)
+
+After its last year, a loop starts again. A junction is a place where a field may switch loops, so
+Pond Field can take either A or B next year. A junction that names its loops, such as "after Peas
+(on A, B)", is only for a field that's on one of those.
+
+To draw the same plan, run this and open loops.svg in a web browser. Each year of a loop has a card,
+with a calendar and season ticks.
+
+    $ tmp/main draw examples/market-garden.farm -o loops.svg
+
+## The commands
+
+Each command takes the name of a farm file.
+
+- `plan` prints the loops, their junctions, and what each field grows next.
+- `draw` makes a picture of that plan, as an SVG.
 - `schedule` gives each field a crop for each of the next years. See "The schedule" below.
 - `list` prints every rotation once, shortest first. A farm with few rules can have billions.
 
 `--years` is the longest rotation to look for. It's 8 by default, and at most 100. `-o` saves the
-result.
+result in a file.
 
-The exit code is 1 if a wanted crop or a field fits no rotation, though the rest is still planned
-and drawn. For `schedule`, it's 1 if a need is missed, a field has no row, or a booking for one of
-the table's years is left out. It's 2 for bad input, and 3 if the output couldn't be written.
+The exit code of `plan` and `draw` is 1 if a wanted crop or a field fits no rotation, though the
+rest is still planned and drawn. For `schedule`, it's 1 if a need is missed, a field has no row, or
+a booking for one of the table's years is left out. For every command, it's 2 for bad input, and 3
+if the output couldn't be written.
 
 ## The farm file
+
+This farm has every kind of line. To try it, save it as garden.farm.
 
     # Without this line, the year begins in January.
     year begins: Jan
@@ -39,28 +69,31 @@ the table's years is left out. It's 2 for bad input, and 3 if the output couldn'
     crop Kale: Brassicas, Jun-Dec
     crop Cabbage: Brassicas, Apr-Oct
     crop Carrots: Roots, Apr-Oct
+    crop Beets: Roots, Apr-Sep
 
     # Only these may follow. On either side, a family stands for all of its crops.
     after Peas: Brassicas
-    after Kale, Cabbage: Carrots
-    after Carrots: Peas
+    after Kale, Cabbage: Roots
+    after Roots: Peas
 
     # Without a want line, every crop is wanted.
-    want: Kale, Cabbage
+    want: Kale, Cabbage, Carrots
 
     # How many fields a crop or a family needs each year: at least so many, or the fewest and the
     # most. Only schedule uses these. If the file has no need line, each wanted crop needs 1.
-    need Carrots: 1
-    need Brassicas: 1-3
+    need Brassicas: 1
+    need Carrots: 0-1
 
     # What a field has grown, oldest first, ending with this year's crop.
     field North: Cabbage, Carrots, Peas
+    field South: Kale, Carrots, Peas
+    field West: Carrots, Peas, Kale
 
     # A crop that's settled for one field in one year, from +1 to +10. Only schedule uses these.
     book North: Cabbage, +1
 
-A season is at most 12 months. So `Apr-Mar` is the longest that begins in April, and `Apr-May` is two
-months, not fourteen. A single month is written alone, as in `crop Radish: Brassicas, Apr`, and
+A season is at most 12 months. So `Apr-Mar` is the longest that begins in April, and `Apr-May` is
+two months, not fourteen. A single month is written alone, as in `crop Radish: Brassicas, Apr`, and
 `Apr-Apr` is bad input.
 
 A field grows one crop in each of the farm's years. A crop belongs to the year that holds most of
@@ -90,13 +123,20 @@ bookings, but only one for each year.
 
 ## The schedule
 
+Here are the next three years of garden.farm, on loops of up to three years:
+
+    $ tmp/main schedule garden.farm --years 3 --ahead 3
     Schedule
-      Field  Now   +1       +2
-      North  Peas  Cabbage  Carrots
-      South  Peas  Kale*    Carrots*
+      Field  Now   +1       +2       +3
+      North  Peas  Cabbage  Carrots  Peas
+      South  Peas  Kale     Beets*   Peas*
+      West   Kale  Carrots  Peas     Kale
     Misses
       +2  Brassicas  has 0, needs 1
-      +2  Carrots    has 2, needs 0-1
+
+North has the cabbage that was booked. South leaves the loops to grow beets, since only one field
+may have carrots. No field can have a brassica in +2, so that need is missed, and the exit code
+is 1.
 
 `--ahead` is how many years to schedule, from 1 to 10. Without it, the table runs to +5 or to your
 latest booking, whichever is later.
@@ -134,28 +174,49 @@ loop, so long as every field can, and that has all your bookings for its years. 
 the loop's year that's safe for it and matches most of its past, counting back from now until they
 differ. Ties go to the earlier loop, and then the earlier year.
 
-A farm whose fields have few possible rows, like the example, gets the very best table too. If the
-search stops unsure that its table is the best, it says so on standard error. That's usual with many
-fields, even when the table is the best.
+A farm whose fields have few possible rows, like the market garden, gets the very best table too. If
+the search stops unsure that its table is the best, it says so on standard error. That's usual with
+many fields, even when the table is the best.
+
+## Limits
+
+The plan has a few loops, but not always the fewest, and they don't always share every year that
+they could.
+
+Planning takes longer with more crops, and with a larger `--years`:
+
+| Crops | `--years` | A plan takes |
+|-|-|-|
+| 40 | 8 | a second or two |
+| 150 | 8 | up to a minute |
+| 50 | 100 | several seconds |
+
+Two searches have no limit on their time:
+
+- One shows that a crop fits no rotation. That's quick at any `--years` if the few years before and
+  after the crop rule it out, which is tested with up to three years on each side. It can be long if
+  `--years` is large and there are many families whose waits only just fail to fit.
+- The other shows that a field has no row, or none with a booking. It took about a second at most on
+  the farms that were built to make it hard.
+
+Names in the picture are sized for Helvetica and Arial. A viewer that has neither font may use a
+wider one.
 
 ## What's proved
 
-The proofs cover what the program works out. Reading the farm file and the options is only tested,
-and so is printing or drawing the answer, including the words of each warning.
-
-They also only know what the file says. A crop that you leave out of a field's past isn't waited
-for, and a season of more than 12 months can't be written.
+These hold for every farm. They're about what the program works out, between reading your file and
+printing or drawing the answer. The proofs only know what the file says, so a crop that you leave
+out of a field's past isn't waited for, and a season of more than 12 months can't be written. A wait
+always counts both the crops and the months.
 
 Rotations:
 
 - No rotation brings a family back before its wait is over, across the join or on any later lap.
-  Here and below, a wait counts both the crops and the months.
 - Each step of a rotation, including the last to the first, is a pair that you listed and whose
   seasons don't overlap. A season is counted in the farm's year that holds most of it.
-- No rotation is another one begun in a different year. That `list` prints each just once, and
-  misses none, is only tested.
+- No rotation is another one begun in a different year.
 - A season keeps its real months, whenever your year begins. Moving it and the year's beginning
-  alike leaves it at the same point in your year. That the plan then stays the same is only tested.
+  alike leaves it at the same point in your year.
 
 A field's past:
 
@@ -168,42 +229,54 @@ The plan, for `plan` and `draw`:
 
 - Each selected rotation is a loop, with its own crops in order. The arrows are exactly the loops'
   steps, so each is a pair that you allowed.
-- No route along the arrows brings a family back too soon, however often it switches loops. That's
-  checked on every run, before loops are joined, and the check is proved to pass just the safe
-  joins.
-- If a field has a marker, it's on the crop that it has now. No route from there brings back a
-  family from its past too soon, so long as it first keeps to its loop for any years that it's told
-  to.
+- If a field has a marker, it's on the crop that it has now. Once the field has kept to its loop for
+  any years that it's told to, it may take any route. No family from its past comes back too soon,
+  in those years or afterwards.
 - Once the plan is written, the exit code is 0 if every wanted crop is on a loop and every field has
-  a marker, and otherwise it's 1. That none is left out needlessly is only tested.
+  a marker, and otherwise it's 1.
 
 The schedule:
 
-- Every row is a good row. That means it has a crop for each year, keeps your pairs, seasons and
-  waits after the field's past, and ends on one of the plan's loops, where it can stay for ever.
-  That's checked on every run, and the check is proved to pass just the good rows. If it failed, the
-  program would stop without a table.
-- A field that has a good row gets one.
-- A field's row has as many of its bookings as any good row could, so it has them all if that's
-  possible. The program works out a number that no good row can beat, which is proved, and checks on
-  every run that the row has that many.
-- The table is never worse than carrying on round the loops, as above. That's checked on every run,
-  and if it failed, the program would stop without a table. The year that each field goes on from
-  is proved to be the right one. Laying out the rows from there, seeing that they have your
-  bookings, and adding up each table's misses and detours are only tested.
+- A field that has a good row gets a row. A good row has a crop for each year, keeps your pairs,
+  seasons and waits after the field's past, and ends on one of the plan's loops, where it can stay
+  for ever.
 - Without `--ahead`, no booking is later than the table.
-- Once the table is written, each booking is either in it or gets a warning. That a booking in the
-  table gets none is only tested.
+- Once the table is written, each booking is in it or gets a warning.
 - The misses are exactly the years and needs for which the table has too few or too many fields,
-  each with its true count. How near the table is to the very best, and where the `*`s go, are only
-  tested.
+  each with its true count.
 - Once the table is written, the exit code is 0 if every field has a row, there's no miss and every
   booking for the table's years is in it, and otherwise it's 1.
 
+## What's checked on every run
+
+For these four rules, a search proposes an answer and the program checks it. Loops that fail the
+first check aren't joined in that way. If one of the others failed, the program would stop without a
+table.
+
+- No route along the arrows brings a family back too soon, however often it switches loops. The
+  check is proved to pass just the safe joins.
+- Every row is a good row. The check is proved to pass just the good rows.
+- A field's row has as many of its bookings as any good row could, so it has them all if that's
+  possible. The row is checked against a number that no good row can beat, which is proved.
+- The table is never worse than carrying on round the loops. The year that each field goes on from
+  is proved to be the right one.
+
 ## What's only tested
 
-Against a slow model, on random farms of up to 10 crops, with seasons, `want` lines, fields and
-years that begin in any month:
+These aren't proved:
+
+- The farm file and the options are read correctly, and the answer is printed or drawn correctly,
+  including the words of each warning.
+- `list` prints each rotation just once, and misses none.
+- No wanted crop or field is left out of a plan needlessly.
+- A plan stays the same if every season and the year's beginning are moved alike.
+- A table is as near to the very best as "The schedule" says, and its `*`s are in the right places.
+- A booking that's in the table gets no warning.
+- The check against carrying on lays out the right rows, sees whether they have your bookings, and
+  adds up each table's misses and detours correctly.
+
+Most are tested against a slow model, on random farms of up to 10 crops, with seasons, `want` lines,
+fields and years that begin in any month:
 
 - `list` misses no rotation and prints none twice. No rotation is longer than `--years`, and none is
   selected twice. Every wanted crop and field that can be covered is, and just the others are
@@ -222,20 +295,17 @@ years that begin in any month:
   Each farm is tried with bookings and without. No table is worse than carrying on round the loops,
   on these farms or on ones of up to 30 fields that have been keeping to them.
 
-By examples: reading the farm file, the ties between rotations and between places, which years loops
-share, how much of a field's past can matter, and the messages and the other exit codes. A script
-schedules farms at the limits above, within their time, and checks that two of them keep their tables
-from one version to the next.
+Examples test the reading of the farm file, the ties between rotations and between places, which
+years loops share, how much of a field's past can matter, and the messages and the other exit codes.
+The examples on this page are run too. A script schedules farms at the limits in "The schedule",
+within their time, and checks that two of them keep their tables from one version to the next.
 
 Names are tested to fit their cards and markers at the widths of Helvetica and Arial, in Latin,
-Greek and Cyrillic letters. A viewer that has neither font may use a wider one. No test runs a
-browser.
+Greek and Cyrillic letters. No test runs a browser.
 
-The selection is a few loops, and not always the fewest, and they don't always share every year that
-they could. A plan for 40 crops takes a second or two, and one for 150 up to a minute. That's at the
-default `--years`, and at 100 a plan for 50 crops takes several seconds. A crop that's ruled out by
-the few years before and after it is quickly seen to be so, at any `--years`. That's tested with up
-to three years on each side. Otherwise, showing that a crop fits no rotation has no limit on its
-time. It can be long if `--years` is large and there are many families whose waits only just fail to
-fit. Nor has showing that a field has no row, or none with a booking, though that took about a
-second at most on the farms that were built to make it hard.
+## Changing the program
+
+NOTES.md has the rules that must always hold, and the smaller ones that this page leaves out. Start
+reading at src/main.stet, and then at plans.stet or schedules.stet. Each module's tests are beside
+it, those of the whole command are in src/command_tests/, and the scripts in test/ run the built
+program. A change has to pass `stet prove --thorough` and `stet test --thorough --scripts`.

@@ -4,7 +4,7 @@ import ./farm_file
 import ./farms { Farm }
 import ./rotations { Rotation }
 
-const market_garden_file: [u8] = embed "../examples/market-garden.farm"
+pub const market_garden_file: [u8] = embed "../examples/market-garden.farm"
 
 // Returns the example farm, with these lines added.
 pub fn market_garden(lines: Str = "") -> Farm {
