@@ -1,8 +1,9 @@
 // The promise that no schedule is worse than if each field just carried on round one loop. This
 // module says what that means, and checks it on every run.
 //
-// The search keeps the promise in `best_table.try_carrying_on`. Apart from each field's `row`, the
-// check has its own version of each step, so that one slip can't change both. Don't merge them.
+// The search keeps the promise in `best_table.try_carrying_on`. The two share each field's `row`,
+// and what a miss and a detour are. But the check tests the bookings and adds up the cost by
+// itself, so that one slip there can't change both. Don't merge them.
 import ./crops { Crop }
 import ./farms { Field }
 import ./plans { Plan }

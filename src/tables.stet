@@ -1,5 +1,5 @@
 // Reads a finished table: where it misses the needs, and where it takes a detour. The report and
-// the checks use this. The searches keep counts of their own, so that a slip can't change both.
+// the checks use this. The searches keep counts of their own, and mustn't use these.
 import ./crops { Crop }
 import ./farms { Field }
 import ./needs { FieldCount, Need }
