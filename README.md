@@ -299,6 +299,7 @@ Examples test the reading of the farm file, the ties between rotations and betwe
 years loops share, how much of a field's past can matter, and the messages and the other exit codes.
 The examples on this page are run too. A script schedules farms at the limits in "The schedule",
 within their time, and checks that two of them keep their tables from one version to the next.
+Another checks the same of the market garden over ten years, and of a farm of twelve fields.
 
 Names are tested to fit their cards and markers at the widths of Helvetica and Arial, in Latin,
 Greek and Cyrillic letters. No test runs a browser.
