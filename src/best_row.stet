@@ -64,8 +64,10 @@ fn Search.promises(edit self, outlook: Outlook) -> List<Int> {
 }
 
 // Returns the lowest price, with any detour, of the `open` choices that may follow the earlier one.
-// `prices` has one for each of them.
+// Most of a schedule's time is spent in this loop, so time any change to it.
 fn Search.cheapest_after(self, earlier: Size, open: [Size], prices: [Int]) -> Int {
+  require prices.size == open.size  // This also saves a guard on each pass.
+
   earlier_id = @choices.crop(earlier).id
   may_follow = @choices.that_may_follow(earlier_id)
   is_detour = @choices.that_are_detours(earlier_id)
