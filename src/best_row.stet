@@ -68,9 +68,8 @@ fn Search.promises(edit self, outlook: Outlook) -> List<Int> {
 fn Search.cheapest_after(self, earlier: Size, open: [Size], prices: [Int]) -> Int {
   require prices.size == open.size  // This also saves a guard on each pass.
 
-  earlier_id = @choices.crop(earlier).id
-  may_follow = @choices.that_may_follow(earlier_id)
-  is_detour = @choices.that_are_detours(earlier_id)
+  may_follow = @choices.that_may_follow(earlier)
+  is_detour = @choices.that_are_detours(earlier)
   var lowest = Int.max_value()
   for index, choice in open {
     if prices[index] < lowest and may_follow[choice] {

@@ -47,9 +47,18 @@ pub type Choices {
 
   // By the earlier crop, the years in between and the later choice.
   fitting: List<List<List<Bool>>>,
-  detours: List<List<Bool>>,         // By the earlier crop and the next.
-  detour_choices: List<List<Bool>>,  // The same by the next choice, for a search's inner loop.
+  detours: List<List<Bool>>,  // By the earlier crop and the next.
+
+  // By the earlier choice and the next, so that a search's inner loops needn't look up a crop. A
+  // position on a loop is always in the last year, so it's never the earlier one.
+  following_choices: List<List<Bool>>,
+  detour_choices: List<List<Bool>>,
 }
+  claim every choice, following in @following_choices {
+    choice < @all.size and every next in 0..following.size {
+      following[next] == @allows(@all[choice].crop.id, 0, next)
+    }
+  }
 
 pub fn Choices.new(farm: Farm, loops: [Rotation], years: Size) -> Choices {
   require years > 0
@@ -71,19 +80,21 @@ pub fn Choices.new(farm: Farm, loops: [Rotation], years: Size) -> Choices {
 
   detours =
     farm.crops.map(earlier => farm.crops.map(later => rows.is_detour(loops, earlier, later)))
-  detour_choices = detours.map(by_crop => all.map(choice => by_crop[choice.crop.id]))
-  Choices { years, all, fitting, detours, detour_choices }
+  earlier_ids = all[..farm.crops.size].map(choice => choice.crop.id)
+  following_choices = earlier_ids.map(id => copy fitting[id][0])
+  detour_choices = earlier_ids.map(id => all.map(choice => detours[id][choice.crop.id]))
+  Choices { years, all, fitting, detours, following_choices, detour_choices }
 }
 
 pub fn Choices.crop(self, choice: Size) -> read Crop { @all[choice].crop }
 
 pub fn Choices.row_of(self, way: [Size]) -> List<Size> { way.map(choice => @crop(choice).id) }
 
-// Returns, by each choice's number, whether it may come in the year after this crop.
-pub fn Choices.that_may_follow(self, crop_id: Size) -> [Bool] { @fitting[crop_id][0] }
+// Returns, by each choice's number, whether it may come in the year after this one.
+pub fn Choices.that_may_follow(self, choice: Size) -> [Bool] { @following_choices[choice] }
 
-// Returns, by each choice's number, whether the step to it from this crop is a detour.
-pub fn Choices.that_are_detours(self, crop_id: Size) -> [Bool] { @detour_choices[crop_id] }
+// Returns, by each choice's number, whether the step to it from this one is a detour.
+pub fn Choices.that_are_detours(self, choice: Size) -> [Bool] { @detour_choices[choice] }
 
 pub fn Choices.is_detour(self, earlier_id: Size, later_id: Size) -> Bool {
   @detours[earlier_id][later_id]
@@ -153,7 +164,7 @@ pub fn Choices.after(self, crop_id: Size, years: [List<Size>]) -> Outlook {
 }
 
 fn Choices.leads_to_any(self, choice: Size, next_year: [Size]) -> Bool {
-  may_follow = @that_may_follow(@crop(choice).id)
+  may_follow = @that_may_follow(choice)
   next_year.any(next => may_follow[next])
 }
 
